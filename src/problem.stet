@@ -1,0 +1,22 @@
+// The reasons why no quote can be made.
+
+pub type Problem =
+  | listed_twice(kind: Kind, name: Text)
+  | unknown(kind: Kind, name: Text, named_by: Text)
+  | before_its_lot(record: Text, lot: Text)
+  | upgraded_too_often(lot: Text)
+  | upgrade_cycle(upgrade: Text)
+
+pub type Kind = lot
+
+pub Problem is Shown {
+  fn text(self) -> Text {
+    match self {
+      :listed_twice(kind, name) => "{kind.name} {name} is listed twice"
+      :unknown(kind, name, named_by) => "{named_by} names an unknown {kind.name}, {name}"
+      :before_its_lot(record, lot) => "{record} is dated before its lot, {lot}"
+      :upgraded_too_often(lot) => "upgrades consume more licenses than lot {lot} has"
+      :upgrade_cycle(upgrade) => "upgrade {upgrade} doesn't lead back to a purchase"
+    }
+  }
+}

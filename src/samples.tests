@@ -1,0 +1,20 @@
+// Short ways for tests to write records.
+import time { Date }
+import ./customer { Purchase, Upgrade }
+import ./units { Quantity }
+
+pub fn date(text: Str) -> Date { Date.read(text) else panic("a test's dates are valid") }
+
+pub fn purchase(id: Str, product: Str, quantity: Quantity, on: Str = "2020-01-01") -> Purchase {
+  Purchase { id, date: date(on), product, quantity }
+}
+
+pub fn upgrade(
+  id: Str,
+  from: Str,
+  product: Str,
+  quantity: Quantity,
+  on: Str = "2022-01-01",
+) -> Upgrade {
+  Upgrade { id, date: date(on), from, product, quantity }
+}
