@@ -6,6 +6,7 @@ pub type Problem =
   | before_its_lot(record: Text, lot: Text)
   | upgraded_too_often(lot: Text)
   | upgrade_cycle(upgrade: Text)
+  | too_large(what: Text)
 
 pub type Kind = lot
 
@@ -17,6 +18,7 @@ pub Problem is Shown {
       :before_its_lot(record, lot) => "{record} is dated before its lot, {lot}"
       :upgraded_too_often(lot) => "upgrades consume more licenses than lot {lot} has"
       :upgrade_cycle(upgrade) => "upgrade {upgrade} doesn't lead back to a purchase"
+      :too_large(what) => "{what} is too large to work out"
     }
   }
 }

@@ -7,3 +7,8 @@ pub type Quantity = Int where it >= 1
 
 // A number of licenses, whole cores or days.
 pub type Count = Int where it >= 0
+
+// A number of processor cores, to a thousandth. A license may convert to part of a core, and a
+// virtual machine may run on one, but a subscription is always for whole cores.
+pub type Cores = Decimal(3)
+pub type SomeCores = Cores where it > 0, "must be more than 0"

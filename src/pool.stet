@@ -1,0 +1,180 @@
+// Turns licenses into cores, and assigns those to installations.
+import ./problem { Problem }
+import ./terms { Conversion }
+import ./units { Cores, Count, Name, Quantity }
+
+// The live licenses of one lot, and the cores that have been drawn from them.
+pub data Stock {
+  lot: Name,
+  licenses: Count,
+  conversion: Conversion?,  // This is none if they can't be traded in.
+  lapsed_days: Count = 0,
+  drawn: Cores = 0,
+}
+
+// The whole cores that an installation has to have.
+pub data Need { installation: Name, edition: Name, cores: Quantity }
+
+// The part of an installation's cores that comes from one lot.
+pub data Share { lot: Name, cores: Cores }
+
+pub type Pool {
+  pub readonly stocks: List<Stock>,
+  // For each edition, the cores that are left, and the stocks that have them, with the next last.
+  available: Map<Text, Cores>,
+  queues: Map<Text, List<Size>>,
+}
+  claim every stock in @stocks { 0 <= stock.drawn.units <= stock.worth(stock.licenses) }
+  claim every edition: Text {
+    (@available.get(edition) else 0).units == left(@stocks, edition)
+  }
+  claim are_queues_for(@queues, @stocks)
+
+// What this many of the stock's licenses convert to, in thousandths of a core.
+pub spec fn Stock.worth(self, licenses: Int) -> Int {
+  if @conversion is some(conversion) { licenses * conversion.cores.units } else { 0 }
+}
+
+pub spec fn Stock.converts_to(self, edition: Str) -> Bool {
+  @conversion is some(conversion) and conversion.edition == edition
+}
+
+// The thousandths of a core of this edition that haven't been drawn.
+pub spec fn left(stocks: [Stock], edition: Str) -> Int {
+  stocks.sum(stock => {
+    if stock.converts_to(edition) { stock.worth(stock.licenses) - stock.drawn.units } else { 0 }
+  })
+}
+
+// The thousandths of a core that these shares take from a lot.
+pub spec fn taken_from(shares: [Share], lot: Str) -> Int {
+  shares.sum(share => if share.lot == lot { share.cores.units } else { 0 })
+}
+
+pub spec fn have_distinct_lots(stocks: [Stock]) -> Bool {
+  every a in 0..stocks.size {
+    every b in 0..a { stocks[a].lot != stocks[b].lot }
+  }
+}
+
+spec fn are_queues_for(queues: Map<Text, List<Size>>, stocks: [Stock]) -> Bool {
+  every edition, queue in queues {
+    every at in queue { at < stocks.size and stocks[at].converts_to(edition) }
+  }
+}
+
+// Whether the two lists differ only in what's been drawn.
+pub spec fn are_same_licenses(now: [Stock], before: [Stock]) -> Bool {
+  now.size == before.size
+    and every at, stock in now { stock == Stock { ..before[at], drawn: stock.drawn } }
+}
+
+pub fn Pool.new(take stocks: List<Stock>) -> Pool {
+  require stocks.all(stock => stock.drawn == 0)
+  claim if succeeds { result.stocks == stocks }
+
+  var available = Map<Text, Cores>()
+  for at, stock in stocks {
+    invariant every edition: Text {
+      (available.get(edition) else 0).units == left(stocks[..at], edition)
+    }
+
+    Conversion { edition, cores } = stock.conversion else continue
+    worth = cores.units.checked_mul(stock.licenses)
+      else fail Problem.too_large("the number of cores from lot {stock.lot}")
+    available[edition] = Cores.units(worth).checked_add(available.get(edition) else 0)
+      else fail Problem.too_large("the number of cores of {edition}")
+  }
+
+  Pool { queues: queues_for(stocks), stocks, available }
+}
+
+// The licenses that are worth most go first, so that the fewest are surrendered. Among equals, the
+// ones that owe least for lapsed support go first, and then the ones that are listed first.
+fn queues_for(stocks: [Stock]) -> Map<Text, List<Size>> {
+  claim are_queues_for(result, stocks)
+
+  var order: List<Size> = List.filled_by(stocks.size, at => at)
+  order.sort_by(at => (stocks[at].conversion?.cores else 0, -stocks[at].lapsed_days, -at))
+
+  var queues = Map<Text, List<Size>>()
+  for at in order {
+    invariant are_queues_for(queues, stocks)
+
+    conversion = stocks[at].conversion else continue
+    if stocks[at].licenses > 0 { queues.get_or_insert(conversion.edition, []).push(at) }
+  }
+
+  queues
+}
+
+// Draws all the cores that an installation needs. If too few are left, it draws nothing.
+pub fn Pool.cover(edit self, need: Need) -> List<Share>? {
+  claim are_same_licenses(@stocks, old @stocks)
+  claim (result is none) == (left(old @stocks, need.edition) < need.cores * 1000)
+  claim if result is none { @stocks == old @stocks }
+  claim if result is some(shares) {
+    shares.sum(share => share.cores.units) == need.cores * 1000
+      and were_drawn(shares, need.edition, old @stocks, @stocks)
+  }
+
+  if (@available.get(need.edition) else 0).to_int(:floor) < need.cores { return none }
+
+  var shares = List<Share>(), wanted = Cores(need.cores)
+  while wanted > 0 {
+    invariant are_same_licenses(@stocks, old @stocks)
+    invariant wanted >= 0
+    invariant shares.sum(share => share.cores.units) + wanted.units == need.cores * 1000
+    invariant were_drawn(shares, need.edition, old @stocks, @stocks)
+
+    share = @draw(need.edition, wanted)
+    wanted -= share.cores
+    shares.push(share)
+  }
+
+  shares
+}
+
+// The shares come from lots of the right edition, and are exactly what was drawn from each.
+pub spec fn were_drawn(shares: [Share], edition: Str, before: [Stock], after: [Stock]) -> Bool {
+  before.size == after.size
+    and every share in shares {
+      share.cores >= 0
+        and any stock in before { stock.lot == share.lot and stock.converts_to(edition) }
+    }
+    and if have_distinct_lots(before) {
+      every at, stock in before {
+        after[at].drawn.units == stock.drawn.units + taken_from(shares, stock.lot)
+      }
+    }
+}
+
+// Draws as much of `wanted` as the edition's next stock has.
+fn Pool.draw(edit self, edition: Str, wanted: Cores) -> Share {
+  require wanted > 0
+  claim are_same_licenses(@stocks, old @stocks)
+  claim result.cores <= wanted and were_drawn([result], edition, old @stocks, @stocks)
+
+  at = @queues[edition].last() else panic("a stock stays in its queue while it has cores")
+  conversion = @stocks[at].conversion else panic("only a stock that converts is in a queue")
+  remaining = conversion.cores * @stocks[at].licenses - @stocks[at].drawn
+  cores = min(wanted, remaining)
+
+  @stocks[at].drawn += cores
+  @available[edition] -= cores
+  if cores == remaining { _ = @queues[edition].pop() }
+  Share { lot: @stocks[at].lot, cores }
+}
+
+// The licenses that have to be given up for the cores that were drawn.
+pub fn Stock.surrendered(self) -> Count {
+  require @drawn >= 0
+  claim if @drawn.units <= @worth(@licenses) {
+    result <= @licenses
+      and @drawn.units <= @worth(result)
+      and (result == 0 or @worth(result - 1) < @drawn.units)
+  }
+
+  conversion = @conversion else return 0
+  @drawn.units.ceil_div(conversion.cores.units)
+}
