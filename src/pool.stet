@@ -69,6 +69,10 @@ pub spec fn are_same_licenses(now: [Stock], before: [Stock]) -> Bool {
     and every at, stock in now { stock == Stock { ..before[at], drawn: stock.drawn } }
 }
 
+spec fn have_no_more_left(now: [Stock], before: [Stock]) -> Bool {
+  every edition: Text { left(now, edition) <= left(before, edition) }
+}
+
 pub fn Pool.new(take stocks: List<Stock>) -> Pool {
   require stocks.all(stock => stock.drawn == 0)
   claim if succeeds { result.stocks == stocks }
@@ -110,7 +114,7 @@ fn queues_for(stocks: [Stock]) -> Map<Text, List<Size>> {
 
 // Draws all the cores that an installation needs. If too few are left, it draws nothing.
 pub fn Pool.cover(edit self, need: Need) -> List<Share>? {
-  claim are_same_licenses(@stocks, old @stocks)
+  claim are_same_licenses(@stocks, old @stocks), have_no_more_left(@stocks, old @stocks)
   claim (result is none) == (left(old @stocks, need.edition) < need.cores * 1000)
   claim if result is none { @stocks == old @stocks }
   claim if result is some(shares) {
@@ -122,7 +126,7 @@ pub fn Pool.cover(edit self, need: Need) -> List<Share>? {
 
   var shares = List<Share>(), wanted = Cores(need.cores)
   while wanted > 0 {
-    invariant are_same_licenses(@stocks, old @stocks)
+    invariant are_same_licenses(@stocks, old @stocks), have_no_more_left(@stocks, old @stocks)
     invariant wanted >= 0
     invariant shares.sum(share => share.cores.units) + wanted.units == need.cores * 1000
     invariant were_drawn(shares, need.edition, old @stocks, @stocks)
@@ -152,7 +156,7 @@ pub spec fn were_drawn(shares: [Share], edition: Str, before: [Stock], after: [S
 // Draws as much of `wanted` as the edition's next stock has.
 fn Pool.draw(edit self, edition: Str, wanted: Cores) -> Share {
   require wanted > 0
-  claim are_same_licenses(@stocks, old @stocks)
+  claim are_same_licenses(@stocks, old @stocks), have_no_more_left(@stocks, old @stocks)
   claim result.cores <= wanted and were_drawn([result], edition, old @stocks, @stocks)
 
   at = @queues[edition].last() else panic("a stock stays in its queue while it has cores")
