@@ -1,6 +1,7 @@
 // Short ways for tests to write records.
 import time { Date }
 import ./customer { Purchase, Upgrade }
+import ./period { Period }
 import ./units { Quantity }
 
 pub fn date(text: Str) -> Date { Date.read(text) else panic("a test's dates are valid") }
@@ -17,4 +18,8 @@ pub fn upgrade(
   on: Str = "2022-01-01",
 ) -> Upgrade {
   Upgrade { id, date: date(on), from, product, quantity }
+}
+
+pub fn days(first: Str, last: Str) -> Period {
+  Period { first_day: date(first), last_day: date(last) }
 }

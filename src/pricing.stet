@@ -1,0 +1,67 @@
+// Turns days into money. All rounding of money is done here.
+import ./period { Period }
+import ./problem { Problem }
+import ./units { Count, Money, Percent, Price, Quantity }
+
+// The price of `count` things for a period. Each whole year costs the annual price, leap year or
+// not, and the days after the last anniversary cost their share of the year that they're in.
+pub fn prorate(annual: Price, count: Count, period: Period) -> Price {
+  var years = period.last_day.year - period.first_day.year
+  if anniversary(period, years) >= period.end() { years -= 1 }
+  year_start = anniversary(period, years)
+  year_days = anniversary(period, years + 1) - year_start
+
+  days = years * year_days + period.end() - year_start
+  yearly = annual.mul_div(count, 1, :floor) else fail Problem.too_large("a price")
+  yearly.mul_div(days, year_days, :half_up) else fail Problem.too_large("a price")
+}
+
+fn anniversary(period: Period, years: Int) -> Int {
+  date = period.first_day.plus_months(12 * years) else fail Problem.too_large("a date")
+  date.day_number()
+}
+
+pub fn percent_of(price: Price, percent: Percent) -> Price {
+  claim result <= price
+
+  price.mul_div(percent.units, 100 * 100, :half_up) else panic("a part is no more than the whole")
+}
+
+pub fn total<T>(items: [T], amount_of: fn(T) -> Price) -> Price {
+  var sum: Price = 0
+  for item in items {
+    sum = sum.checked_add(amount_of(item)) else fail Problem.too_large("a total")
+  }
+
+  sum
+}
+
+// What was paid for a support contract, and how much of that has been credited. A *license day* is
+// one day of support for one license.
+pub type Prepayment {
+  pub readonly paid: Price,
+  pub readonly license_days: Quantity,
+  pub readonly credited_days: Count = 0,
+  pub readonly credited: Price = 0,
+}
+  claim @credited <= @paid and @credited_days <= @license_days
+  claim @credited.units == @paid.units * @credited_days / @license_days
+
+pub fn Prepayment.new(paid: Price, license_days: Quantity) -> Prepayment {
+  Prepayment { paid, license_days }
+}
+
+// Returns what these days are worth. It rounds the running total and not each credit, so a contract
+// that's credited in many pieces loses less than a cent in all.
+pub fn Prepayment.credit(edit self, license_days: Count) -> Price {
+  require license_days <= @license_days - @credited_days
+  claim @credited == old @credited + result
+  claim @credited_days == old @credited_days + license_days
+  claim if @credited_days == @license_days { @credited == @paid }
+
+  before = @credited
+  @credited_days += license_days
+  @credited = @paid.mul_div(@credited_days, @license_days, :floor)
+    else panic("a part is no more than the whole")
+  @credited - before
+}
