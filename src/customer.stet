@@ -3,9 +3,15 @@
 // Each purchase and each upgrade creates a *lot* of licenses, which other records name by its id.
 import json { Json }
 import time { Date }
-import ./units { Name, Quantity }
+import ./period { Period }
+import ./units { Name, Price, Quantity }
 
-pub data Customer { name: Name, purchases: List<Purchase> = [], upgrades: List<Upgrade> = [] }
+pub data Customer {
+  name: Name,
+  purchases: List<Purchase> = [],
+  upgrades: List<Upgrade> = [],
+  contracts: List<Contract> = [],
+}
 
 pub Customer is Json
 
@@ -14,6 +20,17 @@ pub data Purchase { id: Name, date: Date, product: Name, quantity: Quantity }
 
 // Consumes licenses of the lot `from`, and grants as many of `product` in their place.
 pub data Upgrade { id: Name, date: Date, from: Name, product: Name, quantity: Quantity }
+
+// Prepaid support for all the licenses that a lot had when the contract was signed. It stays with
+// those that are upgraded later.
+pub data Contract {
+  id: Name,
+  lot: Name,
+  quantity: Quantity,
+  period: Period,
+  paid: Price,
+  signed: Date? = none,  // If this is none, it was signed on its first day.
+}
 
 // How many of a lot's licenses the upgrades have consumed.
 pub spec fn consumed(upgrades: [Upgrade], lot: Str) -> Int {

@@ -6,9 +6,10 @@ pub type Problem =
   | before_its_lot(record: Text, lot: Text)
   | upgraded_too_often(lot: Text)
   | upgrade_cycle(upgrade: Text)
+  | wrong_quantity(contract: Text, covered: Int, lot: Text, held: Int)
   | too_large(what: Text)
 
-pub type Kind = lot
+pub type Kind = lot | contract
 
 pub Problem is Shown {
   fn text(self) -> Text {
@@ -18,6 +19,9 @@ pub Problem is Shown {
       :before_its_lot(record, lot) => "{record} is dated before its lot, {lot}"
       :upgraded_too_often(lot) => "upgrades consume more licenses than lot {lot} has"
       :upgrade_cycle(upgrade) => "upgrade {upgrade} doesn't lead back to a purchase"
+      :wrong_quantity(contract, covered, lot, held) => {
+        "contract {contract} has a quantity of {covered}, but lot {lot} had {held} at signing"
+      }
       :too_large(what) => "{what} is too large to work out"
     }
   }

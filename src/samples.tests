@@ -1,8 +1,8 @@
 // Short ways for tests to write records.
 import time { Date }
-import ./customer { Purchase, Upgrade }
+import ./customer { Contract, Purchase, Upgrade }
 import ./period { Period }
-import ./units { Quantity }
+import ./units { Price, Quantity }
 
 pub fn date(text: Str) -> Date { Date.read(text) else panic("a test's dates are valid") }
 
@@ -23,3 +23,15 @@ pub fn upgrade(
 pub fn days(first: Str, last: Str) -> Period {
   Period { first_day: date(first), last_day: date(last) }
 }
+
+pub fn contract(
+  id: Str,
+  lot: Str,
+  quantity: Quantity,
+  period: Period,
+  paid: Price = 0,
+) -> Contract {
+  Contract { id, lot, quantity, period, paid }
+}
+
+pub fn year(number: Int) -> Period { days("{number}-01-01", "{number}-12-31") }
