@@ -1,4 +1,5 @@
 // The reasons why no quote can be made.
+import time { Date }
 
 pub type Problem =
   | listed_twice(kind: Kind, name: Text)
@@ -7,9 +8,10 @@ pub type Problem =
   | upgraded_too_often(lot: Text)
   | upgrade_cycle(upgrade: Text)
   | wrong_quantity(contract: Text, covered: Int, lot: Text, held: Int)
+  | renewal_too_soon(earliest: Date)
   | too_large(what: Text)
 
-pub type Kind = lot | contract
+pub type Kind = edition | product | lot | contract
 
 pub Problem is Shown {
   fn text(self) -> Text {
@@ -22,6 +24,7 @@ pub Problem is Shown {
       :wrong_quantity(contract, covered, lot, held) => {
         "contract {contract} has a quantity of {covered}, but lot {lot} had {held} at signing"
       }
+      :renewal_too_soon(earliest) => "the renewal date can't be before {earliest}"
       :too_large(what) => "{what} is too large to work out"
     }
   }

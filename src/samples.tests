@@ -2,6 +2,7 @@
 import time { Date }
 import ./customer { Contract, Purchase, Upgrade }
 import ./period { Period }
+import ./terms { Conversion, Edition, Product, Terms, TradeIn }
 import ./units { Price, Quantity }
 
 pub fn date(text: Str) -> Date { Date.read(text) else panic("a test's dates are valid") }
@@ -35,3 +36,28 @@ pub fn contract(
 }
 
 pub fn year(number: Int) -> Period { days("{number}-01-01", "{number}-12-31") }
+
+// A day of support costs 1.00 for a small license, and 2.00 for a large one.
+pub fn sample_terms() -> Terms {
+  Terms {
+    currency: "USD",
+    editions: [
+      Edition { name: "basic", annual_core_price: 100 },
+      Edition { name: "pro", annual_core_price: 300, minimum_cores: 4 },
+    ],
+    products: [
+      Product {
+        name: "small",
+        annual_support: 365,
+        conversion: Conversion { edition: "basic", cores: 2.5 },
+      },
+      Product {
+        name: "large",
+        annual_support: 730,
+        conversion: Conversion { edition: "pro", cores: 8 },
+      },
+      Product { name: "retired", annual_support: 365 },
+    ],
+    trade_in: TradeIn { minimum_months: 12, discount_percent: 10, max_lapse_days: 30 },
+  }
+}

@@ -1,5 +1,82 @@
 // The company's offer, which is the same for every customer.
-import ./units { Name, SomeCores }
+import json { Json }
+import time { Date }
+import ./directory { Directory }
+import ./period { Period }
+import ./problem { Problem }
+import ./units { Count, Name, Percent, Price, Quantity, SomeCores }
+
+pub data Terms {
+  currency: Name,
+  editions: List<Edition>,
+  products: List<Product>,
+  trade_in: TradeIn,
+}
+
+pub Terms is Json
+
+// A subscription. An installation counts as having at least `minimum_cores`.
+pub data Edition { name: Name, annual_core_price: Price, minimum_cores: Quantity = 1 }
+
+// An old product, licensed by the server. One that has no conversion can't be traded in.
+pub data Product { name: Name, annual_support: Price, conversion: Conversion? = none }
 
 // What one license of an old product is traded for.
 pub data Conversion { edition: Name, cores: SomeCores }
+
+pub data TradeIn {
+  minimum_months: Quantity,       // The shortest first term.
+  discount_percent: Percent = 0,  // Comes off the subscription's first term.
+  max_lapse_days: Count? = none,  // If this is none, any lapse in support is accepted.
+}
+
+// Why a license can't be traded in.
+pub type Obstacle = no_conversion | lapsed_too_long
+
+pub fn TradeIn.obstacle(self, product: Product, lapsed_days: Count) -> Obstacle? {
+  if product.conversion is none { return :no_conversion }
+  if @max_lapse_days is some(most) and lapsed_days > most { return :lapsed_too_long }
+  none
+}
+
+// The days from the conversion to the eve of renewal. With no renewal date, it's the shortest term.
+pub fn TradeIn.first_term(self, conversion: Date, renewal: Date?) -> Period {
+  claim if succeeds { result.start() == conversion.day_number() }
+  claim if succeeds and renewal is some(date) { result.end() == date.day_number() }
+
+  earliest = conversion.plus_months(@minimum_months) else fail Problem.too_large("a date")
+  chosen = renewal else earliest
+  if chosen < earliest { fail Problem.renewal_too_soon(earliest) }
+  Period.between(conversion.day_number(), chosen.day_number())
+}
+
+// The whole cores that have to be subscribed for an installation that runs on `cores`.
+pub fn Edition.cores_for(self, cores: SomeCores) -> Quantity {
+  claim result * 1000 >= cores.units and result >= @minimum_cores
+  claim result == @minimum_cores or (result - 1) * 1000 < cores.units
+
+  max(cores.units.ceil_div(1000), @minimum_cores)
+}
+
+// Terms whose names have been checked, and can be looked up.
+pub type Catalog { pub readonly terms: Terms, editions: Directory, products: Directory }
+
+pub fn Catalog.new(take terms: Terms) -> Catalog {
+  editions = Directory(:edition, terms.editions.map(edition => edition.name))
+  products = Directory(:product, terms.products.map(product => product.name))
+  for product in terms.products {
+    if product.conversion is some(conversion) {
+      _ = editions.find(conversion.edition, product.name)
+    }
+  }
+
+  Catalog { terms, editions, products }
+}
+
+pub fn Catalog.edition(self, name: Str, named_by: Str) -> read Edition {
+  @terms.editions[@editions.find(name, named_by)]
+}
+
+pub fn Catalog.product(self, name: Str, named_by: Str) -> read Product {
+  @terms.products[@products.find(name, named_by)]
+}

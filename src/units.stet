@@ -2,10 +2,8 @@
 
 pub type Name = Text where not it.is_empty(), "can't be empty"
 
-// A number of licenses in a record.
+// Whole numbers of things, such as licenses, cores or days.
 pub type Quantity = Int where it >= 1
-
-// A number of licenses, whole cores or days.
 pub type Count = Int where it >= 0
 
 // A number of processor cores, to a thousandth. A license may convert to part of a core, and a
