@@ -4,13 +4,14 @@
 import json { Json }
 import time { Date }
 import ./period { Period }
-import ./units { Name, Price, Quantity }
+import ./units { Name, Price, Quantity, SomeCores }
 
 pub data Customer {
   name: Name,
   purchases: List<Purchase> = [],
   upgrades: List<Upgrade> = [],
   contracts: List<Contract> = [],
+  installations: List<Installation> = [],  // The most important come first.
 }
 
 pub Customer is Json
@@ -31,6 +32,9 @@ pub data Contract {
   paid: Price,
   signed: Date? = none,  // If this is none, it was signed on its first day.
 }
+
+// A running database, and the edition of the subscription that it needs.
+pub data Installation { id: Name, edition: Name, cores: SomeCores }
 
 // How many of a lot's licenses the upgrades have consumed.
 pub spec fn consumed(upgrades: [Upgrade], lot: Str) -> Int {

@@ -8,10 +8,11 @@ pub type Problem =
   | upgraded_too_often(lot: Text)
   | upgrade_cycle(upgrade: Text)
   | wrong_quantity(contract: Text, covered: Int, lot: Text, held: Int)
+  | after_conversion(lot: Text)
   | renewal_too_soon(earliest: Date)
   | too_large(what: Text)
 
-pub type Kind = edition | product | lot | contract
+pub type Kind = edition | product | lot | contract | installation
 
 pub Problem is Shown {
   fn text(self) -> Text {
@@ -24,6 +25,7 @@ pub Problem is Shown {
       :wrong_quantity(contract, covered, lot, held) => {
         "contract {contract} has a quantity of {covered}, but lot {lot} had {held} at signing"
       }
+      :after_conversion(lot) => "lot {lot} is dated after the conversion"
       :renewal_too_soon(earliest) => "the renewal date can't be before {earliest}"
       :too_large(what) => "{what} is too large to work out"
     }

@@ -1,9 +1,9 @@
 // Short ways for tests to write records.
 import time { Date }
-import ./customer { Contract, Purchase, Upgrade }
+import ./customer { Contract, Installation, Purchase, Upgrade }
 import ./period { Period }
 import ./terms { Conversion, Edition, Product, Terms, TradeIn }
-import ./units { Price, Quantity }
+import ./units { Price, Quantity, SomeCores }
 
 pub fn date(text: Str) -> Date { Date.read(text) else panic("a test's dates are valid") }
 
@@ -33,6 +33,10 @@ pub fn contract(
   paid: Price = 0,
 ) -> Contract {
   Contract { id, lot, quantity, period, paid }
+}
+
+pub fn installation(id: Str, edition: Str, cores: SomeCores) -> Installation {
+  Installation { id, edition, cores }
 }
 
 pub fn year(number: Int) -> Period { days("{number}-01-01", "{number}-12-31") }

@@ -1,0 +1,180 @@
+// The trade itself: which licenses are given up, and which installations they cover.
+import ./coverage { Placement, assign, assigned_from }
+import ./customer { Installation }
+import ./directory { Directory }
+import ./ledger { Lot }
+import ./pool { Need, Share, Stock, taken_from }
+import ./terms { Catalog, Conversion, Obstacle }
+import ./units { Cores, Count, Name, Quantity }
+
+pub data Trade { rights: List<Right>, covered: List<Covered>, gaps: List<Need> }
+
+// What becomes of one lot's licenses.
+pub data Right {
+  lot: Name,
+  product: Name,
+  quantity: Quantity,
+  upgraded: Count,
+  surrendered: Count,
+  kept: Count,
+  conversion: Conversion?,  // This is none if there's an obstacle.
+  obstacle: Obstacle?,
+  cores_assigned: Cores,
+}
+
+pub data Covered { installation: Name, edition: Name, cores: Quantity, shares: List<Share> }
+
+// `lapsed_days` says, for each lot, how long it has gone without support.
+pub fn Trade.new(
+  catalog: Catalog,
+  lots: [Lot],
+  lapsed_days: [Count],
+  installations: [Installation],
+) -> Trade {
+  require lapsed_days.size == lots.size
+  proved require every a in 0..lots.size {
+    every b in 0..a { lots[a].id != lots[b].id }
+  }
+
+  claim if succeeds { result.accounts_for(lots) }
+  claim if succeeds { result.places_each(installations) }
+  claim if succeeds { result.is_backed_by_licenses() }
+
+  var stocks = List<Stock>(), obstacles = List<Obstacle?>()
+  for at, lot in lots {
+    invariant stocks.size == at
+    invariant every i, stock in stocks {
+      stock.lot == lots[i].id and stock.licenses == lots[i].live and stock.drawn == 0
+    }
+
+    product = catalog.product(lot.product, lot.id)
+    obstacle = catalog.terms.trade_in.obstacle(product, lapsed_days[at])
+    conversion = if obstacle is none { product.conversion } else { none }
+    stocks.push(Stock { lot: lot.id, licenses: lot.live, conversion, lapsed_days: lapsed_days[at] })
+    obstacles.push(obstacle)
+  }
+
+  assigned = assign(stocks, needs_of(catalog, installations))
+  (covered, gaps) = separate(assigned.placements)
+  rights = List.filled_by(lots.size, at => right_to(lots[at], assigned.stocks[at], obstacles[at]))
+  Trade { rights, covered, gaps }
+}
+
+fn needs_of(catalog: Catalog, installations: [Installation]) -> List<Need> {
+  claim if succeeds {
+    result.size == installations.size
+      and every at, need in result { is_enough(need, installations[at]) }
+  }
+
+  _ = Directory(:installation, installations.map(installation => installation.id))
+  installations.map(each => Need {
+    installation: each.id,
+    edition: each.edition,
+    cores: catalog.edition(each.edition, each.id).cores_for(each.cores),
+  })
+}
+
+fn separate(placements: [Placement]) -> (List<Covered>, List<Need>) {
+  claim are_separated(placements, result.0, result.1)
+
+  var covered = List<Covered>(), gaps = List<Need>()
+  for at, placement in placements {
+    invariant are_separated(placements[..at], covered, gaps)
+
+    Need { installation, edition, cores } = placement.need
+    match placement.shares {
+      some(shares) => covered.push(Covered { installation, edition, cores, shares })
+      none => gaps.push(placement.need)
+    }
+  }
+
+  (covered, gaps)
+}
+
+fn right_to(lot: Lot, stock: Stock, obstacle: Obstacle?) -> Right {
+  surrendered = stock.surrendered()
+  Right {
+    lot: lot.id,
+    product: lot.product,
+    quantity: lot.quantity,
+    upgraded: lot.quantity - lot.live,
+    surrendered,
+    kept: lot.live - surrendered,
+    conversion: stock.conversion,
+    obstacle,
+    cores_assigned: stock.drawn,
+  }
+}
+
+// Each of a lot's live licenses is either surrendered or kept, and no other is.
+pub spec fn Trade.accounts_for(self, lots: [Lot]) -> Bool {
+  @rights.size == lots.size and every at, right in @rights {
+    right.lot == lots[at].id
+      and right.quantity == lots[at].quantity
+      and right.surrendered + right.kept == lots[at].live
+      and right.upgraded + right.surrendered + right.kept == right.quantity
+  }
+}
+
+// Each installation is listed once, as covered or as a gap. One that's covered gets a whole number
+// of cores, which is at least what it runs on.
+pub spec fn Trade.places_each(self, installations: [Installation]) -> Bool {
+  every id: Text {
+    times_listed(@covered, @gaps, id) == installations.count(each => each.id == id)
+  }
+    and every covered in @covered {
+      covered.shares.sum(share => share.cores.units) == covered.cores * 1000
+        and any installation in installations { is_enough(covered.need(), installation) }
+    }
+}
+
+// The cores that installations get from a lot are of its edition, and are paid for by its
+// surrendered licenses. One license fewer wouldn't be enough.
+pub spec fn Trade.is_backed_by_licenses(self) -> Bool {
+  every right in @rights {
+    @covered.sum(covered => taken_from(covered.shares, right.lot)) == right.cores_assigned.units
+      and right.cores_assigned.units <= right.worth(right.surrendered)
+      and (right.surrendered == 0
+        or right.worth(right.surrendered - 1) < right.cores_assigned.units)
+  }
+    and every covered in @covered {
+      every share in covered.shares {
+        share.cores >= 0 and any right in @rights {
+          right.lot == share.lot and right.conversion?.edition == covered.edition
+        }
+      }
+    }
+}
+
+// What this many of the lot's licenses convert to, in thousandths of a core.
+spec fn Right.worth(self, licenses: Int) -> Int {
+  if @conversion is some(conversion) { licenses * conversion.cores.units } else { 0 }
+}
+
+spec fn Covered.need(self) -> Need {
+  Need { installation: @installation, edition: @edition, cores: @cores }
+}
+
+spec fn is_enough(need: Need, installation: Installation) -> Bool {
+  need.installation == installation.id
+    and need.edition == installation.edition
+    and need.cores * 1000 >= installation.cores.units
+}
+
+spec fn times_listed(covered: [Covered], gaps: [Need], id: Str) -> Int {
+  covered.count(each => each.installation == id) + gaps.count(gap => gap.installation == id)
+}
+
+spec fn are_separated(placements: [Placement], covered: [Covered], gaps: [Need]) -> Bool {
+  every id: Text {
+    times_listed(covered, gaps, id) == placements.count(each => each.need.installation == id)
+  }
+    and every lot: Text {
+      covered.sum(each => taken_from(each.shares, lot)) == assigned_from(placements, lot)
+    }
+    and every each in covered {
+      any placement in placements {
+        placement.need == each.need() and placement.shares == each.shares
+      }
+    }
+}
