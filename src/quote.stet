@@ -1,0 +1,150 @@
+// The library's entry point. `Quote(catalog, customer, conversion_date)` makes a conversion quote.
+import json { Json }
+import time { Date }
+import ./contracts { Contracts, History }
+import ./customer { Customer, consumed }
+import ./ledger { Ledger }
+import ./period { Period }
+import ./pricing { percent_of, prorate, total }
+import ./problem { Problem }
+import ./support { Holding, Settlement, Support }
+import ./terms { Catalog }
+import ./trade { Covered, Right, Trade }
+import ./units { Count, Money, Name, Price, Quantity }
+
+pub data Quote {
+  customer: Name,
+  currency: Name,
+  conversion_date: Date,
+  renewal_date: Date,  // The first day that the quote doesn't pay for.
+  trade: Trade,
+  subscriptions: List<Subscription>,
+  support: List<Settlement>,
+  totals: Totals,
+}
+
+pub Quote is Json
+
+// One edition's cores for the first term. The price is before the discount.
+pub data Subscription { edition: Name, cores: Quantity, price: Price, discount: Price }
+
+pub data Totals {
+  subscriptions: Price,
+  discount: Price,
+  support_charges: Price,
+  support_credits: Price,
+  due: Money,  // This is negative if the customer is owed money.
+}
+
+// With no renewal date, the first term is the shortest that the terms allow.
+pub fn Quote.new(
+  catalog: Catalog,
+  customer: Customer,
+  conversion_date: Date,
+  renewal_date: Date? = none,
+) -> Quote fails Problem {
+  claim if succeeds { trades_only_live_licenses(result.trade.rights, customer) }
+  claim if succeeds { result.trade.places_each(customer.installations) }
+  claim if succeeds { result.trade.is_backed_by_licenses() }
+
+  term = catalog.terms.trade_in.first_term(conversion_date, renewal_date)
+  ledger = Ledger(customer)
+  if ledger.lots.first_where(lot => lot.date > conversion_date) is some(late) {
+    fail Problem.after_conversion(late.id)
+  }
+
+  contracts = Contracts(customer.contracts, ledger)
+  var support = Support(customer.contracts, term)
+  lapsed_days: List<Count> = List.filled_by(ledger.lots.size, at => {
+    if ledger.lots[at].live == 0 { 0 } else { support.lapsed_days(contracts.history(ledger, at)) }
+  })
+
+  trade = Trade(catalog, ledger.lots, lapsed_days, customer.installations)
+
+  var settlements = List<Settlement>()
+  for at, right in trade.rights {
+    if ledger.lots[at].live == 0 { continue }
+    settlements.append(settle(edit support, catalog, right, contracts.history(ledger, at)))
+  }
+
+  subscriptions = subscribe(catalog, trade.covered, term)
+  Quote {
+    customer: customer.name,
+    currency: catalog.terms.currency,
+    conversion_date,
+    renewal_date: Date.from_day_number(term.end()),
+    totals: add_up(subscriptions, settlements),
+    trade,
+    subscriptions,
+    support: settlements,
+  }
+}
+
+// Each purchase and each upgrade is listed once, and what's surrendered, what's kept and what
+// upgrades consumed add up to its quantity.
+spec fn trades_only_live_licenses(rights: [Right], customer: Customer) -> Bool {
+  bought = customer.purchases.size
+  rights.size == bought + customer.upgrades.size
+    and every a in 0..rights.size {
+      every b in 0..a { rights[a].lot != rights[b].lot }
+    }
+    and every at, each in customer.purchases {
+      rights[at].lot == each.id and rights[at].quantity == each.quantity
+    }
+    and every at, each in customer.upgrades {
+      rights[bought + at].lot == each.id and rights[bought + at].quantity == each.quantity
+    }
+    and every right in rights {
+      right.surrendered + right.kept + consumed(customer.upgrades, right.lot) == right.quantity
+    }
+}
+
+// Kept licenses whose support has already run out are left without it.
+fn settle(
+  edit support: Support,
+  catalog: Catalog,
+  right: Right,
+  history: History,
+) -> List<Settlement> {
+  Right { lot, surrendered, kept, .. } = right
+  annual_support = catalog.product(right.product, lot).annual_support
+
+  var holdings = List<Holding>()
+  if surrendered > 0 {
+    holdings.push(Holding { lot, fate: :surrendered, licenses: surrendered, annual_support })
+  }
+
+  if kept > 0 and support.is_running(history) {
+    holdings.push(Holding { lot, fate: :kept, licenses: kept, annual_support })
+  }
+
+  holdings.map(holding => support.settle(holding, history))
+}
+
+fn subscribe(catalog: Catalog, covered: [Covered], term: Period) -> List<Subscription> {
+  var by_edition = Map<Text, Int>()
+  for each in covered { by_edition.get_or_insert(each.edition, 0) += each.cores }
+
+  catalog.terms.editions.filter_map(edition => {
+    cores = try by_edition.get(edition.name)
+    price = prorate(edition.annual_core_price, cores, term)
+    discount = percent_of(price, catalog.terms.trade_in.discount_percent)
+    Subscription { edition: edition.name, cores, price, discount }
+  })
+}
+
+fn add_up(lines: [Subscription], support: [Settlement]) -> Totals {
+  subscriptions = total(lines, line => line.price)
+  discount = total(lines, line => line.discount)
+  support_charges = total(support.flat_map(each => each.charges), charge => charge.amount)
+  support_credits = total(support.flat_map(each => each.credits), credit => credit.amount)
+  charged =
+    (subscriptions - discount).checked_add(support_charges) else fail Problem.too_large("a total")
+  Totals {
+    subscriptions,
+    discount,
+    support_charges,
+    support_credits,
+    due: charged - support_credits,
+  }
+}

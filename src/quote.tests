@@ -1,0 +1,73 @@
+import ./samples { contract, date, days, installation, purchase, sample_terms, upgrade, year }
+import ./support { Charge, Credit }
+
+fn quote_for(customer: Customer) -> Quote {
+  Quote(Catalog(sample_terms()), customer, date("2027-01-01"))
+}
+
+test "a customer with nothing owes nothing" {
+  quote = quote_for(Customer { name: "Acme" })
+  expect quote.renewal_date == date("2028-01-01")
+  expect quote.subscriptions == [] and quote.totals.due == 0
+}
+
+test "one contract is shared among licenses that are upgraded, surrendered and kept" {
+  // The contract cost 0.50 for each license and day.
+  quote = quote_for(Customer {
+    name: "Acme",
+    purchases: [purchase("P", "small", 4)],
+    upgrades: [upgrade("U", "P", "large", 1, "2026-06-01")],
+    contracts: [contract("C", "P", 4, days("2026-02-01", "2027-01-31"), 730)],
+    installations: [installation("a", "basic", 5), installation("b", "pro", 2)],
+  })
+
+  january = days("2027-01-01", "2027-01-31")
+  [traded, kept, upgraded] = quote.support else panic("there are three holdings")
+  expect traded.credits == [Credit { contract: "C", period: january, amount: 31 }]
+  expect kept.charges == [Charge { period: days("2027-02-01", "2027-12-31"), amount: 334 }]
+  expect upgraded.credits == [Credit { contract: "C", period: january, amount: 15.50 }]
+  expect quote.subscriptions == [
+    Subscription { edition: "basic", cores: 5, price: 500, discount: 50 },
+    Subscription { edition: "pro", cores: 4, price: 1200, discount: 120 },
+  ]
+  expect quote.totals == Totals {
+    subscriptions: 1700,
+    discount: 170,
+    support_charges: 334,
+    support_credits: 46.50,
+    due: 1817.50,
+  }
+}
+
+test "a kept license whose support ran out isn't billed" {
+  quote = quote_for(Customer {
+    name: "Acme",
+    purchases: [purchase("P", "small", 1)],
+    contracts: [contract("C", "P", 1, year(2020), 365)],
+  })
+
+  expect quote.support == [] and quote.totals.due == 0
+}
+
+test "a credit that's larger than the charges is owed to the customer" {
+  quote = quote_for(Customer {
+    name: "Acme",
+    purchases: [purchase("P", "small", 1, "2027-01-01")],
+    contracts: [contract("C", "P", 1, days("2027-01-01", "9999-12-31"), 1000)],
+    installations: [installation("a", "basic", 1)],
+  })
+
+  expect quote.totals.due == -910
+}
+
+test "a lot has to be of a known product, and no later than the conversion" {
+  expect quote_for(Customer { name: "Acme", purchases: [purchase("P", "tiny", 1)] }) fails :unknown(
+    :product,
+    "tiny",
+    "P",
+  )
+  expect quote_for(Customer {
+    name: "Acme",
+    purchases: [purchase("P", "small", 1, "2027-01-02")],
+  }) fails :after_conversion("P")
+}
