@@ -37,6 +37,17 @@ test "the quantity says whether an upgrade on the day of signing is covered" {
   expect traced([contract("A", "P", 6, year(2022))]) == ["A", "", ""]
 }
 
+test "a contract may be signed between two upgrades of one day" {
+  ledger = Ledger(Customer {
+    name: "Acme",
+    purchases: [purchase("P", "small", 4)],
+    upgrades: [upgrade("U", "P", "large", 1), upgrade("V", "P", "large", 1)],
+  })
+
+  contracts = Contracts([contract("A", "P", 3, year(2022))], ledger)
+  expect List.filled_by(3, lot => contracts.history(ledger, lot).contracts.size) == [1, 0, 1]
+}
+
 test "a contract that doesn't fit its lot is refused" {
   expect traced([contract("A", "P", 10, year(2023))]) fails :wrong_quantity("A", 10, "P", 6)
   expect traced([contract("A", "P", 5, year(2023))]) fails :wrong_quantity("A", 5, "P", 6)

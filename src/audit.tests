@@ -1,0 +1,198 @@
+// Plays out a customer's history one license at a time, and then audits the quote that's made from
+// the records, for each license and each day. The audit calls nothing that the quote was made with.
+import time { Date }
+import ./customer { Contract, Customer, Installation, Purchase, Upgrade }
+import ./period { Period }
+import ./quote { Quote }
+import ./samples { date, sample_terms }
+import ./support { Fate }
+import ./terms { Catalog }
+import ./units { Cores, Money }
+
+type Few = Int where 1 <= it <= 4
+type Pick = Int where 0 <= it <= 11
+type Offset = Int where -40 <= it <= 40
+type Length = Int where 0 <= it <= 90
+
+type Event =
+  | buy(product: Pick, quantity: Few)
+  | upgrade(lot: Pick, product: Pick, quantity: Few)
+  | sign(lot: Pick, first: Offset, length: Length, paid: u16)
+  | install(is_pro: Bool, half_cores: Pick)
+  | wait
+
+// Days are counted from the conversion. The term is January, and nothing happens after `horizon`.
+const renewal = 31
+const horizon = 131
+
+fn day(offset: Int) -> Date {
+  date("2027-01-01").plus_days(offset) else panic("it's near 2027")
+}
+
+fn includes(period: Period, when: Date) -> Bool { period.first_day <= when <= period.last_day }
+
+data License { lot: Text, product: Text, bought: Int, contracts: List<Contract> = [] }
+data World { today: Int = -45, licenses: List<License> = [], records: Customer }
+
+fn World.play(edit self, id: Str, event: Event) {
+  products = ["small", "large", "small", "retired"]
+  match event {
+    :buy(pick, quantity) => {
+      product = products[pick % 4]
+      @records.purchases.push(Purchase { id, date: day(@today), product, quantity })
+      @licenses.grow_by(quantity, License { lot: id, product, bought: @today })
+    }
+    :upgrade(lot, pick, most) => {
+      from = @lot_for(lot) else return
+      product = products[pick % 4]
+      var quantity = 0
+      for edit license in @licenses {
+        if license.lot != from or quantity == most { continue }
+        license = License { ..license, lot: id, product }
+        quantity += 1
+      }
+
+      // The latest day is listed first, and one day's upgrades are in the order that they happened.
+      position = @records.upgrades.count(each => each.date == day(@today))
+      @records.upgrades.insert(position, Upgrade { id, date: day(@today), from, product, quantity })
+    }
+    :sign(pick, first, length, paid) => {
+      lot = @lot_for(pick) else return
+      contract = Contract {
+        id,
+        lot,
+        quantity: @licenses.count(license => license.lot == lot),
+        period: Period { first_day: day(first), last_day: day(max(first + length, @today)) },
+        paid: Money(paid),
+        signed: day(@today),
+      }
+
+      for edit license in @licenses {
+        if license.lot == lot { license.contracts.push(contract) }
+      }
+
+      @records.contracts.push(contract)
+    }
+    :install(is_pro, half_cores) => {
+      edition = if is_pro { "pro" } else { "basic" }
+      cores = Cores.units(500 * (half_cores + 1))
+      @records.installations.push(Installation { id, edition, cores })
+    }
+    :wait => if @today < 0 { @today += 5 }
+  }
+}
+
+fn World.lot_for(self, pick: Pick) -> Text? {
+  if @licenses.is_empty() { none } else { @licenses[pick % @licenses.size].lot }
+}
+
+fn License.prepaid(self, offset: Int) -> Int {
+  when = day(offset)
+  @contracts.count(contract => includes(contract.period, when))
+}
+
+// Walks back from the conversion to the last day that was paid for.
+fn License.unpaid_since(self) -> Int {
+  var since = 0
+  while since > @bought and @prepaid(since - 1) == 0 { since -= 1 }
+  since
+}
+
+fn audit_days(quote: Quote, license: License, fate: Fate, licenses: Int) {
+  lines = quote.support.filter(line => line.lot == license.lot and line.fate == fate)
+  if fate is :kept and every offset in -1..=horizon { license.prepaid(offset) == 0 } {
+    expect lines == []
+    return
+  }
+
+  expect lines.map(line => Int(line.licenses)) == [licenses]
+  since = license.unpaid_since()
+  for offset in -50..=horizon {
+    when = day(offset)
+    charged = lines[0].charges.count(charge => includes(charge.period, when))
+    credited = lines[0].credits.count(credit => includes(credit.period, when))
+    subscribed = Int(fate is :surrendered and 0 <= offset < renewal)
+    if offset < since {
+      expect charged == 0 and credited == 0
+    } else {
+      expect license.prepaid(offset) + charged + subscribed - credited == Int(offset < renewal)
+    }
+  }
+
+  daily = if license.product == "large" { 200 } else { 100 }
+  for charge in lines[0].charges {
+    expect charge.amount.units == daily * licenses * length_of(charge.period)
+  }
+}
+
+fn length_of(period: Period) -> Int { period.first_day.through(period.last_day).size }
+
+fn audit_lots(quote: Quote, world: World) {
+  expect quote.trade.rights.sum(right => right.surrendered + right.kept) == world.licenses.size
+  for right in quote.trade.rights {
+    held = world.licenses.filter(license => license.lot == right.lot)
+    expect right.surrendered + right.kept == held.size
+
+    var granted: Cores = 0
+    for license in held[..right.surrendered] {
+      expect license.product != "retired" and license.unpaid_since() >= -30
+      granted += if license.product == "large" { 8 } else { 2.5 }
+      audit_days(quote, license, :surrendered, right.surrendered)
+    }
+
+    expect right.cores_assigned <= granted
+    for license in held[right.surrendered..] { audit_days(quote, license, :kept, right.kept) }
+  }
+}
+
+// Covers the installations in order, counting in half cores.
+fn audit_gaps(quote: Quote, world: World) {
+  eligible = world.licenses.filter(license => license.unpaid_since() >= -30)
+  for (edition, product, worth, minimum) in [("basic", "small", 5, 1), ("pro", "large", 16, 4)] {
+    supply = worth * eligible.count(license => license.product == product)
+    var used = 0
+    for each in world.records.installations {
+      if each.edition != edition { continue }
+      cores = max(minimum, (each.cores.units + 999) / 1000)
+      fits = 2 * (used + cores) <= supply
+      expect quote.trade.gaps.any(gap => gap.installation == each.id) == not fits
+      if fits { used += cores }
+    }
+
+    expect quote.subscriptions.filter(line => line.edition == edition).sum(line => line.cores)
+      == used
+  }
+}
+
+fn audit_credits(quote: Quote, contract: Contract) {
+  var cents = 0, license_days = 0
+  for line in quote.support {
+    for credit in line.credits.filter(each => each.contract == contract.id) {
+      cents += credit.amount.units
+      license_days += line.licenses * length_of(credit.period)
+    }
+  }
+
+  expect cents <= contract.paid.units
+  expect cents
+    == contract.paid.units * license_days / (contract.quantity * length_of(contract.period))
+}
+
+test "a quote passes an audit of every license and every day" (
+  start: [Event; 12],
+  rest: List<Event>,
+) {
+  var world = World { records: Customer { name: "Acme" } }
+  world.play("first", :buy(0, 4))
+  for at, event in start { world.play("a{at}", event) }
+  for at, event in rest { world.play("b{at}", event) }
+
+  var terms = sample_terms()
+  terms.trade_in.minimum_months = 1
+  quote = Quote(Catalog(terms), world.records, day(0))
+
+  expect quote.renewal_date == day(renewal)
+  audit_lots(quote, world)
+  audit_gaps(quote, world)
+  for contract in world.records.contracts { audit_credits(quote, contract) }
+}
