@@ -106,7 +106,7 @@ fn audit_days(quote: Quote, license: License, fate: Fate, licenses: Int) {
   }
 
   expect lines.map(line => Int(line.licenses)) == [licenses]
-  since = license.unpaid_since()
+  since = if fate is :kept { 0 } else { license.unpaid_since() }
   for offset in -50..=horizon {
     when = day(offset)
     charged = lines[0].charges.count(charge => includes(charge.period, when))

@@ -51,7 +51,7 @@ pub fn Support.is_running(self, history: History) -> Bool {
   @prepaid(history).any(period => period.end() >= @term.start())
 }
 
-// The first day that has to be settled. Unless support has lapsed, that's the conversion date.
+// The first of the unpaid days that run up to the conversion, or the conversion if there are none.
 fn Support.lapse_start(self, history: History) -> DayNumber {
   spec prepaid = @prepaid(history)
   claim result <= @term.start()
@@ -70,17 +70,18 @@ fn Support.prepaid(self, history: History) -> List<Period> {
   history.contracts.map(at => @contracts[at].period)
 }
 
-// A surrendered license needs support of its own until the conversion, when the subscription takes
-// over. A kept one needs it until the renewal date.
+// A surrendered license has to be paid up to the conversion, when the subscription takes over. A
+// kept one needs support of its own through the term. It isn't traded, so it owes nothing for a
+// lapse before the conversion.
 pub fn Support.settle(edit self, holding: Holding, history: History) -> Settlement {
   spec prepaid = old @prepaid(history)
-  spec start = old @lapse_start(history)
   spec term = old @term
+  spec first = if holding.fate is :kept { term.start() } else { old @lapse_start(history) }
 
-  // Each day from the start of any lapse to the renewal date is paid for once, and no later day is.
+  // Each day from the first one to the renewal date is paid for once, and no later day is.
   claim if succeeds {
     every day: Int {
-      if day >= start {
+      if day >= first {
         result.times_paid(prepaid, term, day) == Int(day < term.end())
       }
     }
@@ -100,12 +101,12 @@ pub fn Support.settle(edit self, holding: Holding, history: History) -> Settleme
   }
 
   Holding { lot, fate, licenses, annual_support } = holding
-  end = match fate {
-    :surrendered => @term.start()
-    :kept => @term.end()
+  (start, end) = match fate {
+    :surrendered => (@lapse_start(history), Int(@term.start()))
+    :kept => (@term.start(), @term.end())
   }
 
-  days = align(@prepaid(history), @lapse_start(history), end)
+  days = align(@prepaid(history), start, end)
   charges =
     days.unpaid.map(period => Charge { period, amount: prorate(annual_support, licenses, period) })
 

@@ -47,6 +47,11 @@ test "a lapse is charged, even if a later contract has been bought" {
     == ([charge("2026-12-31", "2026-12-31", 2)], [credit("B", "2027-01-01", "2027-12-31", 500)])
 }
 
+test "a kept license isn't billed for a lapse before the conversion" {
+  expect settled(:kept, [contract("A", "P", 2, days("2027-01-02", "2027-12-31"))])
+    == ([charge("2027-01-01", "2027-01-01", 2)], [])
+}
+
 test "a license that never had support has lapsed since it was bought" {
   expect settled(:surrendered, []) == ([charge("2026-01-01", "2026-12-31", 730)], [])
 }
