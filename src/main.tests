@@ -1,0 +1,58 @@
+// These tests run the real main on a simulated machine.
+import server/scenarios { CommandResult, run_command, write_file }
+
+const example_terms: Str = embed "../example/terms.json"
+const example_customer: Str = embed "../example/customer.json"
+const usual = "terms customer --on 2027-04-01"
+
+fn with_tool(scene: fn()) {
+  files = [("terms", example_terms.bytes), ("customer", example_customer.bytes)]
+  scenarios.run(main, autostart: false, files: files, scene)
+}
+
+fn refusal(message: Str) -> CommandResult {
+  CommandResult { exit_code: 1, stderr: "trade-in: {message}\n" }
+}
+
+fn malformed(message: Str) -> CommandResult { refusal("in the customer's records: {message}") }
+
+fn run_with_change(from: Str, to: Str) -> CommandResult {
+  write_file("customer", example_customer.replace(from, to))
+  run_command(usual)
+}
+
+test "the quote is printed as JSON" with scenarios {
+  with_tool(() => {
+    quote = json.decode<Quote>(run_command("{usual} --renew 2029-04-01").stdout)
+    expect "{quote.renewal_date}" == "2029-04-01"
+    expect quote.totals.subscriptions == 48_800
+    expect quote.trade.gaps.map(gap => "{gap.installation}") == ["warehouse"]
+  })
+}
+
+test "records that are wrong get a reason, and no quote" with scenarios {
+  with_tool(() => {
+    expect run_with_change(`"quantity": 2`, `"quantity": 7`)
+      == refusal("upgrades consume more licenses than lot P-1 has")
+    expect run_with_change(`"from": "P-1"`, `"from": "P-9"`)
+      == refusal("U-1 names an unknown lot, P-9")
+    expect run_with_change(`"upgrades"`, `"upgrade"`)
+      == malformed(`line 8: upgrade isn't allowed here. Did you mean upgrades?`)
+    expect run_with_change("2027-06-30", "2025-06-30")
+      == malformed(`"contracts[0].period": last_day is before first_day`)
+    expect run_with_change("5400", "-1") == malformed(`"contracts[0].paid": can't be negative`)
+    expect run_with_change("3.5", "3.0001")
+      == malformed(`"installations[2].cores": must have at most 3 digits after the point`)
+  })
+}
+
+test "a wrong command line is refused" with scenarios {
+  with_tool(() => {
+    expect run_command("{usual} --renew 2028-03-31")
+      == refusal("the renewal date can't be before 2028-04-01")
+    expect run_command("terms customer").exit_code == 2
+    expect run_command("terms customer --on 2027-02-30").exit_code == 2
+    expect run_command("terms x --on 2027-04-01")
+      == CommandResult { exit_code: 2, stderr: "trade-in: \"x\": no such file or folder\n" }
+  })
+}
