@@ -17,7 +17,7 @@
   "installations": [
     {"id": "orders", "edition": "Advanced", "cores": 20},
     {"id": "warehouse", "edition": "Advanced", "cores": 12},
-    {"id": "intranet", "edition": "Core", "cores": 3.5},
-    {"id": "staging", "edition": "Core", "cores": 0.5}
+    {"id": "intranet", "edition": "Team", "cores": 3.5},
+    {"id": "staging", "edition": "Team", "cores": 0.5}
   ]
 }

@@ -1,4 +1,4 @@
-// trade-in TERMS CUSTOMER --on DATE [--renew DATE]
+// trade-in TERMS CUSTOMER --on DATE [--renew DATE] [--json]
 import cli
 import io
 import json { Json }
@@ -6,6 +6,7 @@ import system
 import time { Date }
 import ./customer { Customer }
 import ./quote { Quote }
+import ./report
 import ./terms { Catalog, Terms }
 
 // Quotes the conversion of a customer's perpetual licenses into subscriptions.
@@ -14,10 +15,15 @@ data Options {
   customer: cli.File,  // the customer's records, as JSON
   on: Date,            // the conversion date
   renew: Date?,        // the renewal date, for a first term that's longer than the shortest
+  as_json: Bool,       // print the quote as JSON
 }
 
 Options is cli.Cli {
-  terms as "TERMS", customer as "CUSTOMER", on as "--on DATE", renew as "--renew DATE"
+  terms as "TERMS",
+  customer as "CUSTOMER",
+  on as "--on DATE",
+  renew as "--renew DATE",
+  as_json as "--json"
 }
 
 type Failure = refused(Text) | unreadable(Text) | output_lost(Text)
@@ -35,7 +41,12 @@ fn run(options: Options) {
     fail Failure.refused("{problem}")
   }
 
-  output = json.pretty(json.encode(quote)) + "\n"
+  output = if options.as_json {
+    json.pretty(json.encode(quote)) + "\n"
+  } else {
+    report.render(quote)
+  }
+
   io.write_stdout(output) catch e { fail Failure.output_lost("the quote is incomplete: {e}") }
 }
 

@@ -3,6 +3,7 @@ import server/scenarios { CommandResult, run_command, write_file }
 
 const example_terms: Str = embed "../example/terms.json"
 const example_customer: Str = embed "../example/customer.json"
+const example_quote: Str = embed "../example/quote.txt"
 const usual = "terms customer --on 2027-04-01"
 
 fn with_tool(scene: fn()) {
@@ -21,9 +22,29 @@ fn run_with_change(from: Str, to: Str) -> CommandResult {
   run_command(usual)
 }
 
+test "the example's quote is laid out for a person" with scenarios {
+  with_tool(() => {
+    expect run_command(usual) == CommandResult { stdout: example_quote }
+  })
+}
+
+test "empty sections say so, and a name can't add lines of its own" with scenarios {
+  with_tool(() => {
+    write_file("customer", `{"name": "A\nAmount due"}`)
+    report_text = run_command(usual).stdout
+    expect report_text.count(": none\n") == 5 and report_text.count("\nAmount due") == 1
+  })
+}
+
+test "a product with no conversion is listed with that reason" with scenarios {
+  with_tool(() => {
+    expect run_with_change("Standard", "Workgroup").stdout.contains("none is offered")
+  })
+}
+
 test "the quote is printed as JSON" with scenarios {
   with_tool(() => {
-    quote = json.decode<Quote>(run_command("{usual} --renew 2029-04-01").stdout)
+    quote = json.decode<Quote>(run_command("{usual} --renew 2029-04-01 --json").stdout)
     expect "{quote.renewal_date}" == "2029-04-01"
     expect quote.totals.subscriptions == 48_800
     expect quote.trade.gaps.map(gap => "{gap.installation}") == ["warehouse"]
