@@ -1,5 +1,8 @@
+import ./customer { Contract }
 import ./samples { contract, date, days, installation, purchase, sample_terms, upgrade, year }
 import ./support { Charge, Credit }
+import ./terms { Conversion, Edition, Product, Terms, TradeIn }
+import ./units { SomeCores }
 
 fn quote_for(customer: Customer) -> Quote {
   Quote(Catalog(sample_terms()), customer, date("2027-01-01"))
@@ -70,4 +73,39 @@ test "a lot has to be of a known product, and no later than the conversion" {
     name: "Acme",
     purchases: [purchase("P", "small", 1, "2027-01-02")],
   }) fails :after_conversion("P")
+}
+
+test "numbers and dates of any size give a quote or a reason, and never a panic" (
+  quantity: Quantity,
+  prices: [Price; 3],
+  cores: [SomeCores; 2],
+  periods: [Period; 2],
+  trade_in: TradeIn,
+  conversion_date: Date,
+) {
+  conversion = Conversion { edition: "basic", cores: cores[0] }
+  catalog = Catalog(Terms {
+    currency: "USD",
+    editions: [Edition { name: "basic", annual_core_price: prices[0] }],
+    products: [Product { name: "small", annual_support: prices[1], conversion }],
+    trade_in,
+  })
+
+  records = Customer {
+    name: "Acme",
+    purchases: [purchase("P", "small", quantity, "0000-01-01")],
+    upgrades: [upgrade("U", "P", "small", 1, "0000-01-01")],
+    contracts: List.filled_by(2, at => Contract {
+      ..contract("C{at}", "P", quantity, periods[at], prices[2]),
+      signed: date("0000-01-01"),
+    }),
+    installations: [installation("a", "basic", cores[1]), installation("b", "basic", cores[1])],
+  }
+
+  quote = Quote(catalog, records, conversion_date) catch problem {
+    expect problem is :too_large(_)
+    return
+  }
+
+  expect quote.totals.support_credits - prices[2] <= prices[2]
 }
