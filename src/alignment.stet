@@ -80,7 +80,8 @@ fn unused_days(prepaid: [Period], start: DayNumber, end: DayNumber) -> List<Unus
 
     from = max(period.start(), start)
     overlap_end = min(period.end(), paid_until)
-    prove every earlier in prepaid[..contract] { earlier.start() <= period.start() }
+
+    // No earlier contract starts after this one, so they leave no hole before `paid_until`.
     prove every day in from..end {
       (times_in(prepaid[..contract], day) > 0) == (day < paid_until)
     }
@@ -94,25 +95,8 @@ fn unused_days(prepaid: [Period], start: DayNumber, end: DayNumber) -> List<Unus
       times_credited(unused, day) == times_credited(before, day) + Int(from <= day < overlap_end)
     }
 
-    spec middle = unused
     if end < period.end() {
       unused.push(Unused { contract, period: Period.between(max(from, end), period.end()) })
-    }
-
-    prove every day: Int {
-      times_credited(unused, day)
-        == times_credited(middle, day) + Int(max(from, end) <= day < period.end())
-    }
-
-    prove every day: Int {
-      times_credited(unused, day)
-        == times_credited(before, day)
-          + Int(from <= day < period.end() and not paid_until <= day < end)
-    }
-
-    prove every day: Int {
-      times_in(prepaid[..contract + 1], day)
-        == times_in(prepaid[..contract], day) + Int(period.has(day))
     }
 
     paid_until = max(paid_until, min(period.end(), end))

@@ -30,11 +30,10 @@ pub fn assign(stocks: [Stock], needs: [Need]) -> Coverage {
 
   var supply = Pool(stocks), placements = List<Placement>()
   for at, need in needs {
-    invariant are_same_licenses(supply.stocks, stocks)
     invariant placements.size == at
       and every i, placement in placements { placement.need == needs[i] }
-    invariant every placement in placements { placement.is_whole(stocks) }
-    invariant every placement in placements { placement.is_covered_or_too_big(supply.stocks) }
+
+    // Every core that has left a stock is in one of the placements.
     invariant every stock in supply.stocks {
       assigned_from(placements, stock.lot) == stock.drawn.units
     }

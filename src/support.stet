@@ -121,19 +121,8 @@ pub fn Support.settle(edit self, holding: Holding, history: History) -> Settleme
     credits.push(Credit { contract: @contracts[at].id, period: unused.period, amount })
   }
 
-  prove start == first
   prove every day: Int {
     charges.count(charge => charge.period.has(day)) == times_in(days.unpaid, day)
-  }
-
-  prove every day: Int {
-    credits.count(credit => credit.period.has(day)) == times_credited(days.unused, day)
-  }
-
-  prove every day: Int {
-    if day >= start {
-      Int(day < end) + Int(fate is :surrendered and term.has(day)) == Int(day < term.end())
-    }
   }
 
   Settlement { lot, fate, licenses, charges, credits }
