@@ -68,6 +68,6 @@ Proved of the steps, while the code that joins them is only tested:
 - An installation is a gap only if the cores left in its edition's pool can't cover it.
 - When a license's support is settled against the contracts that were found for it, each day of the term, and of a surrendered license's lapse, ends up paid for exactly once. No later day is paid for, and no prepaid day is billed. Finding those contracts, and choosing which licenses to settle, is only tested.
 
-Checked on every call: a contract is never credited for more days than it bought. Given that, it's proved that its credits never exceed what was paid, and equal it if no day was used.
+Checked on every call: a contract is never credited for more days than it bought. Given that, it's proved that the credits worked out for it never exceed what was paid, and equal it once every day is credited. That the quote shows those amounts is only tested.
 
 Only tested: that good records get a quote and bad ones the right refusal, eligibility, that the ratios and minimums come from the terms, that the fewest licenses are surrendered, prices and totals, and the command's input and output. [src/audit.tests](src/audit.tests) plays out generated histories, and checks their quotes for each license and each day. [test/large.sh](test/large.sh) quotes 200,000 records, which takes under a second.

@@ -48,6 +48,8 @@ pub type Prepayment {
   claim @credited.units == @paid.units * @credited_days / @license_days
 
 pub fn Prepayment.new(paid: Price, license_days: Quantity) -> Prepayment {
+  claim result.paid == paid and result.license_days == license_days and result.credited_days == 0
+
   Prepayment { paid, license_days }
 }
 
@@ -55,6 +57,7 @@ pub fn Prepayment.new(paid: Price, license_days: Quantity) -> Prepayment {
 // that's credited in many pieces loses less than a cent in all.
 pub fn Prepayment.credit(edit self, license_days: Count) -> Price {
   require license_days <= @license_days - @credited_days
+  claim @paid == old @paid and @license_days == old @license_days
   claim @credited == old @credited + result
   claim @credited_days == old @credited_days + license_days
   claim if @credited_days == @license_days { @credited == @paid }

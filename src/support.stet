@@ -54,7 +54,7 @@ pub fn Support.is_running(self, history: History) -> Bool {
 // The first of the unpaid days that run up to the conversion, or the conversion if there are none.
 fn Support.lapse_start(self, history: History) -> DayNumber {
   spec prepaid = @prepaid(history)
-  claim result <= @term.start()
+  claim min(history.purchased, @term.start()) <= result <= @term.start()
   claim every day in result..@term.start() { times_in(prepaid, day) == 0 }
   claim result <= history.purchased or any period in prepaid { period.has(result - 1) }
 
