@@ -42,6 +42,13 @@ test "a product with no conversion is listed with that reason" with scenarios {
   })
 }
 
+test "the amount due is labeled with the currency of the terms" with scenarios {
+  with_tool(() => {
+    write_file("terms", example_terms.replace("USD", "EUR"))
+    expect run_command(usual) == CommandResult { stdout: example_quote.replace("USD", "EUR") }
+  })
+}
+
 test "the quote is printed as JSON" with scenarios {
   with_tool(() => {
     quote = json.decode<Quote>(run_command("{usual} --renew 2029-04-01 --json").stdout)

@@ -75,6 +75,47 @@ test "a lot has to be of a known product, and no later than the conversion" {
   }) fails :after_conversion("P")
 }
 
+test "an upgrade may be dated on the day of the conversion, and no later" {
+  on_time = Customer {
+    name: "Acme",
+    purchases: [purchase("P", "small", 1)],
+    upgrades: [upgrade("U", "P", "large", 1, "2027-01-01")],
+  }
+
+  late = Customer { ..on_time, upgrades: [upgrade("U", "P", "large", 1, "2027-01-02")] }
+  expect quote_for(on_time).trade.rights.map(right => Int(right.kept)) == [0, 1]
+  expect quote_for(late) fails :after_conversion("U")
+}
+
+test "the quote names its customer, its dates and the currency of the terms" {
+  catalog = Catalog(Terms { ..sample_terms(), currency: "EUR" })
+  quote = Quote(catalog, Customer { name: "Zenith" }, date("2027-03-15"), date("2028-07-01"))
+  expect quote.customer == "Zenith" and quote.currency == "EUR"
+  expect quote.conversion_date == date("2027-03-15") and quote.renewal_date == date("2028-07-01")
+}
+
+test "an overlap is credited to the contract that begins later, or else is listed later" {
+  // Both cover U's one license. A was signed before the upgrade, and B after it.
+  a = Contract { ..contract("A", "P", 1, year(2027), 100), signed: date("2021-01-01") }
+  b = contract("B", "U", 1, year(2027), 900)
+  earlier_b = Contract { ..b, period: days("2026-12-31", "2027-12-31") }
+  expect credits_for([a, b]) == [Credit { contract: "B", period: year(2027), amount: 900 }]
+  expect credits_for([b, a]) == [Credit { contract: "A", period: year(2027), amount: 100 }]
+  expect credits_for([a, earlier_b]) == [Credit { contract: "A", period: year(2027), amount: 100 }]
+}
+
+// The credits for a license that was bought as P and upgraded to U, and is now kept.
+fn credits_for(contracts: List<Contract>) -> List<Credit> {
+  quote = quote_for(Customer {
+    name: "Acme",
+    purchases: [purchase("P", "small", 1)],
+    upgrades: [upgrade("U", "P", "large", 1)],
+    contracts,
+  })
+
+  quote.support.flat_map(settlement => settlement.credits)
+}
+
 test "numbers and dates of any size give a quote or a reason, and never a panic" (
   quantity: Quantity,
   prices: [Price; 3],
