@@ -54,10 +54,16 @@ pub spec fn lists_each_once(lots: [Lot], customer: Customer) -> Bool {
   bought = customer.purchases.size
   lots.size == bought + customer.upgrades.size
     and every at, purchase in customer.purchases {
-      lots[at].id == purchase.id and lots[at].quantity == purchase.quantity
+      lots[at].id == purchase.id
+        and lots[at].date == purchase.date
+        and lots[at].product == purchase.product
+        and lots[at].quantity == purchase.quantity
     }
     and every at, upgrade in customer.upgrades {
-      lots[bought + at].id == upgrade.id and lots[bought + at].quantity == upgrade.quantity
+      lots[bought + at].id == upgrade.id
+        and lots[bought + at].date == upgrade.date
+        and lots[bought + at].product == upgrade.product
+        and lots[bought + at].quantity == upgrade.quantity
     }
     and every a in 0..lots.size {
       every b in 0..a { lots[a].id != lots[b].id }

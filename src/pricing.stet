@@ -28,6 +28,8 @@ pub fn percent_of(price: Price, percent: Percent) -> Price {
 }
 
 pub fn total<T>(items: [T], amount_of: fn(T) -> Price) -> Price {
+  claim if succeeds { result.units == items.sum(item => amount_of(item).units) }
+
   var sum: Price = 0
   for item in items {
     sum = sum.checked_add(amount_of(item)) else fail Problem.too_large("a total")

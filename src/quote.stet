@@ -43,9 +43,29 @@ pub fn Quote.new(
   conversion_date: Date,
   renewal_date: Date? = none,
 ) -> Quote fails Problem {
+  claim if succeeds {
+    result.customer == customer.name and result.currency == catalog.terms.currency
+  }
+
+  claim if succeeds {
+    result.conversion_date == conversion_date
+      and conversion_date.plus_months(catalog.terms.trade_in.minimum_months) is some(earliest)
+      and result.renewal_date == (renewal_date else earliest)
+      and result.renewal_date >= earliest
+  }
+
+  // Nothing is traded that the customer doesn't have yet.
+  claim if succeeds {
+    customer.purchases.all(each => each.date <= conversion_date)
+      and customer.upgrades.all(each => each.date <= conversion_date)
+  }
+
   claim if succeeds { trades_only_live_licenses(result.trade.rights, customer) }
   claim if succeeds { result.trade.places_each(customer.installations) }
   claim if succeeds { result.trade.is_backed_by_licenses() }
+  claim if succeeds {
+    result.totals.are_sums_of(result.subscriptions, result.support)
+  }
 
   term = catalog.terms.trade_in.first_term(conversion_date, renewal_date)
   ledger = Ledger(customer)
@@ -134,10 +154,14 @@ fn subscribe(catalog: Catalog, covered: [Covered], term: Period) -> List<Subscri
 }
 
 fn add_up(lines: [Subscription], support: [Settlement]) -> Totals {
+  claim if succeeds { result.are_sums_of(lines, support) }
+
   subscriptions = total(lines, line => line.price)
   discount = total(lines, line => line.discount)
   support_charges = total(support.flat_map(each => each.charges), charge => charge.amount)
   support_credits = total(support.flat_map(each => each.credits), credit => credit.amount)
+  proof sum_of_lists(support, each => each.charges, line => line.amount.units)
+  proof sum_of_lists(support, each => each.credits, line => line.amount.units)
   charged =
     (subscriptions - discount).checked_add(support_charges) else fail Problem.too_large("a total")
   Totals {
@@ -147,4 +171,21 @@ fn add_up(lines: [Subscription], support: [Settlement]) -> Totals {
     support_credits,
     due: charged - support_credits,
   }
+}
+
+spec fn Totals.are_sums_of(self, lines: [Subscription], support: [Settlement]) -> Bool {
+  @subscriptions.units == lines.sum(line => line.price.units)
+    and @discount.units == lines.sum(line => line.discount.units)
+    and @support_charges.units == support.sum(each => each.charges.sum(line => line.amount.units))
+    and @support_credits.units == support.sum(each => each.credits.sum(line => line.amount.units))
+    and @due.units
+      == @subscriptions.units - @discount.units + @support_charges.units - @support_credits.units
+}
+
+proof fn sum_of_lists<T: Exact, U: Exact>(
+  items: [T],
+  list_of: fn(T) -> [U],
+  amount_of: fn(U) -> Int,
+) {
+  claim items.flat_map(list_of).sum(amount_of) == items.sum(item => list_of(item).sum(amount_of))
 }
