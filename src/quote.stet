@@ -61,7 +61,16 @@ pub fn Quote.new(
   }
 
   claim if succeeds { trades_only_live_licenses(result.trade.rights, customer) }
-  claim if succeeds { result.trade.places_each(customer.installations) }
+  claim if succeeds {
+    result.trade.places_each(customer.installations, catalog.terms)
+  }
+
+  claim if succeeds {
+    every right in result.trade.rights {
+      any lapsed_days: Count { right.follows(catalog.terms, lapsed_days) }
+    }
+  }
+
   claim if succeeds { result.trade.is_backed_by_licenses() }
   claim if succeeds {
     result.totals.are_sums_of(result.subscriptions, result.support)
@@ -109,10 +118,14 @@ spec fn trades_only_live_licenses(rights: [Right], customer: Customer) -> Bool {
       every b in 0..a { rights[a].lot != rights[b].lot }
     }
     and every at, each in customer.purchases {
-      rights[at].lot == each.id and rights[at].quantity == each.quantity
+      rights[at].lot == each.id
+        and rights[at].product == each.product
+        and rights[at].quantity == each.quantity
     }
     and every at, each in customer.upgrades {
-      rights[bought + at].lot == each.id and rights[bought + at].quantity == each.quantity
+      rights[bought + at].lot == each.id
+        and rights[bought + at].product == each.product
+        and rights[bought + at].quantity == each.quantity
     }
     and every right in rights {
       right.surrendered + right.kept + consumed(customer.upgrades, right.lot) == right.quantity

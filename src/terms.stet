@@ -15,6 +15,14 @@ pub data Terms {
 
 pub Terms is Json
 
+pub spec fn Terms.edition(self, name: Str) -> Edition? {
+  @editions.first_where(edition => edition.name == name)
+}
+
+pub spec fn Terms.product(self, name: Str) -> Product? {
+  @products.first_where(product => product.name == name)
+}
+
 // A subscription. An installation counts as having at least `minimum_cores`.
 pub data Edition { name: Name, annual_core_price: Price, minimum_cores: Quantity = 1 }
 
@@ -60,8 +68,12 @@ pub fn Edition.cores_for(self, cores: SomeCores) -> Quantity {
 
 // Terms whose names have been checked, and can be looked up.
 pub type Catalog { pub readonly terms: Terms, editions: Directory, products: Directory }
+  claim @editions.names == @terms.editions.map(edition => edition.name)
+  claim @products.names == @terms.products.map(product => product.name)
 
 pub fn Catalog.new(take terms: Terms) -> Catalog {
+  claim if succeeds { result.terms == terms }
+
   editions = Directory(:edition, terms.editions.map(edition => edition.name))
   products = Directory(:product, terms.products.map(product => product.name))
   for product in terms.products {
@@ -74,9 +86,13 @@ pub fn Catalog.new(take terms: Terms) -> Catalog {
 }
 
 pub fn Catalog.edition(self, name: Str, named_by: Str) -> read Edition {
+  claim if succeeds { @terms.edition(name) == result }
+
   @terms.editions[@editions.find(name, named_by)]
 }
 
 pub fn Catalog.product(self, name: Str, named_by: Str) -> read Product {
+  claim if succeeds { @terms.product(name) == result }
+
   @terms.products[@products.find(name, named_by)]
 }

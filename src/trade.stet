@@ -4,7 +4,7 @@ import ./customer { Installation }
 import ./directory { Directory }
 import ./ledger { Lot }
 import ./pool { Need, Share, Stock, taken_from }
-import ./terms { Catalog, Conversion, Obstacle }
+import ./terms { Catalog, Conversion, Obstacle, Terms }
 import ./units { Cores, Count, Name, Quantity }
 
 pub data Trade { rights: List<Right>, covered: List<Covered>, gaps: List<Need> }
@@ -37,12 +37,20 @@ pub fn Trade.new(
   }
 
   claim if succeeds { result.accounts_for(lots) }
-  claim if succeeds { result.places_each(installations) }
+  claim if succeeds { result.places_each(installations, catalog.terms) }
+  claim if succeeds {
+    every at, right in result.rights { right.follows(catalog.terms, lapsed_days[at]) }
+  }
+
   claim if succeeds { result.is_backed_by_licenses() }
 
   var stocks = List<Stock>(), obstacles = List<Obstacle?>()
   for at, lot in lots {
-    invariant stocks.size == at
+    invariant stocks.size == at and obstacles.size == at
+    invariant every i, stock in stocks {
+      is_offer(catalog.terms, lots[i].product, lapsed_days[i], stock.conversion, obstacles[i])
+    }
+
     invariant every i, stock in stocks {
       stock.lot == lots[i].id and stock.licenses == lots[i].live and stock.drawn == 0
     }
@@ -63,7 +71,7 @@ pub fn Trade.new(
 fn needs_of(catalog: Catalog, installations: [Installation]) -> List<Need> {
   claim if succeeds {
     result.size == installations.size
-      and every at, need in result { is_enough(need, installations[at]) }
+      and every at, need in result { is_need_of(need, installations[at], catalog.terms) }
   }
 
   _ = Directory(:installation, installations.map(installation => installation.id))
@@ -110,21 +118,25 @@ fn right_to(lot: Lot, stock: Stock, obstacle: Obstacle?) -> Right {
 pub spec fn Trade.accounts_for(self, lots: [Lot]) -> Bool {
   @rights.size == lots.size and every at, right in @rights {
     right.lot == lots[at].id
+      and right.product == lots[at].product
       and right.quantity == lots[at].quantity
       and right.surrendered + right.kept == lots[at].live
       and right.upgraded + right.surrendered + right.kept == right.quantity
   }
 }
 
-// Each installation is listed once, as covered or as a gap. One that's covered gets a whole number
-// of cores, which is at least what it runs on.
-pub spec fn Trade.places_each(self, installations: [Installation]) -> Bool {
+// Each installation is listed once, as covered or as a gap, with just the whole cores that it
+// needs. One that's covered gets all of those.
+pub spec fn Trade.places_each(self, installations: [Installation], terms: Terms) -> Bool {
   every id: Text {
     times_listed(@covered, @gaps, id) == installations.count(each => each.id == id)
   }
     and every covered in @covered {
       covered.shares.sum(share => share.cores.units) == covered.cores * 1000
-        and any installation in installations { is_enough(covered.need(), installation) }
+        and any installation in installations { is_need_of(covered.need(), installation, terms) }
+    }
+    and every gap in @gaps {
+      any installation in installations { is_need_of(gap, installation, terms) }
     }
 }
 
@@ -146,6 +158,28 @@ pub spec fn Trade.is_backed_by_licenses(self) -> Bool {
     }
 }
 
+pub spec fn Right.follows(self, terms: Terms, lapsed_days: Int) -> Bool {
+  is_offer(terms, @product, lapsed_days, @conversion, @obstacle)
+}
+
+// The ratio is the one in the terms, unless they have none or support has lapsed for too long.
+spec fn is_offer(
+  terms: Terms,
+  product: Str,
+  lapsed_days: Int,
+  conversion: Conversion?,
+  obstacle: Obstacle?,
+) -> Bool {
+  terms.product(product) is some(listed)
+    and if listed.conversion is none {
+      obstacle == :no_conversion and conversion is none
+    } else if terms.trade_in.max_lapse_days is some(most) and lapsed_days > most {
+      obstacle == :lapsed_too_long and conversion is none
+    } else {
+      obstacle is none and conversion == listed.conversion
+    }
+}
+
 // What this many of the lot's licenses convert to, in thousandths of a core.
 spec fn Right.worth(self, licenses: Int) -> Int {
   if @conversion is some(conversion) { licenses * conversion.cores.units } else { 0 }
@@ -155,10 +189,15 @@ spec fn Covered.need(self) -> Need {
   Need { installation: @installation, edition: @edition, cores: @cores }
 }
 
-spec fn is_enough(need: Need, installation: Installation) -> Bool {
+// It's the fewest whole cores that are both what the installation runs on and its edition's
+// minimum.
+spec fn is_need_of(need: Need, installation: Installation, terms: Terms) -> Bool {
   need.installation == installation.id
     and need.edition == installation.edition
     and need.cores * 1000 >= installation.cores.units
+    and terms.edition(need.edition) is some(edition)
+    and need.cores >= edition.minimum_cores
+    and (need.cores == edition.minimum_cores or (need.cores - 1) * 1000 < installation.cores.units)
 }
 
 spec fn times_listed(covered: [Covered], gaps: [Need], id: Str) -> Int {
@@ -176,5 +215,8 @@ spec fn are_separated(placements: [Placement], covered: [Covered], gaps: [Need])
       any placement in placements {
         placement.need == each.need() and placement.shares == each.shares
       }
+    }
+    and every gap in gaps {
+      any placement in placements { placement.need == gap and placement.shares is none }
     }
 }
