@@ -28,6 +28,14 @@ pub fn assign(stocks: [Stock], needs: [Need]) -> Coverage {
     }
   }
 
+  claim if succeeds { are_served_in_order(result.placements, stocks) }
+  claim if succeeds {
+    every edition: Text {
+      left(result.stocks, edition)
+        == left(stocks, edition) - 1000 * served(result.placements, edition)
+    }
+  }
+
   var supply = Pool(stocks), placements = List<Placement>()
   for at, need in needs {
     invariant placements.size == at
@@ -37,6 +45,12 @@ pub fn assign(stocks: [Stock], needs: [Need]) -> Coverage {
     invariant every stock in supply.stocks {
       assigned_from(placements, stock.lot) == stock.drawn.units
     }
+
+    invariant every edition: Text {
+      left(supply.stocks, edition) == left(stocks, edition) - 1000 * served(placements, edition)
+    }
+
+    invariant are_served_in_order(placements, stocks)
 
     shares = supply.cover(need)
     placements.push(Placement { need, shares })
@@ -56,8 +70,25 @@ pub spec fn Placement.is_whole(self, stocks: [Stock]) -> Bool {
 }
 
 // It's only a gap if what's left of these stocks couldn't cover it.
-spec fn Placement.is_covered_or_too_big(self, stocks: [Stock]) -> Bool {
+pub spec fn Placement.is_covered_or_too_big(self, stocks: [Stock]) -> Bool {
   if @shares is none { left(stocks, @need.edition) < @need.cores * 1000 }
+}
+
+// Each is a gap just if its cores and those served before it are more than its edition has.
+pub spec fn are_served_in_order(placements: [Placement], stocks: [Stock]) -> Bool {
+  every at, each in placements {
+    wanted = served(placements[..at], each.need.edition) + each.need.cores
+    (each.shares is none) == (1000 * wanted > left(stocks, each.need.edition))
+  }
+}
+
+// The whole cores of an edition that these placements cover.
+pub spec fn served(placements: [Placement], edition: Str) -> Int {
+  placements.sum(placement => placement.served(edition))
+}
+
+pub spec fn Placement.served(self, edition: Str) -> Int {
+  if @shares is not none and @need.edition == edition { @need.cores } else { 0 }
 }
 
 // The thousandths of a core that all the placements take from a lot.

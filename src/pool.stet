@@ -40,10 +40,10 @@ pub spec fn Stock.converts_to(self, edition: Str) -> Bool {
 }
 
 // The thousandths of a core of this edition that haven't been drawn.
-pub spec fn left(stocks: [Stock], edition: Str) -> Int {
-  stocks.sum(stock => {
-    if stock.converts_to(edition) { stock.worth(stock.licenses) - stock.drawn.units } else { 0 }
-  })
+pub spec fn left(stocks: [Stock], edition: Str) -> Int { stocks.sum(stock => stock.left(edition)) }
+
+pub spec fn Stock.left(self, edition: Str) -> Int {
+  if @converts_to(edition) { @worth(@licenses) - @drawn.units } else { 0 }
 }
 
 // The thousandths of a core that these shares take from a lot.
@@ -69,8 +69,11 @@ pub spec fn are_same_licenses(now: [Stock], before: [Stock]) -> Bool {
     and every at, stock in now { stock == Stock { ..before[at], drawn: stock.drawn } }
 }
 
-spec fn have_no_more_left(now: [Stock], before: [Stock]) -> Bool {
-  every edition: Text { left(now, edition) <= left(before, edition) }
+// One edition has this many thousandths of a core less left, and the others have the same.
+spec fn have_less_left(now: [Stock], before: [Stock], edition: Str, drawn: Int) -> Bool {
+  every other: Text {
+    left(now, other) == left(before, other) - if other == edition { drawn } else { 0 }
+  }
 }
 
 pub fn Pool.new(take stocks: List<Stock>) -> Pool {
@@ -114,19 +117,21 @@ fn queues_for(stocks: [Stock]) -> Map<Text, List<Size>> {
 
 // Draws all the cores that an installation needs. If too few are left, it draws nothing.
 pub fn Pool.cover(edit self, need: Need) -> List<Share>? {
-  claim are_same_licenses(@stocks, old @stocks), have_no_more_left(@stocks, old @stocks)
+  claim are_same_licenses(@stocks, old @stocks)
   claim (result is none) == (left(old @stocks, need.edition) < need.cores * 1000)
   claim if result is none { @stocks == old @stocks }
   claim if result is some(shares) {
     shares.sum(share => share.cores.units) == need.cores * 1000
       and were_drawn(shares, need.edition, old @stocks, @stocks)
+      and have_less_left(@stocks, old @stocks, need.edition, need.cores * 1000)
   }
 
   if (@available.get(need.edition) else 0).to_int(:floor) < need.cores { return none }
 
   var shares = List<Share>(), wanted = Cores(need.cores)
   while wanted > 0 {
-    invariant are_same_licenses(@stocks, old @stocks), have_no_more_left(@stocks, old @stocks)
+    invariant are_same_licenses(@stocks, old @stocks)
+    invariant have_less_left(@stocks, old @stocks, need.edition, need.cores * 1000 - wanted.units)
     invariant wanted >= 0
     invariant shares.sum(share => share.cores.units) + wanted.units == need.cores * 1000
     invariant were_drawn(shares, need.edition, old @stocks, @stocks)
@@ -156,7 +161,8 @@ pub spec fn were_drawn(shares: [Share], edition: Str, before: [Stock], after: [S
 // Draws as much of `wanted` as the edition's next stock has.
 fn Pool.draw(edit self, edition: Str, wanted: Cores) -> Share {
   require wanted > 0
-  claim are_same_licenses(@stocks, old @stocks), have_no_more_left(@stocks, old @stocks)
+  claim are_same_licenses(@stocks, old @stocks)
+  claim have_less_left(@stocks, old @stocks, edition, result.cores.units)
   claim result.cores <= wanted and were_drawn([result], edition, old @stocks, @stocks)
 
   at = @queues[edition].last() else panic("a stock stays in its queue while it has cores")

@@ -7,6 +7,7 @@ import ./ledger { Ledger }
 import ./period { Period }
 import ./pricing { percent_of, prorate, total }
 import ./problem { Problem }
+import ./sums { sum_of_lists }
 import ./support { Holding, Settlement, Support }
 import ./terms { Catalog }
 import ./trade { Covered, Right, Trade }
@@ -72,6 +73,11 @@ pub fn Quote.new(
   }
 
   claim if succeeds { result.trade.is_backed_by_licenses() }
+  claim if succeeds {
+    result.trade.serves_in_order(customer.installations, catalog.terms)
+  }
+
+  claim if succeeds { result.trade.leaves_no_gap_that_fits() }
   claim if succeeds {
     result.totals.are_sums_of(result.subscriptions, result.support)
   }
@@ -193,12 +199,4 @@ spec fn Totals.are_sums_of(self, lines: [Subscription], support: [Settlement]) -
     and @support_credits.units == support.sum(each => each.credits.sum(line => line.amount.units))
     and @due.units
       == @subscriptions.units - @discount.units + @support_charges.units - @support_credits.units
-}
-
-proof fn sum_of_lists<T: Exact, U: Exact>(
-  items: [T],
-  list_of: fn(T) -> [U],
-  amount_of: fn(U) -> Int,
-) {
-  claim items.flat_map(list_of).sum(amount_of) == items.sum(item => list_of(item).sum(amount_of))
 }

@@ -1,11 +1,14 @@
 // The trade itself: which licenses are given up, and which installations they cover.
-import ./coverage { Placement, assign, assigned_from }
+import ./coverage { Placement, are_served_in_order, assign, assigned_from, served }
 import ./customer { Installation }
 import ./directory { Directory }
 import ./ledger { Lot }
-import ./pool { Need, Share, Stock, taken_from }
+import ./pool { Need, Share, Stock, left, taken_from }
+import ./sums { sum_in_step }
 import ./terms { Catalog, Conversion, Obstacle, Terms }
 import ./units { Cores, Count, Name, Quantity }
+
+part proofs/trade
 
 pub data Trade { rights: List<Right>, covered: List<Covered>, gaps: List<Need> }
 
@@ -43,6 +46,8 @@ pub fn Trade.new(
   }
 
   claim if succeeds { result.is_backed_by_licenses() }
+  claim if succeeds { result.serves_in_order(installations, catalog.terms) }
+  claim if succeeds { result.leaves_no_gap_that_fits() }
 
   var stocks = List<Stock>(), obstacles = List<Obstacle?>()
   for at, lot in lots {
@@ -65,13 +70,22 @@ pub fn Trade.new(
   assigned = assign(stocks, needs_of(catalog, installations))
   (covered, gaps) = separate(assigned.placements)
   rights = List.filled_by(lots.size, at => right_to(lots[at], assigned.stocks[at], obstacles[at]))
-  Trade { rights, covered, gaps }
+  trade = Trade { rights, covered, gaps }
+  proof supply_is_left(trade, stocks)
+  proof keeps_the_order(trade, assigned.placements, stocks, installations, catalog.terms)
+  trade
 }
 
 fn needs_of(catalog: Catalog, installations: [Installation]) -> List<Need> {
   claim if succeeds {
     result.size == installations.size
       and every at, need in result { is_need_of(need, installations[at], catalog.terms) }
+  }
+
+  claim if succeeds {
+    every a in 0..installations.size {
+      every b in 0..a { installations[a].id != installations[b].id }
+    }
   }
 
   _ = Directory(:installation, installations.map(installation => installation.id))
@@ -140,6 +154,41 @@ pub spec fn Trade.places_each(self, installations: [Installation], terms: Terms)
     }
 }
 
+// An installation is a gap just if its cores, with those of the ones that are covered before it,
+// are more than all the live licenses of its edition convert to.
+pub spec fn Trade.serves_in_order(self, installations: [Installation], terms: Terms) -> Bool {
+  every at, each in installations {
+    taken = installations[..at].sum(earlier => @served(earlier, each.edition, terms))
+    @is_gap(each.id) == (1000 * (taken + cores_needed(each, terms)) > @supply(each.edition))
+  }
+}
+
+// Nobody is left with a gap that their other licenses could have filled.
+pub spec fn Trade.leaves_no_gap_that_fits(self) -> Bool {
+  every gap in @gaps {
+    1000 * (cores_of(@covered, gap.edition) + gap.cores) > @supply(gap.edition)
+  }
+}
+
+// The whole cores of an edition that these installations have.
+pub spec fn cores_of(covered: [Covered], edition: Str) -> Int {
+  covered.sum(each => if each.edition == edition { each.cores } else { 0 })
+}
+
+// What all the live licenses convert to in an edition, in thousandths of a core.
+spec fn Trade.supply(self, edition: Str) -> Int { @rights.sum(right => right.supply(edition)) }
+
+spec fn Right.supply(self, edition: Str) -> Int {
+  if @conversion?.edition == edition { @worth(@surrendered + @kept) } else { 0 }
+}
+
+spec fn Trade.is_gap(self, id: Str) -> Bool { @gaps.any(gap => gap.installation == id) }
+
+spec fn Trade.served(self, installation: Installation, edition: Str, terms: Terms) -> Int {
+  is_served = installation.edition == edition and not @is_gap(installation.id)
+  if is_served { cores_needed(installation, terms) } else { 0 }
+}
+
 // The cores that installations get from a lot are of its edition, and are paid for by its
 // surrendered licenses. One license fewer wouldn't be enough.
 pub spec fn Trade.is_backed_by_licenses(self) -> Bool {
@@ -189,15 +238,18 @@ spec fn Covered.need(self) -> Need {
   Need { installation: @installation, edition: @edition, cores: @cores }
 }
 
-// It's the fewest whole cores that are both what the installation runs on and its edition's
-// minimum.
+// The fewest whole cores that are both what the installation runs on and its edition's minimum.
+spec fn cores_needed(installation: Installation, terms: Terms) -> Int {
+  minimum = terms.edition(installation.edition)?.minimum_cores else 1
+  max((installation.cores.units + 999) / 1000, minimum)
+}
+
 spec fn is_need_of(need: Need, installation: Installation, terms: Terms) -> Bool {
   need.installation == installation.id
     and need.edition == installation.edition
     and need.cores * 1000 >= installation.cores.units
-    and terms.edition(need.edition) is some(edition)
-    and need.cores >= edition.minimum_cores
-    and (need.cores == edition.minimum_cores or (need.cores - 1) * 1000 < installation.cores.units)
+    and need.cores == cores_needed(installation, terms)
+    and terms.edition(need.edition) is not none
 }
 
 spec fn times_listed(covered: [Covered], gaps: [Need], id: Str) -> Int {
@@ -219,4 +271,6 @@ spec fn are_separated(placements: [Placement], covered: [Covered], gaps: [Need])
     and every gap in gaps {
       any placement in placements { placement.need == gap and placement.shares is none }
     }
+    and every placement in placements { placement.shares is not none or gaps.has(placement.need) }
+    and every edition: Text { cores_of(covered, edition) == served(placements, edition) }
 }

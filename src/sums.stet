@@ -1,0 +1,22 @@
+// Facts about sums, which the proofs of several modules use.
+
+pub proof fn sum_of_lists<T: Exact, U: Exact>(
+  items: [T],
+  list_of: fn(T) -> [U],
+  amount_of: fn(U) -> Int,
+) {
+  claim items.flat_map(list_of).sum(amount_of) == items.sum(item => list_of(item).sum(amount_of))
+}
+
+// Two lists have the same sum if they have the same amount at each position.
+pub proof fn sum_in_step<T: Exact, U: Exact>(
+  a: [T],
+  b: [U],
+  of_a: fn(T) -> Int,
+  of_b: fn(U) -> Int,
+) {
+  require a.size == b.size, every at in 0..a.size { of_a(a[at]) == of_b(b[at]) }
+  claim a.sum(of_a) == b.sum(of_b)
+
+  if a.size > 0 { sum_in_step(a[..a.size - 1], b[..b.size - 1], of_a, of_b) }
+}
