@@ -23,6 +23,7 @@ fn anniversary(period: Period, years: Int) -> Int {
 
 pub fn percent_of(price: Price, percent: Percent) -> Price {
   claim result <= price
+  claim result.units == (price.units * percent.units + 5000) / 10_000
 
   price.mul_div(percent.units, 100 * 100, :half_up) else panic("a part is no more than the whole")
 }

@@ -9,8 +9,8 @@ import ./pricing { percent_of, prorate, total }
 import ./problem { Problem }
 import ./sums { sum_of_lists }
 import ./support { Holding, Settlement, Support }
-import ./terms { Catalog }
-import ./trade { Covered, Right, Trade }
+import ./terms { Catalog, Terms }
+import ./trade { Covered, Right, Trade, cores_of }
 import ./units { Count, Money, Name, Price, Quantity }
 
 pub data Quote {
@@ -78,6 +78,11 @@ pub fn Quote.new(
   }
 
   claim if succeeds { result.trade.leaves_no_gap_that_fits() }
+  claim if succeeds { are_subscribed(result.trade.covered, result.subscriptions) }
+  claim if succeeds {
+    every line in result.subscriptions { line.is_priced_by(catalog.terms, result.term()) }
+  }
+
   claim if succeeds {
     result.totals.are_sums_of(result.subscriptions, result.support)
   }
@@ -113,6 +118,11 @@ pub fn Quote.new(
     subscriptions,
     support: settlements,
   }
+}
+
+// The days from the conversion to the eve of renewal.
+spec fn Quote.term(self) -> Period {
+  Period.between(@conversion_date.day_number(), @renewal_date.day_number())
 }
 
 // Each purchase and each upgrade is listed once, and what's surrendered, what's kept and what
@@ -161,15 +171,52 @@ fn settle(
 }
 
 fn subscribe(catalog: Catalog, covered: [Covered], term: Period) -> List<Subscription> {
-  var by_edition = Map<Text, Int>()
-  for each in covered { by_edition.get_or_insert(each.edition, 0) += each.cores }
+  proved require every each in covered { catalog.terms.edition(each.edition) is not none }
+  claim if succeeds { are_subscribed(covered, result) }
+  claim if succeeds {
+    every line in result { line.is_priced_by(catalog.terms, term) }
+  }
 
-  catalog.terms.editions.filter_map(edition => {
-    cores = try by_edition.get(edition.name)
+  var by_edition = Map<Text, Int>()
+  for at, each in covered {
+    invariant every name: Text {
+      (by_edition.get(name) else 0) == cores_of(covered[..at], name)
+    }
+
+    by_edition.get_or_insert(each.edition, 0) += each.cores
+  }
+
+  var lines = List<Subscription>()
+  for at, edition in catalog.terms.editions {
+    invariant every line in lines { line.is_priced_by(catalog.terms, term) }
+    invariant every name: Text {
+      is_done = catalog.terms.editions[..at].any(earlier => earlier.name == name)
+      subscribed(lines, name) == if is_done { cores_of(covered, name) } else { 0 }
+    }
+
+    cores = by_edition.get(edition.name) else continue
     price = prorate(edition.annual_core_price, cores, term)
     discount = percent_of(price, catalog.terms.trade_in.discount_percent)
-    Subscription { edition: edition.name, cores, price, discount }
-  })
+    lines.push(Subscription { edition: edition.name, cores, price, discount })
+  }
+
+  lines
+}
+
+// The cores that are subscribed in each edition are just those of the covered installations.
+spec fn are_subscribed(covered: [Covered], lines: [Subscription]) -> Bool {
+  every edition: Text { subscribed(lines, edition) == cores_of(covered, edition) }
+}
+
+spec fn subscribed(lines: [Subscription], edition: Str) -> Int {
+  lines.sum(line => if line.edition == edition { line.cores } else { 0 })
+}
+
+spec fn Subscription.is_priced_by(self, terms: Terms, term: Period) -> Bool {
+  terms.edition(@edition) is some(edition)
+    and prorate(edition.annual_core_price, @cores, term) returns price
+    and @price == price
+    and @discount.units == (price.units * terms.trade_in.discount_percent.units + 5000) / 10_000
 }
 
 fn add_up(lines: [Subscription], support: [Settlement]) -> Totals {
