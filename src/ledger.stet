@@ -3,8 +3,11 @@ import graph
 import time { Date }
 import ./customer { Customer, consumed }
 import ./directory { Directory }
+import ./lineage { origin, origin_within, upgrade_to }
 import ./problem { Problem }
 import ./units { Count, Name, Quantity }
+
+part proofs/ledger
 
 // The licenses that one purchase or one upgrade granted.
 pub data Lot {
@@ -17,10 +20,29 @@ pub data Lot {
 }
 
 // The lots of the purchases come first, and then those of the upgrades, each in the order given.
-pub type Ledger { pub readonly lots: List<Lot>, pub readonly ids: Directory }
+pub type Ledger {
+  pub readonly lots: List<Lot>,
+  pub readonly ids: Directory,
+  pub readonly records: ProofOnly<Customer>,
+  order: ProofOnly<List<u32>>,  // The positions of the lots, each after that of its source.
+}
+  claim lists_each_once(@lots, @records) and are_linked(@lots, @records)
+  claim @ids.names == @lots.map(lot => lot.id)
+  claim has_sources_first(@lots, @order)
 
 pub fn Ledger.new(customer: Customer) -> Ledger {
-  claim if succeeds { lists_each_once(result.lots, customer) }
+  claim if succeeds {
+    result.records == customer and lists_each_once(result.lots, customer)
+  }
+
+  claim if succeeds {
+    every lot in result.lots { origin(customer, lot.id) is not none }
+  }
+
+  claim if succeeds {
+    result.lots.sum(lot => lot.live) == customer.purchases.sum(purchase => purchase.quantity)
+  }
+
   claim if succeeds {
     every lot in result.lots {
       lot.live == lot.quantity - consumed(customer.upgrades, lot.id)
@@ -37,6 +59,15 @@ pub fn Ledger.new(customer: Customer) -> Ledger {
     }
 
     invariant every i, lot in lots { lot.id == ids.names[i] }
+    invariant lots.sum(lot => lot.live)
+      == customer.purchases.sum(each => each.quantity)
+        + customer.upgrades[at..].sum(each => each.quantity)
+    invariant lots[..customer.purchases.size].all(lot => lot.source is none)
+    invariant every i, each in customer.upgrades[..at] {
+      lots[customer.purchases.size + i].source is some(from)
+        and from < lots.size
+        and ids.names[from] == each.from
+    }
 
     source = ids.find(upgrade.from, upgrade.id)
     if upgrade.date < lots[source].date { fail Problem.before_its_lot(upgrade.id, upgrade.from) }
@@ -45,8 +76,37 @@ pub fn Ledger.new(customer: Customer) -> Ledger {
     lots[customer.purchases.size + at].source = source
   }
 
-  refuse_cycles(lots)
-  Ledger { lots, ids }
+  order = order_by_descent(lots)
+  ledger = Ledger { lots, ids, records: proof_only(customer), order: proof_only(order) }
+  prove every at, lot in ledger.lots { origin(customer, lot.id) is not none } by {
+    ledger.has_origin(at, ledger.lots.size)
+  }
+
+  ledger
+}
+
+// A number that's smaller for a lot's source than for the lot.
+pub spec fn Ledger.rank(self, lot: Int) -> Int { rank_in(@order, lot) }
+
+spec fn rank_in(order: [u32], lot: Int) -> Int { order.find_where(each => each == lot) else 0 }
+
+spec fn has_sources_first(lots: [Lot], order: [u32]) -> Bool {
+  order.size == lots.size and every at, lot in lots {
+    if lot.source is some(source) { rank_in(order, source) < rank_in(order, at) }
+  }
+}
+
+// A purchase has no source, and an upgrade's is the lot that it names.
+spec fn are_linked(lots: [Lot], customer: Customer) -> Bool {
+  bought = customer.purchases.size
+  every at, lot in lots {
+    if at < bought {
+      lot.source is none
+    } else {
+      lot.source is some(source)
+        and lots.get(source)?.id == customer.upgrades.get(at - bought)?.from
+    }
+  }
 }
 
 // There's a lot for each purchase and each upgrade, and no two have the same id.
@@ -75,10 +135,20 @@ fn whole_lot(id: Name, date: Date, product: Name, quantity: Quantity) -> Lot {
 }
 
 // Upgrades that share a date could name each other, and so grant licenses that nobody bought.
-fn refuse_cycles(lots: [Lot]) {
-  sources = graph.Graph.of(lots, (edges, lot) => {
-    if lot.source is some(source) { edges.add(source) }
-  })
+// This fails if they do.
+fn order_by_descent(lots: [Lot]) -> List<u32> {
+  claim if succeeds { has_sources_first(lots, result) }
 
-  _ = sources.reverse_toposort() catch cycle { fail Problem.upgrade_cycle(lots[cycle.nodes[0]].id) }
+  var edges = List<(Int, Int)>()
+  for at, lot in lots {
+    invariant every i, earlier in lots[..at] {
+      if earlier.source is some(source) { edges.has((i, source)) }
+    }
+
+    if lot.source is some(source) { edges.push((at, source)) }
+  }
+
+  sources =
+    graph.Graph.from_edges(lots.size, edges) else fail Problem.too_large("the number of lots")
+  sources.reverse_toposort() catch cycle { fail Problem.upgrade_cycle(lots[cycle.nodes[0]].id) }
 }

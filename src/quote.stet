@@ -4,10 +4,11 @@ import time { Date }
 import ./contracts { Contracts, History }
 import ./customer { Customer, consumed }
 import ./ledger { Ledger }
+import ./lineage { origin }
 import ./period { Period }
 import ./pricing { percent_of, prorate, total }
 import ./problem { Problem }
-import ./sums { sum_of_lists }
+import ./sums { sum_in_step, sum_of_lists }
 import ./support { Holding, Settlement, Support }
 import ./terms { Catalog, Terms }
 import ./trade { Covered, Right, Trade, cores_of }
@@ -62,6 +63,7 @@ pub fn Quote.new(
   }
 
   claim if succeeds { trades_only_live_licenses(result.trade.rights, customer) }
+  claim if succeeds { were_all_bought(result.trade.rights, customer) }
   claim if succeeds {
     result.trade.places_each(customer.installations, catalog.terms)
   }
@@ -100,6 +102,12 @@ pub fn Quote.new(
   })
 
   trade = Trade(catalog, ledger.lots, lapsed_days, customer.installations)
+  proof sum_in_step(
+    trade.rights,
+    ledger.lots,
+    each => each.surrendered + each.kept,
+    lot => lot.live,
+  )
 
   var settlements = List<Settlement>()
   for at, right in trade.rights {
@@ -146,6 +154,13 @@ spec fn trades_only_live_licenses(rights: [Right], customer: Customer) -> Bool {
     and every right in rights {
       right.surrendered + right.kept + consumed(customer.upgrades, right.lot) == right.quantity
     }
+}
+
+// Upgrades neither make licenses nor lose them, and every lot leads back to a purchase.
+spec fn were_all_bought(rights: [Right], customer: Customer) -> Bool {
+  rights.sum(right => right.surrendered + right.kept)
+      == customer.purchases.sum(each => each.quantity)
+    and every right in rights { origin(customer, right.lot) is not none }
 }
 
 // Kept licenses whose support has already run out are left without it.
