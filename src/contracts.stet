@@ -1,12 +1,19 @@
 // Traces which support contracts paid for a lot's licenses, back through their upgrades.
 import time { Date, DayNumber }
-import ./customer { Contract }
+import ./customer { Contract, Customer }
 import ./directory { Directory }
 import ./ledger { Ledger, Lot }
+import ./lineage {
+  consumed_by_then, granted, inherits, is_covered, left_after, origin, origin_within, upgrade_to,
+  was_signed_before,
+}
 import ./problem { Problem }
+import ./sums { are_distinct, sum_in_step }
+
+part proofs/contracts
 
 pub type Contracts {
-  all: List<Contract>,
+  pub readonly all: List<Contract>,
   by_lot: List<List<Size>>,
   // For an upgrade's lot, how many licenses its source had left afterward. A lot only shrinks, so a
   // contract for more than that was signed before the upgrade.
@@ -17,26 +24,54 @@ pub type Contracts {
 // the records, and are in order of their first days.
 pub data History { purchased: DayNumber, contracts: List<Size> }
 
+// It has just the contracts that paid for the lot's licenses, once each. Those that begin on one
+// day are in the order listed.
+pub spec fn History.is_of(self, customer: Customer, all: [Contract], lot: Str) -> Bool {
+  origin(customer, lot)?.date.day_number() == @purchased
+    and every at in @contracts { at < all.size }
+    and every at, contract in all {
+      @contracts.count_of(at) == Int(is_covered(customer, lot, contract))
+    }
+    and every b in 0..@contracts.size {
+      every a in 0..b { comes_before(all, @contracts[a], @contracts[b]) }
+    }
+}
+
+pub spec fn comes_before(all: [Contract], a: Int, b: Int) -> Bool {
+  one = all.get(a) else return false
+  other = all.get(b) else return false
+  one.period.start() < other.period.start()
+    or (one.period.start() == other.period.start() and a < b)
+}
+
+pub spec fn have_distinct_ids(all: [Contract]) -> Bool {
+  every a in 0..all.size {
+    every b in 0..a { all[a].id != all[b].id }
+  }
+}
+
+// Whether these were made from this list and this ledger.
+pub spec fn Contracts.are_for(self, all: [Contract], ledger: Ledger) -> Bool {
+  @all == all
+    and are_grouped(@by_lot, all, ledger.lots)
+    and every contract in all { is_placed(contract, ledger, @left_behind) }
+}
+
 pub fn Contracts.new(all: [Contract], ledger: Ledger) -> Contracts {
+  claim if succeeds { result.are_for(all, ledger) }
+  claim if succeeds { have_distinct_ids(all) }
+
   _ = Directory(:contract, all.map(contract => contract.id))
 
-  // The upgrades of one day stay in the order that they're listed in.
-  var by_date: List<Size> = List.filled_by(ledger.lots.size, at => at)
-  by_date.sort_by(at => ledger.lots[at].date)
-
-  var departures = List.filled(ledger.lots.size, List<Departure>()), left_behind = Map<Size, Int>()
-  for at in by_date {
-    upgrade = ledger.lots[at]
-    source = upgrade.source else continue
-    left = (departures[source].last()?.left else ledger.lots[source].quantity) - upgrade.quantity
-    departures[source].push(Departure { date: upgrade.date, left })
-    left_behind[at] = left
-  }
-
+  (departures, left_behind) = departures_in(ledger)
   var by_lot = List.filled(ledger.lots.size, List<Size>())
   for at, contract in all {
+    invariant are_grouped(by_lot, all[..at], ledger.lots)
+    invariant every earlier in all[..at] { is_placed(earlier, ledger, left_behind) }
+
     lot = ledger.ids.find(contract.lot, contract.id)
     check_against_lot(contract, ledger.lots[lot], departures[lot])
+    proof places(contract, lot, ledger, departures, left_behind)
     by_lot[lot].push(at)
   }
 
@@ -46,8 +81,57 @@ pub fn Contracts.new(all: [Contract], ledger: Ledger) -> Contracts {
 // An upgrade, as the lot that it drew on sees it.
 data Departure { date: Date, left: Int }
 
+// Returns each lot's departures in order, and what each upgrade left behind.
+fn departures_in(ledger: Ledger) -> (List<List<Departure>>, Map<Size, Int>) {
+  spec lots = ledger.lots
+  claim are_shrinking(result.0, lots)
+  claim every at in 0..lots.size { has_departed(ledger, at, result.0, result.1) }
+
+  order = by_date(ledger.lots)
+  var departures = List.filled(ledger.lots.size, List<Departure>()), left_behind = Map<Size, Int>()
+  for done, at in order {
+    invariant are_shrinking(departures, lots)
+    invariant every earlier in order[..done] {
+      has_departed(ledger, earlier, departures, left_behind)
+    }
+
+    invariant every source, lot in lots {
+      (departures[source].last()?.left else lot.quantity)
+        == lot.quantity - order[..done].sum(each => taken(lots, each, source))
+    }
+
+    invariant every list in departures {
+      every each in list { done == order.size or each.date <= lots[order[done]].date }
+    }
+
+    upgrade = ledger.lots[at]
+    source = upgrade.source else continue
+    left = (departures[source].last()?.left else ledger.lots[source].quantity) - upgrade.quantity
+    proof leaves_as_recorded(ledger, order, done, source)
+    departures[source].push(Departure { date: upgrade.date, left })
+    left_behind[at] = left
+  }
+
+  (departures, left_behind)
+}
+
+// The positions of the lots. The upgrades of one day stay in the order that they're listed in.
+fn by_date(lots: [Lot]) -> List<Size> {
+  claim is_by_date(result, lots)
+  claim every at in 0..lots.size { result.has(at) }
+
+  var order: List<Size> = List.filled_by(lots.size, at => at)
+  order.sort_by(at => lots[at].date)
+  order
+}
+
 // A contract has to be for as many licenses as its lot had at some time on the day of signing.
 fn check_against_lot(contract: Contract, lot: Lot, departures: [Departure]) {
+  proved require is_shrinking(departures, lot.quantity)
+  claim if succeeds {
+    every each in departures { agrees_with(contract, each) }
+  }
+
   if contract.period.last_day < lot.date { fail Problem.before_its_lot(contract.id, lot.id) }
 
   signed = contract.signed else contract.period.first_day
@@ -58,14 +142,49 @@ fn check_against_lot(contract: Contract, lot: Lot, departures: [Departure]) {
   fail Problem.wrong_quantity(contract.id, contract.quantity, lot.id, held)
 }
 
-// `lot` is a position in the ledger that these contracts were made with.
+// `lot` is a position in the ledger.
 pub fn Contracts.history(self, ledger: Ledger, lot: Size) -> History {
+  spec records = ledger.records
+  proved require @are_for(@all, ledger), lot < ledger.lots.size
+  claim result.is_of(records, @all, ledger.lots[lot].id)
+
   var found = @by_lot[lot], at = lot
+  spec var steps = ledger.lots.size
   while ledger.lots[at].source is some(source) {
+    invariant at < ledger.lots.size and ledger.rank(at) <= steps
+    invariant origin(records, ledger.lots[lot].id)
+      == origin_within(records, ledger.lots[at].id, steps)
+    invariant every each in found { each < @all.size }
+    invariant every i, each in @all {
+      is_covered(records, ledger.lots[lot].id, each)
+        == (found.count_of(i) > 0 or inherits(records, ledger.lots[at].id, each, steps))
+    }
+
+    // The walk only goes back, so it can't find a contract twice.
+    invariant every i, each in @all {
+      found.count_of(i) <= 1 and every other, earlier in ledger.lots {
+        if earlier.id == each.lot and ledger.rank(other) < ledger.rank(at) {
+          found.count_of(i) == 0
+        }
+      }
+    }
+
+    proof ledger.source_is_as_recorded(at)
+    spec before = found
     found.append(@by_lot[source].filter(contract => @all[contract].quantity > @left_behind[at]))
+    prove every i, each in @all {
+      found.count_of(i)
+        == before.count_of(i)
+          + Int(each.lot == ledger.lots[source].id and each.quantity > @left_behind[at])
+    }
+
     at = source
+    spec steps -= 1
   }
 
+  proof ledger.source_is_as_recorded(at)
   found.sort_by(contract => (@all[contract].period.start(), contract))
+  prove every each in found { each < @all.size and found.count_of(each) <= 1 }
+  proof are_distinct(found)
   History { purchased: ledger.lots[at].date.day_number(), contracts: found }
 }

@@ -86,7 +86,11 @@ pub fn Ledger.new(customer: Customer) -> Ledger {
 }
 
 // A number that's smaller for a lot's source than for the lot.
-pub spec fn Ledger.rank(self, lot: Int) -> Int { rank_in(@order, lot) }
+pub spec fn Ledger.rank(self, lot: Int) -> Int {
+  claim 0 <= result <= @lots.size
+
+  rank_in(@order, lot)
+}
 
 spec fn rank_in(order: [u32], lot: Int) -> Int { order.find_where(each => each == lot) else 0 }
 

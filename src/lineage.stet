@@ -1,6 +1,6 @@
 // Says where a lot's licenses came from, from the customer's records alone. The claims use these
 // definitions to judge the ledger and the tracing of contracts, so they share no code with those.
-import ./customer { Customer, Purchase }
+import ./customer { Contract, Customer, Purchase, Upgrade }
 
 // The position of the upgrade that granted a lot. It's none for a purchase.
 pub spec fn upgrade_to(customer: Customer, lot: Str) -> Int? {
@@ -23,4 +23,50 @@ pub spec fn origin_within(customer: Customer, lot: Str, steps: Int) -> Purchase?
   at = upgrade_to(customer, lot) else return customer.purchases.first_where(each => each.id == lot)
   if steps <= 0 { return none }
   origin_within(customer, customer.upgrades[at].from, steps - 1)
+}
+
+// Whether a contract paid for a lot's licenses, in that lot or in one that they were upgraded from.
+pub spec fn is_covered(customer: Customer, lot: Str, contract: Contract) -> Bool {
+  contract.lot == lot or inherits(customer, lot, contract, lot_count(customer))
+}
+
+// A license takes along the contracts that its lot had when it was upgraded.
+pub spec fn inherits(customer: Customer, lot: Str, contract: Contract, steps: Int) -> Bool {
+  decreases steps
+
+  at = upgrade_to(customer, lot) else return false
+  if steps <= 0 { return false }
+  from = customer.upgrades[at].from
+  (contract.lot == from and was_signed_before(customer, contract, at))
+    or inherits(customer, from, contract, steps - 1)
+}
+
+// Whether a contract on a lot was signed before the upgrade at `at` drew on that lot. If both were
+// on one day, it was if it counts more licenses than the upgrade left.
+pub spec fn was_signed_before(customer: Customer, contract: Contract, at: Int) -> Bool {
+  upgrade = customer.upgrades.get(at) else return false
+  signed = contract.signed else contract.period.first_day
+  signed < upgrade.date or (signed == upgrade.date and contract.quantity > left_after(customer, at))
+}
+
+// How many licenses the upgrade at `then` left in the lot that it drew on.
+pub spec fn left_after(customer: Customer, then: Int) -> Int {
+  upgrades = customer.upgrades
+  upgrade = upgrades.get(then) else return 0
+  granted(customer, upgrade.from)
+    - range_list(0, upgrades.size).sum(at => consumed_by_then(upgrades, at, then))
+}
+
+pub spec fn granted(customer: Customer, lot: Str) -> Int {
+  if upgrade_to(customer, lot) is some(at) { return customer.upgrades[at].quantity }
+  customer.purchases.first_where(each => each.id == lot)?.quantity else 0
+}
+
+// What the upgrade at `at` had taken from the lot of the one at `then`, once that one was done. One
+// day's upgrades happened in the order listed.
+pub spec fn consumed_by_then(upgrades: [Upgrade], at: Int, then: Int) -> Int {
+  one = upgrades.get(at) else return 0
+  other = upgrades.get(then) else return 0
+  is_done = one.date < other.date or (one.date == other.date and at <= then)
+  if is_done and one.from == other.from { one.quantity } else { 0 }
 }

@@ -1,4 +1,4 @@
-// Facts about sums, which the proofs of several modules use.
+// Facts about sums and counts, which the proofs of several modules use.
 
 pub proof fn sum_of_lists<T: Exact, U: Exact>(
   items: [T],
@@ -19,4 +19,13 @@ pub proof fn sum_in_step<T: Exact, U: Exact>(
   claim a.sum(of_a) == b.sum(of_b)
 
   if a.size > 0 { sum_in_step(a[..a.size - 1], b[..b.size - 1], of_a, of_b) }
+}
+
+pub proof fn are_distinct(items: [Size]) {
+  require every item in items { items.count_of(item) <= 1 }
+  claim every b in 0..items.size {
+    every a in 0..b { items[a] != items[b] }
+  }
+
+  if items.size > 0 { are_distinct(items[..items.size - 1]) }
 }
