@@ -25,6 +25,26 @@ pub spec fn origin_within(customer: Customer, lot: Str, steps: Int) -> Purchase?
   origin_within(customer, customer.upgrades[at].from, steps - 1)
 }
 
+// How many contracts paid for a day of support for a lot's licenses.
+pub spec fn times_prepaid(customer: Customer, lot: Str, day: Int) -> Int {
+  customer.contracts.count(each => is_covered(customer, lot, each) and each.period.has(day))
+}
+
+// Whether a lot's licenses had been bought by this day, and went unpaid from then to the
+// conversion.
+pub spec fn is_lapsed(customer: Customer, lot: Str, conversion: Int, day: Int) -> Bool {
+  origin(customer, lot) is some(purchase)
+    and purchase.date.day_number() <= day < conversion
+    and every later in day..conversion { times_prepaid(customer, lot, later) == 0 }
+}
+
+// Whether a contract paid for the eve of the conversion, or for a later day.
+pub spec fn has_support(customer: Customer, lot: Str, conversion: Int) -> Bool {
+  customer.contracts.any(
+    each => is_covered(customer, lot, each) and each.period.end() >= conversion
+  )
+}
+
 // Whether a contract paid for a lot's licenses, in that lot or in one that they were upgraded from.
 pub spec fn is_covered(customer: Customer, lot: Str, contract: Contract) -> Bool {
   contract.lot == lot or inherits(customer, lot, contract, lot_count(customer))

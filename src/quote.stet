@@ -4,15 +4,17 @@ import time { Date }
 import ./contracts { Contracts, History }
 import ./customer { Customer, consumed }
 import ./ledger { Ledger }
-import ./lineage { origin }
+import ./lineage { has_support, is_lapsed, origin }
 import ./period { Period }
 import ./pricing { percent_of, prorate, total }
 import ./problem { Problem }
 import ./sums { sum_in_step, sum_of_lists }
-import ./support { Holding, Settlement, Support }
+import ./support { Fate, Holding, Settlement, Support }
 import ./terms { Catalog, Terms }
 import ./trade { Covered, Right, Trade, cores_of }
 import ./units { Count, Money, Name, Price, Quantity }
+
+part proofs/quote
 
 pub data Quote {
   customer: Name,
@@ -80,6 +82,14 @@ pub fn Quote.new(
   }
 
   claim if succeeds { result.trade.leaves_no_gap_that_fits() }
+  claim if succeeds {
+    settles_each_once(result.support, result.trade.rights, customer, result.term())
+  }
+
+  claim if succeeds {
+    every settlement in result.support { settlement.pays_each_day_once(customer, result.term()) }
+  }
+
   claim if succeeds { are_subscribed(result.trade.covered, result.subscriptions) }
   claim if succeeds {
     every line in result.subscriptions { line.is_priced_by(catalog.terms, result.term()) }
@@ -96,7 +106,7 @@ pub fn Quote.new(
   }
 
   contracts = Contracts(customer.contracts, ledger)
-  var support = Support(customer.contracts, term)
+  var support = Support(customer, term)
   lapsed_days: List<Count> = List.filled_by(ledger.lots.size, at => {
     if ledger.lots[at].live == 0 { 0 } else { support.lapsed_days(contracts.history(ledger, at)) }
   })
@@ -111,8 +121,18 @@ pub fn Quote.new(
 
   var settlements = List<Settlement>()
   for at, right in trade.rights {
-    if ledger.lots[at].live == 0 { continue }
-    settlements.append(settle(edit support, catalog, right, contracts.history(ledger, at)))
+    invariant support.term == term and support.records == customer
+    invariant settles_each_once(settlements, trade.rights[..at], customer, term)
+    invariant every settlement in settlements { settlement.pays_each_day_once(customer, term) }
+
+    if ledger.lots[at].live == 0 {
+      proof settles_one_more(settlements, [], trade.rights, at, customer, term)
+      continue
+    }
+
+    more = settle(edit support, catalog, right, contracts.history(ledger, at))
+    proof settles_one_more(settlements, more, trade.rights, at, customer, term)
+    settlements.append(more)
   }
 
   subscriptions = subscribe(catalog, trade.covered, term)
@@ -170,19 +190,59 @@ fn settle(
   right: Right,
   history: History,
 ) -> List<Settlement> {
+  proved require support.knows(history, right.lot)
+  claim support.term == old support.term and support.records == old support.records
+  claim if succeeds {
+    settles_each_once(result, [right], support.records, support.term)
+  }
+
+  claim if succeeds {
+    every settlement in result { settlement.pays_each_day_once(support.records, support.term) }
+  }
+
   Right { lot, surrendered, kept, .. } = right
   annual_support = catalog.product(right.product, lot).annual_support
 
-  var holdings = List<Holding>()
+  var settlements = List<Settlement>()
   if surrendered > 0 {
-    holdings.push(Holding { lot, fate: :surrendered, licenses: surrendered, annual_support })
+    holding = Holding { lot, fate: :surrendered, licenses: surrendered, annual_support }
+    settlements.push(support.settle(holding, history))
   }
 
   if kept > 0 and support.is_running(history) {
-    holdings.push(Holding { lot, fate: :kept, licenses: kept, annual_support })
+    holding = Holding { lot, fate: :kept, licenses: kept, annual_support }
+    settlements.push(support.settle(holding, history))
   }
 
-  holdings.map(holding => support.settle(holding, history))
+  settlements
+}
+
+// A lot's surrendered licenses are in one settlement, and so are its kept ones if they have
+// support. There's no other settlement.
+spec fn settles_each_once(
+  support: [Settlement],
+  rights: [Right],
+  customer: Customer,
+  term: Period,
+) -> Bool {
+  every right in rights {
+    every fate: Fate {
+      support.count(each => each.lot == right.lot and each.fate == fate)
+        == Int(to_settle(right, fate, customer, term) > 0)
+    }
+  }
+    and every each in support {
+      any right in rights {
+        right.lot == each.lot and each.licenses == to_settle(right, each.fate, customer, term)
+      }
+    }
+}
+
+spec fn to_settle(right: Right, fate: Fate, customer: Customer, term: Period) -> Int {
+  match fate {
+    :surrendered => right.surrendered
+    :kept => if has_support(customer, right.lot, term.start()) { right.kept } else { 0 }
+  }
 }
 
 fn subscribe(catalog: Catalog, covered: [Covered], term: Period) -> List<Subscription> {

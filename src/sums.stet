@@ -29,3 +29,32 @@ pub proof fn are_distinct(items: [Size]) {
 
   if items.size > 0 { are_distinct(items[..items.size - 1]) }
 }
+
+// If `positions` has each chosen item once, then counting by those is counting the chosen items.
+pub proof fn count_by_positions<T: Exact>(
+  positions: [Size],
+  items: [T],
+  is_chosen: fn(T) -> Bool,
+  counts: fn(T) -> Bool,
+) {
+  require every at in positions { at < items.size }
+  require every at, item in items { positions.count_of(at) == Int(is_chosen(item)) }
+  claim positions.count(at => counts(items[at]))
+    == items.count(item => is_chosen(item) and counts(item))
+
+  decreases items.size
+
+  if items.size > 0 {
+    last = items.size - 1
+    others = positions.filter(at => at != last)
+    count_by_positions(others, items[..last], is_chosen, counts)
+    count_without(positions, last, at => at < items.size and counts(items[at]))
+    prove others.count(at => counts(items[at])) == others.count(at => counts(items[..last][at]))
+  }
+}
+
+proof fn count_without(positions: [Size], one: Int, counts: fn(Size) -> Bool) {
+  claim positions.count(counts)
+    == positions.filter(at => at != one).count(counts)
+      + positions.count(at => at == one and counts(at))
+}

@@ -2,11 +2,15 @@
 import time { DayNumber }
 import ./alignment { align, times_credited, times_in }
 import ./contracts { History }
-import ./customer { Contract }
+import ./customer { Contract, Customer }
+import ./lineage { has_support, is_covered, is_lapsed, times_prepaid }
 import ./period { Period }
 import ./pricing { Prepayment, prorate }
 import ./problem { Problem }
+import ./sums { count_by_positions }
 import ./units { Count, Name, Price, Quantity }
+
+part proofs/support
 
 pub type Fate = surrendered | kept
 
@@ -29,25 +33,49 @@ pub type Support {
   pub readonly term: Period,
   pub readonly contracts: List<Contract>,
   prepayments: List<Prepayment>,  // One for each contract.
+  pub readonly records: ProofOnly<Customer>,
 }
+  claim @contracts == @records.contracts
 
-pub fn Support.new(contracts: [Contract], term: Period) -> Support {
-  prepayments = contracts.map(contract => {
+pub fn Support.new(customer: Customer, term: Period) -> Support {
+  claim if succeeds { result.term == term and result.records == customer }
+
+  prepayments = customer.contracts.map(contract => {
     license_days = contract.quantity.checked_mul(contract.period.days())
       else fail Problem.too_large("contract {contract.id}")
     Prepayment(contract.paid, license_days)
   })
 
-  Support { term, contracts, prepayments }
+  Support { term, contracts: customer.contracts, prepayments, records: proof_only(customer) }
+}
+
+// Whether this is the history of one of the customer's lots.
+pub spec fn Support.knows(self, history: History, lot: Str) -> Bool {
+  history.is_of(@records, @contracts, lot)
+}
+
+// Whether the lot's lapse is the days from `first` to the eve of the conversion.
+pub spec fn Support.has_lapsed_from(self, lot: Str, first: Int) -> Bool {
+  every day: Int {
+    is_lapsed(@records, lot, @term.start(), day) == (first <= day < @term.start())
+  }
 }
 
 // How many days in a row went unpaid just before the conversion.
 pub fn Support.lapsed_days(self, history: History) -> Count {
+  claim every lot: Text {
+    if @knows(history, lot) { @has_lapsed_from(lot, @term.start() - result) }
+  }
+
   @term.start() - @lapse_start(history)
 }
 
 // Whether support was bought for the eve of the conversion, or for any later day.
 pub fn Support.is_running(self, history: History) -> Bool {
+  claim every lot: Text {
+    if @knows(history, lot) { result == has_support(@records, lot, @term.start()) }
+  }
+
   @prepaid(history).any(period => period.end() >= @term.start())
 }
 
@@ -57,16 +85,33 @@ fn Support.lapse_start(self, history: History) -> DayNumber {
   claim min(history.purchased, @term.start()) <= result <= @term.start()
   claim every day in result..@term.start() { times_in(prepaid, day) == 0 }
   claim result <= history.purchased or any period in prepaid { period.has(result - 1) }
+  claim every lot: Text {
+    if @knows(history, lot) { @has_lapsed_from(lot, result) }
+  }
 
   var paid_until: Int = history.purchased
   for period in @prepaid(history) {
     if period.start() < @term.start() { paid_until = max(paid_until, period.end()) }
   }
 
-  min(paid_until, @term.start())
+  first = min(paid_until, @term.start())
+  prove first <= history.purchased or times_in(prepaid, first - 1) > 0
+  prove every lot: Text {
+    if @knows(history, lot) { not is_lapsed(@records, lot, @term.start(), first - 1) }
+  }
+
+  first
 }
 
 fn Support.prepaid(self, history: History) -> List<Period> {
+  claim every lot: Text {
+    if @knows(history, lot) {
+      every day: Int { times_in(result, day) == times_prepaid(@records, lot, day) }
+    }
+  } by {
+    if @knows(history, lot) { pays_as_recorded(history, result, @records, lot) }
+  }
+
   history.contracts.map(at => @contracts[at].period)
 }
 
@@ -74,26 +119,9 @@ fn Support.prepaid(self, history: History) -> List<Period> {
 // kept one needs support of its own through the term. It isn't traded, so it owes nothing for a
 // lapse before the conversion.
 pub fn Support.settle(edit self, holding: Holding, history: History) -> Settlement {
-  spec prepaid = old @prepaid(history)
-  spec term = old @term
-  spec first = if holding.fate is :kept { term.start() } else { old @lapse_start(history) }
-
-  // Each day from the first one to the renewal date is paid for once, and no later day is.
-  claim if succeeds {
-    every day: Int {
-      if day >= first {
-        result.times_paid(prepaid, term, day) == Int(day < term.end())
-      }
-    }
-  }
-
-  // Nobody is billed for a day that they've already paid for.
-  claim if succeeds {
-    every day: Int {
-      times_in(prepaid, day) == 0 or result.times_charged(day) == 0
-    }
-  }
-
+  proved require @knows(history, holding.lot)
+  claim @term == old @term and @records == old @records
+  claim if succeeds { result.pays_each_day_once(@records, @term) }
   claim if succeeds {
     result.lot == holding.lot
       and result.fate == holding.fate
@@ -128,12 +156,23 @@ pub fn Support.settle(edit self, holding: Holding, history: History) -> Settleme
   Settlement { lot, fate, licenses, charges, credits }
 }
 
-// How often a day is paid for in the end, by the old contracts, the charges and the subscription.
-spec fn Settlement.times_paid(self, prepaid: [Period], term: Period, day: Int) -> Int {
-  times_in(prepaid, day)
-    + @times_charged(day)
-    + Int(@fate is :surrendered and term.has(day))
-    - @credits.count(credit => credit.period.has(day))
+// Each day of the term, and of a surrendered license's lapse, ends up paid for once, and no later
+// day does. Earlier days are left alone, and nobody is billed for a day that they've already paid
+// for.
+pub spec fn Settlement.pays_each_day_once(self, customer: Customer, term: Period) -> Bool {
+  every day: Int {
+    prepaid = times_prepaid(customer, @lot, day)
+    subscribed = Int(@fate is :surrendered and term.has(day))
+    charged = @times_charged(day)
+    credited = @credits.count(credit => credit.period.has(day))
+    (prepaid == 0 or charged == 0)
+      and if day >= term.start()
+          or (@fate is :surrendered and is_lapsed(customer, @lot, term.start(), day)) {
+            prepaid + subscribed + charged - credited == Int(day < term.end())
+          } else {
+            charged == 0 and credited == 0
+          }
+  }
 }
 
 spec fn Settlement.times_charged(self, day: Int) -> Int {

@@ -7,7 +7,7 @@ fn support_with(all: [Contract]) -> (Support, History) {
     contracts: List.filled_by(all.size, at => at),
   }
 
-  (Support(all, year(2027)), history)
+  (Support(Customer { name: "Acme", contracts: all }, year(2027)), history)
 }
 
 // Settles two licenses, whose support costs 1.00 a day each.
