@@ -38,6 +38,13 @@ pub spec fn is_lapsed(customer: Customer, lot: Str, conversion: Int, day: Int) -
     and every later in day..conversion { times_prepaid(customer, lot, later) == 0 }
 }
 
+// Whether the lapse that runs up to the conversion is just this long.
+pub spec fn has_lapsed_for(customer: Customer, lot: Str, conversion: Int, days: Int) -> Bool {
+  every day: Int {
+    is_lapsed(customer, lot, conversion, day) == (conversion - days <= day < conversion)
+  }
+}
+
 // Whether a contract paid for the eve of the conversion, or for a later day.
 pub spec fn has_support(customer: Customer, lot: Str, conversion: Int) -> Bool {
   customer.contracts.any(

@@ -4,7 +4,7 @@ import time { Date }
 import ./contracts { Contracts, History }
 import ./customer { Customer, consumed }
 import ./ledger { Ledger }
-import ./lineage { has_support, is_lapsed, origin }
+import ./lineage { has_lapsed_for, has_support, origin }
 import ./period { Period }
 import ./pricing { percent_of, prorate, total }
 import ./problem { Problem }
@@ -72,7 +72,7 @@ pub fn Quote.new(
 
   claim if succeeds {
     every right in result.trade.rights {
-      any lapsed_days: Count { right.follows(catalog.terms, lapsed_days) }
+      is_offered_by(catalog.terms, right, customer, conversion_date.day_number())
     }
   }
 
@@ -88,6 +88,10 @@ pub fn Quote.new(
 
   claim if succeeds {
     every settlement in result.support { settlement.pays_each_day_once(customer, result.term()) }
+  }
+
+  claim if succeeds {
+    are_charged_by(catalog.terms, result.support, result.trade.rights)
   }
 
   claim if succeeds { are_subscribed(result.trade.covered, result.subscriptions) }
@@ -119,11 +123,20 @@ pub fn Quote.new(
     lot => lot.live,
   )
 
+  prove every at, right in trade.rights {
+    is_offered_by(catalog.terms, right, customer, term.start())
+  } by {
+    prove right.follows(catalog.terms, lapsed_days[at])
+    prove ledger.lots[at].live == 0
+      or has_lapsed_for(customer, right.lot, term.start(), lapsed_days[at])
+  }
+
   var settlements = List<Settlement>()
   for at, right in trade.rights {
     invariant support.term == term and support.records == customer
     invariant settles_each_once(settlements, trade.rights[..at], customer, term)
     invariant every settlement in settlements { settlement.pays_each_day_once(customer, term) }
+    invariant are_charged_by(catalog.terms, settlements, trade.rights)
 
     if ledger.lots[at].live == 0 {
       proof settles_one_more(settlements, [], trade.rights, at, customer, term)
@@ -183,6 +196,25 @@ spec fn were_all_bought(rights: [Right], customer: Customer) -> Bool {
     and every right in rights { origin(customer, right.lot) is not none }
 }
 
+// The terms are applied with the lapse that the records show. A lot with no live licenses has none.
+spec fn is_offered_by(terms: Terms, right: Right, customer: Customer, conversion: Int) -> Bool {
+  if right.surrendered + right.kept == 0 { return right.follows(terms, 0) }
+  any days: Count {
+    has_lapsed_for(customer, right.lot, conversion, days) and right.follows(terms, days)
+  }
+}
+
+// Support is charged at the price in the terms for the lot's own product.
+spec fn are_charged_by(terms: Terms, support: [Settlement], rights: [Right]) -> Bool {
+  every each in support {
+    any right in rights {
+      right.lot == each.lot
+        and terms.product(right.product) is some(product)
+        and each.is_charged_at(product.annual_support)
+    }
+  }
+}
+
 // Kept licenses whose support has already run out are left without it.
 fn settle(
   edit support: Support,
@@ -199,6 +231,8 @@ fn settle(
   claim if succeeds {
     every settlement in result { settlement.pays_each_day_once(support.records, support.term) }
   }
+
+  claim if succeeds { are_charged_by(catalog.terms, result, [right]) }
 
   Right { lot, surrendered, kept, .. } = right
   annual_support = catalog.product(right.product, lot).annual_support

@@ -3,7 +3,7 @@ import time { DayNumber }
 import ./alignment { align, times_credited, times_in }
 import ./contracts { History }
 import ./customer { Contract, Customer }
-import ./lineage { has_support, is_covered, is_lapsed, times_prepaid }
+import ./lineage { has_lapsed_for, has_support, is_covered, is_lapsed, times_prepaid }
 import ./period { Period }
 import ./pricing { Prepayment, prorate }
 import ./problem { Problem }
@@ -54,17 +54,10 @@ pub spec fn Support.knows(self, history: History, lot: Str) -> Bool {
   history.is_of(@records, @contracts, lot)
 }
 
-// Whether the lot's lapse is the days from `first` to the eve of the conversion.
-pub spec fn Support.has_lapsed_from(self, lot: Str, first: Int) -> Bool {
-  every day: Int {
-    is_lapsed(@records, lot, @term.start(), day) == (first <= day < @term.start())
-  }
-}
-
 // How many days in a row went unpaid just before the conversion.
 pub fn Support.lapsed_days(self, history: History) -> Count {
   claim every lot: Text {
-    if @knows(history, lot) { @has_lapsed_from(lot, @term.start() - result) }
+    if @knows(history, lot) { has_lapsed_for(@records, lot, @term.start(), result) }
   }
 
   @term.start() - @lapse_start(history)
@@ -86,7 +79,9 @@ fn Support.lapse_start(self, history: History) -> DayNumber {
   claim every day in result..@term.start() { times_in(prepaid, day) == 0 }
   claim result <= history.purchased or any period in prepaid { period.has(result - 1) }
   claim every lot: Text {
-    if @knows(history, lot) { @has_lapsed_from(lot, result) }
+    if @knows(history, lot) {
+      has_lapsed_for(@records, lot, @term.start(), @term.start() - result)
+    }
   }
 
   var paid_until: Int = history.purchased
@@ -126,6 +121,7 @@ pub fn Support.settle(edit self, holding: Holding, history: History) -> Settleme
     result.lot == holding.lot
       and result.fate == holding.fate
       and result.licenses == holding.licenses
+      and result.is_charged_at(holding.annual_support)
   }
 
   Holding { lot, fate, licenses, annual_support } = holding
@@ -172,6 +168,12 @@ pub spec fn Settlement.pays_each_day_once(self, customer: Customer, term: Period
           } else {
             charged == 0 and credited == 0
           }
+  }
+}
+
+pub spec fn Settlement.is_charged_at(self, annual: Price) -> Bool {
+  every charge in @charges {
+    prorate(annual, @licenses, charge.period) returns amount and charge.amount == amount
   }
 }
 
