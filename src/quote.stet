@@ -9,7 +9,7 @@ import ./period { Period }
 import ./pricing { percent_of, prorate, total }
 import ./problem { Problem }
 import ./sums { sum_in_step, sum_of_lists }
-import ./support { Fate, Holding, Settlement, Support }
+import ./support { Fate, Holding, Settlement, Support, is_credited_fairly }
 import ./terms { Catalog, Terms }
 import ./trade { Covered, Right, Trade, cores_of }
 import ./units { Count, Money, Name, Price, Quantity }
@@ -94,6 +94,10 @@ pub fn Quote.new(
     are_charged_by(catalog.terms, result.support, result.trade.rights)
   }
 
+  claim if succeeds {
+    every contract in customer.contracts { is_credited_fairly(contract, result.support) }
+  }
+
   claim if succeeds { are_subscribed(result.trade.covered, result.subscriptions) }
   claim if succeeds {
     every line in result.subscriptions { line.is_priced_by(catalog.terms, result.term()) }
@@ -133,7 +137,9 @@ pub fn Quote.new(
 
   var settlements = List<Settlement>()
   for at, right in trade.rights {
-    invariant support.term == term and support.records == customer
+    invariant support.term == term
+      and support.records == customer
+      and support.settled == settlements
     invariant settles_each_once(settlements, trade.rights[..at], customer, term)
     invariant every settlement in settlements { settlement.pays_each_day_once(customer, term) }
     invariant are_charged_by(catalog.terms, settlements, trade.rights)
@@ -148,6 +154,7 @@ pub fn Quote.new(
     settlements.append(more)
   }
 
+  proof support.credits_fairly()
   subscriptions = subscribe(catalog, trade.covered, term)
   Quote {
     customer: customer.name,
@@ -224,6 +231,7 @@ fn settle(
 ) -> List<Settlement> {
   proved require support.knows(history, right.lot)
   claim support.term == old support.term and support.records == old support.records
+  claim if succeeds { support.settled == old support.settled + result }
   claim if succeeds {
     settles_each_once(result, [right], support.records, support.term)
   }

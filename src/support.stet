@@ -1,13 +1,13 @@
 // Settles the support of old licenses, so that it all comes up for renewal on one date.
 import time { DayNumber }
-import ./alignment { align, times_credited, times_in }
-import ./contracts { History }
+import ./alignment { Unused, align, times_credited, times_in }
+import ./contracts { History, have_distinct_ids }
 import ./customer { Contract, Customer }
 import ./lineage { has_lapsed_for, has_support, is_covered, is_lapsed, times_prepaid }
 import ./period { Period }
 import ./pricing { Prepayment, prorate }
 import ./problem { Problem }
-import ./sums { count_by_positions }
+import ./sums { count_by_positions, sum_in_step }
 import ./units { Count, Name, Price, Quantity }
 
 part proofs/support
@@ -34,11 +34,21 @@ pub type Support {
   pub readonly contracts: List<Contract>,
   prepayments: List<Prepayment>,  // One for each contract.
   pub readonly records: ProofOnly<Customer>,
+  pub readonly settled: ProofOnly<List<Settlement>> = proof_only([]),
 }
-  claim @contracts == @records.contracts
+  claim @contracts == @records.contracts and have_distinct_ids(@contracts)
+  claim are_for(@prepayments, @contracts)
+  claim every at, contract in @contracts {
+    @prepayments.get(at) is some(prepayment)
+      and prepayment.credited.units == cents_credited(@settled, contract.id)
+      and prepayment.credited_days == days_credited(@settled, contract.id)
+  }
 
 pub fn Support.new(customer: Customer, term: Period) -> Support {
-  claim if succeeds { result.term == term and result.records == customer }
+  proved require have_distinct_ids(customer.contracts)
+  claim if succeeds {
+    result.term == term and result.records == customer and result.settled == []
+  }
 
   prepayments = customer.contracts.map(contract => {
     license_days = contract.quantity.checked_mul(contract.period.days())
@@ -116,6 +126,7 @@ fn Support.prepaid(self, history: History) -> List<Period> {
 pub fn Support.settle(edit self, holding: Holding, history: History) -> Settlement {
   proved require @knows(history, holding.lot)
   claim @term == old @term and @records == old @records
+  claim if succeeds { @settled == old @settled + [result] }
   claim if succeeds { result.pays_each_day_once(@records, @term) }
   claim if succeeds {
     result.lot == holding.lot
@@ -134,22 +145,67 @@ pub fn Support.settle(edit self, holding: Holding, history: History) -> Settleme
   charges =
     days.unpaid.map(period => Charge { period, amount: prorate(annual_support, licenses, period) })
 
-  var credits = List<Credit>()
-  for done, unused in days.unused {
-    invariant every day: Int {
-      credits.count(credit => credit.period.has(day)) == times_credited(days.unused[..done], day)
-    }
-
-    at = history.contracts[unused.contract]
-    amount = @prepayments[at].credit(licenses * unused.period.days())
-    credits.push(Credit { contract: @contracts[at].id, period: unused.period, amount })
-  }
-
   prove every day: Int {
     charges.count(charge => charge.period.has(day)) == times_in(days.unpaid, day)
   }
 
-  Settlement { lot, fate, licenses, charges, credits }
+  credits = credits_for(edit @prepayments, @contracts, history, days.unused, licenses)
+  proof cover_the_same_days(credits, days.unused)
+  settlement = Settlement { lot, fate, licenses, charges, credits }
+  @settled = proof_only(@settled + [settlement])
+  settlement
+}
+
+// Takes the unused days of this many licenses out of what was prepaid for each contract.
+fn credits_for(
+  edit prepayments: List<Prepayment>,
+  contracts: [Contract],
+  history: History,
+  unused: [Unused],
+  licenses: Quantity,
+) -> List<Credit> {
+  proved require have_distinct_ids(contracts), are_for(prepayments, contracts)
+  claim are_for(prepayments, contracts)
+  claim are_credits_for(result, unused, history, contracts)
+  claim have_credited(prepayments, old prepayments, contracts, result, licenses)
+
+  var credits = List<Credit>()
+  for done, each in unused {
+    invariant are_for(prepayments, contracts)
+    invariant are_credits_for(credits, unused[..done], history, contracts)
+    invariant have_credited(prepayments, old prepayments, contracts, credits, licenses)
+
+    at = history.contracts[each.contract]
+    amount = prepayments[at].credit(licenses * each.period.days())
+    credits.push(Credit { contract: contracts[at].id, period: each.period, amount })
+  }
+
+  credits
+}
+
+// A contract's credits add up to the share of its price that their license days are of all that it
+// bought, rounded down. That's never more than was paid.
+pub spec fn is_credited_fairly(contract: Contract, settlements: [Settlement]) -> Bool {
+  cents = cents_credited(settlements, contract.id)
+  days = days_credited(settlements, contract.id)
+  bought = contract.quantity * contract.period.days()
+  cents <= contract.paid.units and days <= bought and cents == contract.paid.units * days / bought
+}
+
+spec fn cents_credited(settlements: [Settlement], contract: Str) -> Int {
+  settlements.sum(each => cents_in(each.credits, contract))
+}
+
+spec fn days_credited(settlements: [Settlement], contract: Str) -> Int {
+  settlements.sum(each => license_days_in(each.credits, contract, each.licenses))
+}
+
+spec fn cents_in(credits: [Credit], contract: Str) -> Int {
+  credits.sum(each => if each.contract == contract { each.amount.units } else { 0 })
+}
+
+spec fn license_days_in(credits: [Credit], contract: Str, licenses: Int) -> Int {
+  credits.sum(each => if each.contract == contract { licenses * each.period.days() } else { 0 })
 }
 
 // Each day of the term, and of a surrendered license's lapse, ends up paid for once, and no later

@@ -13,3 +13,53 @@ proof fn pays_as_recorded(history: History, prepaid: [Period], customer: Custome
     )
   }
 }
+
+spec fn are_for(prepayments: [Prepayment], contracts: [Contract]) -> Bool {
+  prepayments.size == contracts.size and every at, contract in contracts {
+    prepayments[at].paid == contract.paid
+      and prepayments[at].license_days == contract.quantity * contract.period.days()
+  }
+}
+
+spec fn are_credits_for(
+  credits: [Credit],
+  unused: [Unused],
+  history: History,
+  contracts: [Contract],
+) -> Bool {
+  credits.size == unused.size and every i, each in credits {
+    each.period == unused[i].period
+      and history.contracts.get(unused[i].contract) is some(at)
+      and contracts.get(at)?.id == each.contract
+  }
+}
+
+spec fn have_credited(
+  now: [Prepayment],
+  before: [Prepayment],
+  contracts: [Contract],
+  credits: [Credit],
+  licenses: Int,
+) -> Bool {
+  now.size == contracts.size and before.size == contracts.size and every at, contract in contracts {
+    now[at].credited.units == before[at].credited.units + cents_in(credits, contract.id)
+      and now[at].credited_days
+        == before[at].credited_days + license_days_in(credits, contract.id, licenses)
+  }
+}
+
+proof fn cover_the_same_days(credits: [Credit], unused: [Unused]) {
+  require credits.size == unused.size,
+    every at, each in credits { each.period == unused[at].period }
+  claim every day: Int {
+    credits.count(each => each.period.has(day)) == times_credited(unused, day)
+  }
+
+  if credits.size > 0 {
+    cover_the_same_days(credits[..credits.size - 1], unused[..unused.size - 1])
+  }
+}
+
+pub proof fn Support.credits_fairly(self) {
+  claim every contract in @contracts { is_credited_fairly(contract, @settled) }
+}
