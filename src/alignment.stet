@@ -27,7 +27,7 @@ pub fn align(prepaid: [Period], start: DayNumber, end: DayNumber) -> Alignment {
     times_in(result.unpaid, day) == Int(is_owed(prepaid, start, end, day))
   }
 
-  claim are_own_days(result.unused, prepaid, start)
+  claim are_own_days(result.unused, prepaid, start), are_spare_days(result.unused, prepaid, end)
 
   Alignment { unpaid: unpaid_days(prepaid, start, end), unused: unused_days(prepaid, start, end) }
 }
@@ -62,7 +62,7 @@ fn unused_days(prepaid: [Period], start: DayNumber, end: DayNumber) -> List<Unus
     if day >= start { times_credited(result, day) == surplus(prepaid, end, day) }
   }
 
-  claim are_own_days(result, prepaid, start)
+  claim are_own_days(result, prepaid, start), are_spare_days(result, prepaid, end)
 
   var unused = List<Unused>(), paid_until = start
   for contract, period in prepaid {
@@ -77,6 +77,7 @@ fn unused_days(prepaid: [Period], start: DayNumber, end: DayNumber) -> List<Unus
     }
 
     invariant are_own_days(unused, prepaid[..contract], start)
+    invariant are_spare_days(unused, prepaid, end)
 
     from = max(period.start(), start)
     overlap_end = min(period.end(), paid_until)
@@ -134,5 +135,14 @@ pub spec fn are_own_days(unused: [Unused], prepaid: [Period], start: Int) -> Boo
       and every earlier in unused[..at] {
         earlier.contract != each.contract or earlier.period.end() <= each.period.start()
       }
+  }
+}
+
+// A day that's needed is credited only to a contract that comes after another that paid for it.
+pub spec fn are_spare_days(unused: [Unused], prepaid: [Period], end: Int) -> Bool {
+  every each in unused {
+    each.contract < prepaid.size and every day in each.period.start()..min(each.period.end(), end) {
+      times_in(prepaid[..each.contract], day) > 0
+    }
   }
 }

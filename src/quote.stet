@@ -87,7 +87,10 @@ pub fn Quote.new(
   }
 
   claim if succeeds {
-    every settlement in result.support { settlement.pays_each_day_once(customer, result.term()) }
+    every settlement in result.support {
+      settlement.pays_each_day_once(customer, result.term())
+        and settlement.credits_the_right_contracts(customer, result.term())
+    }
   }
 
   claim if succeeds {
@@ -141,7 +144,11 @@ pub fn Quote.new(
       and support.records == customer
       and support.settled == settlements
     invariant settles_each_once(settlements, trade.rights[..at], customer, term)
-    invariant every settlement in settlements { settlement.pays_each_day_once(customer, term) }
+    invariant every settlement in settlements {
+      settlement.pays_each_day_once(customer, term)
+        and settlement.credits_the_right_contracts(customer, term)
+    }
+
     invariant are_charged_by(catalog.terms, settlements, trade.rights)
 
     if ledger.lots[at].live == 0 {
@@ -237,7 +244,10 @@ fn settle(
   }
 
   claim if succeeds {
-    every settlement in result { settlement.pays_each_day_once(support.records, support.term) }
+    every settlement in result {
+      settlement.pays_each_day_once(support.records, support.term)
+        and settlement.credits_the_right_contracts(support.records, support.term)
+    }
   }
 
   claim if succeeds { are_charged_by(catalog.terms, result, [right]) }

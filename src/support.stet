@@ -1,7 +1,7 @@
 // Settles the support of old licenses, so that it all comes up for renewal on one date.
 import time { DayNumber }
-import ./alignment { Unused, align, times_credited, times_in }
-import ./contracts { History, have_distinct_ids }
+import ./alignment { Unused, align, are_own_days, are_spare_days, times_credited, times_in }
+import ./contracts { History, comes_before, have_distinct_ids }
 import ./customer { Contract, Customer }
 import ./lineage { has_lapsed_for, has_support, is_covered, is_lapsed, times_prepaid }
 import ./period { Period }
@@ -128,6 +128,7 @@ pub fn Support.settle(edit self, holding: Holding, history: History) -> Settleme
   claim @term == old @term and @records == old @records
   claim if succeeds { @settled == old @settled + [result] }
   claim if succeeds { result.pays_each_day_once(@records, @term) }
+  claim if succeeds { result.credits_the_right_contracts(@records, @term) }
   claim if succeeds {
     result.lot == holding.lot
       and result.fate == holding.fate
@@ -141,7 +142,8 @@ pub fn Support.settle(edit self, holding: Holding, history: History) -> Settleme
     :kept => (@term.start(), @term.end())
   }
 
-  days = align(@prepaid(history), start, end)
+  prepaid = @prepaid(history)
+  days = align(prepaid, start, end)
   charges =
     days.unpaid.map(period => Charge { period, amount: prorate(annual_support, licenses, period) })
 
@@ -152,6 +154,7 @@ pub fn Support.settle(edit self, holding: Holding, history: History) -> Settleme
   credits = credits_for(edit @prepayments, @contracts, history, days.unused, licenses)
   proof cover_the_same_days(credits, days.unused)
   settlement = Settlement { lot, fate, licenses, charges, credits }
+  proof credits_as_recorded(settlement, days.unused, history, prepaid, @records, @term, start, end)
   @settled = proof_only(@settled + [settlement])
   settlement
 }
@@ -224,6 +227,47 @@ pub spec fn Settlement.pays_each_day_once(self, customer: Customer, term: Period
           } else {
             charged == 0 and credited == 0
           }
+  }
+}
+
+// Each credit goes to a contract that paid for these licenses on those days, and none gets a day
+// twice.
+pub spec fn Settlement.credits_the_right_contracts(self, customer: Customer, term: Period) -> Bool {
+  every credit in @credits {
+    any at in 0..customer.contracts.size { @is_due_to(credit, customer, at, term) }
+  }
+    and every at, credit in @credits {
+      every earlier in @credits[..at] {
+        earlier.contract != credit.contract or earlier.period.end() <= credit.period.start()
+      }
+    }
+}
+
+// A kept license gets a day of the term back only from the later of two contracts that paid for it.
+spec fn Settlement.is_due_to(
+  self,
+  credit: Credit,
+  customer: Customer,
+  at: Int,
+  term: Period,
+) -> Bool {
+  contract = customer.contracts.get(at) else return false
+  contract.id == credit.contract
+    and is_covered(customer, @lot, contract)
+    and contract.period.start() <= credit.period.start()
+    and credit.period.end() <= contract.period.end()
+    and if @fate is :kept {
+      every day in credit.period.start()..min(credit.period.end(), term.end()) {
+        is_paid_earlier(customer, @lot, at, day)
+      }
+    }
+}
+
+spec fn is_paid_earlier(customer: Customer, lot: Str, at: Int, day: Int) -> Bool {
+  any other, contract in customer.contracts {
+    is_covered(customer, lot, contract)
+      and contract.period.has(day)
+      and comes_before(customer.contracts, other, at)
   }
 }
 

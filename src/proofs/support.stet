@@ -63,3 +63,36 @@ proof fn cover_the_same_days(credits: [Credit], unused: [Unused]) {
 pub proof fn Support.credits_fairly(self) {
   claim every contract in @contracts { is_credited_fairly(contract, @settled) }
 }
+
+proof fn credits_as_recorded(
+  settlement: Settlement,
+  unused: [Unused],
+  history: History,
+  prepaid: [Period],
+  customer: Customer,
+  term: Period,
+  start: Int,
+  end: Int,
+) {
+  require history.is_of(customer, customer.contracts, settlement.lot),
+    have_distinct_ids(customer.contracts)
+  require prepaid == history.contracts.map(at => customer.contracts[at].period)
+  require are_own_days(unused, prepaid, start), are_spare_days(unused, prepaid, end)
+  require are_credits_for(settlement.credits, unused, history, customer.contracts)
+  require settlement.fate is :surrendered or end == term.end()
+  claim settlement.credits_the_right_contracts(customer, term)
+
+  prove every at in history.contracts {
+    is_covered(customer, settlement.lot, customer.contracts[at])
+  }
+
+  prove every i, at in history.contracts {
+    every day: Int {
+      if times_in(prepaid[..i], day) > 0 { is_paid_earlier(customer, settlement.lot, at, day) }
+    }
+  }
+
+  prove every i, credit in settlement.credits {
+    settlement.is_due_to(credit, customer, history.contracts[unused[i].contract], term)
+  }
+}
