@@ -1,5 +1,8 @@
 // Decides which installations the old licenses cover.
-import ./pool { Need, Pool, Share, Stock, are_same_licenses, have_distinct_lots, left, taken_from }
+import ./pool {
+  Need, Pool, Share, Stock, are_drawn_in_turn, are_same_licenses, have_distinct_lots, left,
+  taken_from,
+}
 
 pub data Placement { need: Need, shares: List<Share>? }  // A gap's shares are none.
 
@@ -29,6 +32,7 @@ pub fn assign(stocks: [Stock], needs: [Need]) -> Coverage {
   }
 
   claim if succeeds { are_served_in_order(result.placements, stocks) }
+  claim if succeeds { are_drawn_in_turn(result.stocks) }
   claim if succeeds {
     every edition: Text {
       left(result.stocks, edition)

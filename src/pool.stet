@@ -28,7 +28,8 @@ pub type Pool {
   claim every edition: Text {
     (@available.get(edition) else 0).units == left(@stocks, edition)
   }
-  claim are_queues_for(@queues, @stocks)
+  claim are_queues_for(@queues, @stocks), are_queued_in_turn(@queues, @stocks)
+  claim are_drawn_in_turn(@stocks)
 
 // What this many of the stock's licenses convert to, in thousandths of a core.
 pub spec fn Stock.worth(self, licenses: Int) -> Int {
@@ -60,6 +61,46 @@ pub spec fn have_distinct_lots(stocks: [Stock]) -> Bool {
 spec fn are_queues_for(queues: Map<Text, List<Size>>, stocks: [Stock]) -> Bool {
   every edition, queue in queues {
     every at in queue { at < stocks.size and stocks[at].converts_to(edition) }
+  }
+}
+
+// Whether the stock at `a` is to be drawn on before the one at `b`, if they're of one edition.
+pub spec fn goes_first(stocks: [Stock], a: Int, b: Int) -> Bool {
+  one = stocks.get(a) else return false
+  other = stocks.get(b) else return false
+  if one.worth(1) != other.worth(1) { return one.worth(1) > other.worth(1) }
+  if one.lapsed_days != other.lapsed_days { return one.lapsed_days < other.lapsed_days }
+  a < b
+}
+
+// A stock isn't touched until those that go before it are used up.
+pub spec fn are_drawn_in_turn(stocks: [Stock]) -> Bool {
+  every b, later in stocks {
+    if later.drawn > 0 and later.conversion is some(conversion) {
+      every a, earlier in stocks {
+        not goes_first(stocks, a, b) or earlier.left(conversion.edition) == 0
+      }
+    }
+  }
+}
+
+// Each stock that has cores left is in its edition's queue, whose last one goes first.
+spec fn are_queued_in_turn(queues: Map<Text, List<Size>>, stocks: [Stock]) -> Bool {
+  every at in 0..stocks.size { is_queued(queues, stocks, at) }
+    and every _, queue in queues { is_in_turn(queue, stocks) }
+}
+
+spec fn is_queued(queues: Map<Text, List<Size>>, stocks: [Stock], at: Size) -> Bool {
+  if stocks.get(at) is some(stock)
+      and stock.conversion is some(conversion)
+      and stock.left(conversion.edition) > 0 {
+    queues.get(conversion.edition) is some(queue) and queue.has(at)
+  }
+}
+
+spec fn is_in_turn(queue: [Size], stocks: [Stock]) -> Bool {
+  every a in 0..queue.size {
+    every b in 0..a { goes_first(stocks, queue[a], queue[b]) }
   }
 }
 
@@ -99,14 +140,22 @@ pub fn Pool.new(take stocks: List<Stock>) -> Pool {
 // The licenses that are worth most go first, so that the fewest are surrendered. Among equals, the
 // ones that owe least for lapsed support go first, and then the ones that are listed first.
 fn queues_for(stocks: [Stock]) -> Map<Text, List<Size>> {
-  claim are_queues_for(result, stocks)
+  proved require every stock in stocks { stock.drawn == 0 }
+  claim are_queues_for(result, stocks), are_queued_in_turn(result, stocks)
 
   var order: List<Size> = List.filled_by(stocks.size, at => at)
   order.sort_by(at => (stocks[at].conversion?.cores else 0, -stocks[at].lapsed_days, -at))
+  prove is_in_turn(order, stocks)
+  prove every at in 0..stocks.size { order.has(at) }
 
   var queues = Map<Text, List<Size>>()
-  for at in order {
+  for done, at in order {
     invariant are_queues_for(queues, stocks)
+    invariant every earlier in order[..done] { is_queued(queues, stocks, earlier) }
+    invariant every _, queue in queues { is_in_turn(queue, stocks) }
+    invariant every _, queue in queues {
+      every each in queue { order[..done].has(each) }
+    }
 
     conversion = stocks[at].conversion else continue
     if stocks[at].licenses > 0 { queues.get_or_insert(conversion.edition, []).push(at) }

@@ -83,6 +83,10 @@ pub fn Quote.new(
 
   claim if succeeds { result.trade.leaves_no_gap_that_fits() }
   claim if succeeds {
+    result.trade.surrenders_the_best_first() and result.trade.wastes_no_license()
+  }
+
+  claim if succeeds {
     settles_each_once(result.support, result.trade.rights, customer, result.term())
   }
 

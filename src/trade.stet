@@ -3,8 +3,8 @@ import ./coverage { Placement, are_served_in_order, assign, assigned_from, serve
 import ./customer { Installation }
 import ./directory { Directory }
 import ./ledger { Lot }
-import ./pool { Need, Share, Stock, left, taken_from }
-import ./sums { sum_in_step }
+import ./pool { Need, Share, Stock, are_drawn_in_turn, goes_first, left, taken_from }
+import ./sums { sum_in_step, sum_of_one }
 import ./terms { Catalog, Conversion, Obstacle, Terms }
 import ./units { Cores, Count, Name, Quantity }
 
@@ -48,6 +48,9 @@ pub fn Trade.new(
   claim if succeeds { result.is_backed_by_licenses() }
   claim if succeeds { result.serves_in_order(installations, catalog.terms) }
   claim if succeeds { result.leaves_no_gap_that_fits() }
+  claim if succeeds {
+    result.surrenders_the_best_first() and result.wastes_no_license()
+  }
 
   var stocks = List<Stock>(), obstacles = List<Obstacle?>()
   for at, lot in lots {
@@ -72,6 +75,7 @@ pub fn Trade.new(
   rights = List.filled_by(lots.size, at => right_to(lots[at], assigned.stocks[at], obstacles[at]))
   trade = Trade { rights, covered, gaps }
   proof supply_is_left(trade, stocks)
+  proof wastes_none(trade, assigned.stocks)
   proof keeps_the_order(trade, assigned.placements, stocks, installations, catalog.terms)
   trade
 }
@@ -205,6 +209,35 @@ pub spec fn Trade.is_backed_by_licenses(self) -> Bool {
         }
       }
     }
+}
+
+// No license is surrendered while one of the same edition that's worth more is kept.
+pub spec fn Trade.surrenders_the_best_first(self) -> Bool {
+  every right in @rights {
+    if right.surrendered > 0 and right.conversion is some(conversion) {
+      every other in @rights {
+        other.kept == 0
+          or other.conversion?.edition != conversion.edition
+          or other.worth(1) <= right.worth(1)
+      }
+    }
+  }
+}
+
+// An edition's unused cores come to less than any license that's surrendered for it, so the
+// customer couldn't have held that one back.
+pub spec fn Trade.wastes_no_license(self) -> Bool {
+  every right in @rights {
+    if right.surrendered > 0 {
+      right.conversion is some(conversion)
+        and @rights.sum(each => each.unused(conversion.edition)) < right.worth(1)
+    }
+  }
+}
+
+// What the surrendered licenses are worth beyond the cores assigned, in thousandths of a core.
+spec fn Right.unused(self, edition: Str) -> Int {
+  if @conversion?.edition == edition { @worth(@surrendered) - @cores_assigned.units } else { 0 }
 }
 
 pub spec fn Right.follows(self, terms: Terms, lapsed_days: Int) -> Bool {

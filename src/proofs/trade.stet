@@ -45,3 +45,53 @@ proof fn keeps_the_order(
     )
   }
 }
+
+// Only the last stock that an edition draws on can be partly used, and it's worth the least.
+proof fn wastes_none(trade: Trade, stocks: [Stock]) {
+  spec rights = trade.rights
+
+  require are_drawn_in_turn(stocks), rights.size == stocks.size
+  require every at, right in rights {
+    right.conversion == stocks[at].conversion
+      and right.surrendered + right.kept == stocks[at].licenses
+      and right.cores_assigned == stocks[at].drawn
+      and 0 <= right.cores_assigned.units <= right.worth(right.surrendered)
+      and (right.surrendered == 0
+        or right.worth(right.surrendered - 1) < right.cores_assigned.units)
+  }
+
+  claim trade.surrenders_the_best_first() and trade.wastes_no_license()
+
+  prove every right in rights { (right.surrendered > 0) == (right.cores_assigned > 0) }
+  prove every b, later in rights {
+    if later.surrendered > 0 and later.conversion is some(conversion) {
+      every a, earlier in rights {
+        if goes_first(stocks, a, b) and earlier.conversion?.edition == conversion.edition {
+          earlier.kept == 0 and earlier.unused(conversion.edition) == 0
+        }
+      }
+    }
+  }
+
+  prove every b, right in rights {
+    if right.surrendered > 0 and right.conversion is some(conversion) {
+      rights.sum(each => each.unused(conversion.edition)) < right.worth(1)
+    }
+  } by {
+    if right.surrendered > 0 and right.conversion is some(conversion) {
+      prove every a, each in rights { each.unused(conversion.edition) < right.worth(1) } by {
+        cases goes_first(stocks, a, b)
+      }
+
+      prove every y in 0..rights.size {
+        every x in 0..y {
+          rights[x].unused(conversion.edition) == 0 or rights[y].unused(conversion.edition) == 0
+        }
+      } by {
+        cases goes_first(stocks, x, y)
+      }
+
+      sum_of_one(rights, each => each.unused(conversion.edition), right.worth(1))
+    }
+  }
+}
