@@ -196,3 +196,58 @@ test "a quote passes an audit of every license and every day" (
   audit_gaps(quote, world)
   for contract in world.records.contracts { audit_credits(quote, contract) }
 }
+
+type Step = Int where 0 <= it <= 2
+
+// These records aren't played out, so they're in any order, and may name any lot or quantity. Those
+// that get a quote are kept. Crediting a contract for too many licenses would panic.
+test "a contract that begins after the term is refunded to the cent, whatever the upgrades" (
+  upgrades: [(Pick, Step, Few); 8],
+  contracts: [(Pick, Step, u16); 3],
+) {
+  catalog = Catalog(sample_terms())
+  bought = Purchase { id: "0", date: day(-9), product: "small", quantity: 8 }
+  var records = Customer {
+    name: "Acme",
+    purchases: [bought],
+    installations: [Installation { id: "db", edition: "basic", cores: 6 }],
+  }
+
+  for (from, step, quantity) in upgrades {
+    lots = records.upgrades.size + 1
+    more = Upgrade {
+      id: "{lots}",
+      date: day(step - 5),
+      from: "{from % lots}",
+      product: "small",
+      quantity,
+    }
+
+    var trial = records
+    trial.upgrades.insert(from / 2 % lots, more)
+    _ = Quote(catalog, trial, day(0)) catch _ { continue }
+    records = trial
+  }
+
+  period = Period { first_day: day(400), last_day: day(406) }
+  for at, (pick, step, paid) in contracts {
+    lot = "{pick % (records.upgrades.size + 1)}"
+    for quantity in 1..=8 {
+      var trial = records
+      trial.contracts.push(Contract {
+        id: "{at} {quantity}",
+        lot,
+        quantity,
+        period,
+        paid: Money(paid),
+        signed: day(step - 5),
+      })
+
+      _ = Quote(catalog, trial, day(0)) catch :wrong_quantity(_, _, _, _) { continue }
+      records = trial
+    }
+  }
+
+  quote = Quote(catalog, records, day(0))
+  expect quote.totals.support_credits.units == records.contracts.sum(each => each.paid.units)
+}

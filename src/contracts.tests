@@ -48,6 +48,30 @@ test "a contract may be signed between two upgrades of one day" {
   expect List.filled_by(3, lot => contracts.history(ledger, lot).contracts.size) == [1, 0, 1]
 }
 
+test "a contract is accepted for just the quantities that its lot had on the day of signing" {
+  ledger = Ledger(Customer {
+    name: "Acme",
+    purchases: [purchase("P", "small", 10)],
+    upgrades: [
+      upgrade("W", "P", "large", 2, "2022-01-03"),
+      upgrade("U", "P", "large", 2, "2022-01-01"),
+      upgrade("V", "P", "large", 3, "2022-01-01"),
+    ],
+  })
+
+  held: List<List<Int>> = [[10], [10, 8, 5], [5], [5, 3], [3]]
+  for at, signed in date("2021-12-31").through(date("2022-01-04")) {
+    for quantity in 1..=11 {
+      all = [Contract { ..contract("A", "P", quantity, year(2023)), signed }]
+      if held[at].has(quantity) {
+        expect Contracts(all, ledger) succeeds
+      } else {
+        expect Contracts(all, ledger) fails :wrong_quantity(_, _, _, _)
+      }
+    }
+  }
+}
+
 test "a contract that doesn't fit its lot is refused" {
   expect traced([contract("A", "P", 10, year(2023))]) fails :wrong_quantity("A", 10, "P", 6)
   expect traced([contract("A", "P", 5, year(2023))]) fails :wrong_quantity("A", 5, "P", 6)

@@ -27,6 +27,10 @@ test "a license can't be consumed twice" {
 test "an upgrade has to lead back to a purchase that came before it" {
   expect live_after([upgrade("U", "Q", "large", 1)]) fails :unknown(:lot, "Q", "U")
   expect live_after([upgrade("U", "P", "large", 1, "2019-12-31")]) fails :before_its_lot("U", "P")
+  expect live_after([
+    upgrade("U", "P", "large", 1),
+    upgrade("V", "U", "huge", 1, "2021-12-31"),
+  ]) fails :before_its_lot("V", "U")
   expect live_after([upgrade("U", "U", "large", 1)]) fails :upgrade_cycle("U")
   expect live_after([
     upgrade("U", "V", "large", 1),

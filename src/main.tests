@@ -74,6 +74,31 @@ test "records that are wrong get a reason, and no quote" with scenarios {
   })
 }
 
+test "a refusal names the record that's at fault" with scenarios {
+  with_tool(() => {
+    expect run_with_change("2026-11-01", "2027-04-02")
+      == refusal("lot U-1 is dated after the conversion")
+    expect run_with_change("2026-11-01", "2019-05-09")
+      == refusal("U-1 is dated before its lot, P-1")
+    expect run_with_change("2026-11-01", "2026-06-30")
+      == refusal("contract S-1 has a quantity of 6, but lot P-1 had 4 at signing")
+    expect run_with_change(`"from": "P-1"`, `"from": "U-1"`)
+      == refusal("upgrade U-1 doesn't lead back to a purchase")
+    expect run_with_change("S-2", "S-1") == refusal("contract S-1 is listed twice")
+  })
+}
+
+test "a discount may be left out of the terms, and can't be over 100 percent" with scenarios {
+  with_tool(() => {
+    write_file("terms", example_terms.replace(`"discount_percent": 15, `, ""))
+    expect json.decode<Quote>(run_command("{usual} --json").stdout).totals.discount == 0
+
+    write_file("terms", example_terms.replace(": 15,", ": 100.01,"))
+    expect run_command(usual)
+      == refusal(`in the terms: "trade_in.discount_percent": must be from 0 to 100`)
+  })
+}
+
 test "a wrong command line is refused" with scenarios {
   with_tool(() => {
     expect run_command("{usual} --renew 2028-03-31")

@@ -116,6 +116,30 @@ fn credits_for(contracts: List<Contract>) -> List<Credit> {
   quote.support.flat_map(settlement => settlement.credits)
 }
 
+test "of equal licenses, the one with the shortest lapse is surrendered" {
+  quote = quote_for(Customer {
+    name: "Acme",
+    purchases: [purchase("A", "small", 1, "2026-12-10"), purchase("B", "small", 1, "2026-12-20")],
+    installations: [installation("a", "basic", 2)],
+  })
+
+  expect quote.trade.rights.map(right => Int(right.surrendered)) == [0, 1]
+  expect quote.totals.support_charges == 12
+}
+
+test "an amount due that's too large is refused, even if each line fits" {
+  var terms = sample_terms()
+  terms.editions[0].annual_core_price = Money.units(Int.max_value())
+  terms.trade_in.discount_percent = 0
+  records = Customer {
+    name: "Acme",
+    purchases: [purchase("P", "small", 1, "2026-12-31")],
+    installations: [installation("a", "basic", 1)],
+  }
+
+  expect Quote(Catalog(terms), records, date("2027-01-01")) fails :too_large("a total")
+}
+
 test "numbers and dates of any size give a quote or a reason, and never a panic" (
   quantity: Quantity,
   prices: [Price; 3],
