@@ -14,7 +14,7 @@ import ./terms { Catalog, Terms }
 import ./trade { Covered, Right, Trade, cores_of }
 import ./units { Count, Money, Name, Price, Quantity }
 
-part proofs/quote
+part rules, proofs/quote
 
 pub data Quote {
   customer: Name,
@@ -47,18 +47,19 @@ pub fn Quote.new(
   conversion_date: Date,
   renewal_date: Date? = none,
 ) -> Quote fails Problem {
-  claim if succeeds {
-    result.customer == customer.name and result.currency == catalog.terms.currency
-  }
+  spec terms = catalog.terms
 
+  // The heading.
   claim if succeeds {
-    result.conversion_date == conversion_date
-      and conversion_date.plus_months(catalog.terms.trade_in.minimum_months) is some(earliest)
+    result.customer == customer.name
+      and result.currency == terms.currency
+      and result.conversion_date == conversion_date
+      and conversion_date.plus_months(terms.trade_in.minimum_months) is some(earliest)
       and result.renewal_date == (renewal_date else earliest)
       and result.renewal_date >= earliest
   }
 
-  // Nothing is traded that the customer doesn't have yet.
+  // Only live licenses are traded, on the company's terms.
   claim if succeeds {
     customer.purchases.all(each => each.date <= conversion_date)
       and customer.upgrades.all(each => each.date <= conversion_date)
@@ -67,25 +68,21 @@ pub fn Quote.new(
   claim if succeeds { trades_only_live_licenses(result.trade.rights, customer) }
   claim if succeeds { were_all_bought(result.trade.rights, customer) }
   claim if succeeds {
-    result.trade.places_each(customer.installations, catalog.terms)
-  }
-
-  claim if succeeds {
     every right in result.trade.rights {
-      is_offered_by(catalog.terms, right, customer, conversion_date.day_number())
+      is_offered_by(terms, right, customer, conversion_date.day_number())
     }
   }
 
-  claim if succeeds { result.trade.is_backed_by_licenses() }
-  claim if succeeds {
-    result.trade.serves_in_order(customer.installations, catalog.terms)
-  }
-
+  // Each installation is covered in whole cores or is a gap, and no license is given up for
+  // nothing.
+  claim if succeeds { result.trade.places_each(customer.installations, terms) }
+  claim if succeeds { result.trade.serves_in_order(customer.installations, terms) }
   claim if succeeds { result.trade.leaves_no_gap_that_fits() }
-  claim if succeeds {
-    result.trade.surrenders_the_best_first() and result.trade.wastes_no_license()
-  }
+  claim if succeeds { result.trade.is_backed_by_licenses() }
+  claim if succeeds { result.trade.surrenders_the_best_first() }
+  claim if succeeds { result.trade.wastes_no_license() }
 
+  // No day of support is unpaid or paid for twice.
   claim if succeeds {
     settles_each_once(result.support, result.trade.rights, customer, result.term())
   }
@@ -97,17 +94,16 @@ pub fn Quote.new(
     }
   }
 
-  claim if succeeds {
-    are_charged_by(catalog.terms, result.support, result.trade.rights)
-  }
+  claim if succeeds { are_subscribed(result.trade.covered, result.subscriptions) }
 
+  // The amounts.
   claim if succeeds {
     every contract in customer.contracts { is_credited_fairly(contract, result.support) }
   }
 
-  claim if succeeds { are_subscribed(result.trade.covered, result.subscriptions) }
+  claim if succeeds { are_charged_by(terms, result.support, result.trade.rights) }
   claim if succeeds {
-    every line in result.subscriptions { line.is_priced_by(catalog.terms, result.term()) }
+    every line in result.subscriptions { line.is_priced_by(terms, result.term()) }
   }
 
   claim if succeeds {
@@ -179,60 +175,6 @@ pub fn Quote.new(
   }
 }
 
-// The days from the conversion to the eve of renewal.
-spec fn Quote.term(self) -> Period {
-  Period.between(@conversion_date.day_number(), @renewal_date.day_number())
-}
-
-// Each purchase and each upgrade is listed once, and what's surrendered, what's kept and what
-// upgrades consumed add up to its quantity.
-spec fn trades_only_live_licenses(rights: [Right], customer: Customer) -> Bool {
-  bought = customer.purchases.size
-  rights.size == bought + customer.upgrades.size
-    and every a in 0..rights.size {
-      every b in 0..a { rights[a].lot != rights[b].lot }
-    }
-    and every at, each in customer.purchases {
-      rights[at].lot == each.id
-        and rights[at].product == each.product
-        and rights[at].quantity == each.quantity
-    }
-    and every at, each in customer.upgrades {
-      rights[bought + at].lot == each.id
-        and rights[bought + at].product == each.product
-        and rights[bought + at].quantity == each.quantity
-    }
-    and every right in rights {
-      right.surrendered + right.kept + consumed(customer.upgrades, right.lot) == right.quantity
-    }
-}
-
-// Upgrades neither make licenses nor lose them, and every lot leads back to a purchase.
-spec fn were_all_bought(rights: [Right], customer: Customer) -> Bool {
-  rights.sum(right => right.surrendered + right.kept)
-      == customer.purchases.sum(each => each.quantity)
-    and every right in rights { origin(customer, right.lot) is not none }
-}
-
-// The terms are applied with the lapse that the records show. A lot with no live licenses has none.
-spec fn is_offered_by(terms: Terms, right: Right, customer: Customer, conversion: Int) -> Bool {
-  if right.surrendered + right.kept == 0 { return right.follows(terms, 0) }
-  any days: Count {
-    has_lapsed_for(customer, right.lot, conversion, days) and right.follows(terms, days)
-  }
-}
-
-// Support is charged at the price in the terms for the lot's own product.
-spec fn are_charged_by(terms: Terms, support: [Settlement], rights: [Right]) -> Bool {
-  every each in support {
-    any right in rights {
-      right.lot == each.lot
-        and terms.product(right.product) is some(product)
-        and each.is_charged_at(product.annual_support)
-    }
-  }
-}
-
 // Kept licenses whose support has already run out are left without it.
 fn settle(
   edit support: Support,
@@ -273,34 +215,6 @@ fn settle(
   settlements
 }
 
-// A lot's surrendered licenses are in one settlement, and so are its kept ones if they have
-// support. There's no other settlement.
-spec fn settles_each_once(
-  support: [Settlement],
-  rights: [Right],
-  customer: Customer,
-  term: Period,
-) -> Bool {
-  every right in rights {
-    every fate: Fate {
-      support.count(each => each.lot == right.lot and each.fate == fate)
-        == Int(to_settle(right, fate, customer, term) > 0)
-    }
-  }
-    and every each in support {
-      any right in rights {
-        right.lot == each.lot and each.licenses == to_settle(right, each.fate, customer, term)
-      }
-    }
-}
-
-spec fn to_settle(right: Right, fate: Fate, customer: Customer, term: Period) -> Int {
-  match fate {
-    :surrendered => right.surrendered
-    :kept => if has_support(customer, right.lot, term.start()) { right.kept } else { 0 }
-  }
-}
-
 fn subscribe(catalog: Catalog, covered: [Covered], term: Period) -> List<Subscription> {
   proved require every each in covered { catalog.terms.edition(each.edition) is not none }
   claim if succeeds { are_subscribed(covered, result) }
@@ -334,22 +248,6 @@ fn subscribe(catalog: Catalog, covered: [Covered], term: Period) -> List<Subscri
   lines
 }
 
-// The cores that are subscribed in each edition are just those of the covered installations.
-spec fn are_subscribed(covered: [Covered], lines: [Subscription]) -> Bool {
-  every edition: Text { subscribed(lines, edition) == cores_of(covered, edition) }
-}
-
-spec fn subscribed(lines: [Subscription], edition: Str) -> Int {
-  lines.sum(line => if line.edition == edition { line.cores } else { 0 })
-}
-
-spec fn Subscription.is_priced_by(self, terms: Terms, term: Period) -> Bool {
-  terms.edition(@edition) is some(edition)
-    and prorate(edition.annual_core_price, @cores, term) returns price
-    and @price == price
-    and @discount.units == (price.units * terms.trade_in.discount_percent.units + 5000) / 10_000
-}
-
 fn add_up(lines: [Subscription], support: [Settlement]) -> Totals {
   claim if succeeds { result.are_sums_of(lines, support) }
 
@@ -368,13 +266,4 @@ fn add_up(lines: [Subscription], support: [Settlement]) -> Totals {
     support_credits,
     due: charged - support_credits,
   }
-}
-
-spec fn Totals.are_sums_of(self, lines: [Subscription], support: [Settlement]) -> Bool {
-  @subscriptions.units == lines.sum(line => line.price.units)
-    and @discount.units == lines.sum(line => line.discount.units)
-    and @support_charges.units == support.sum(each => each.charges.sum(line => line.amount.units))
-    and @support_credits.units == support.sum(each => each.credits.sum(line => line.amount.units))
-    and @due.units
-      == @subscriptions.units - @discount.units + @support_charges.units - @support_credits.units
 }
