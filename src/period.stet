@@ -19,7 +19,14 @@ pub fn Period.start(self) -> DayNumber { @first_day.day_number() }
 // The day after the last one.
 pub fn Period.end(self) -> Int { @last_day.day_number() + 1 }
 
-pub fn Period.days(self) -> Int { @end() - @start() }
+// The claims on a quote use `start`, `end` and `days`, as its code does, so this ties them to
+// `has`.
+pub fn Period.days(self) -> Int {
+  claim every day: Int { @has(day) == (@start() <= day < @end()) }
+  claim every day: Int { @has(day) == (@start() <= day < @start() + result) }
+
+  @end() - @start()
+}
 
 pub spec fn Period.has(self, day: Int) -> Bool {
   @first_day.day_number() <= day <= @last_day.day_number()

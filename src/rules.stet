@@ -25,7 +25,8 @@ spec fn trades_only_live_licenses(rights: [Right], customer: Customer) -> Bool {
         and rights[bought + at].quantity == each.quantity
     }
     and every right in rights {
-      right.surrendered + right.kept + consumed(customer.upgrades, right.lot) == right.quantity
+      right.upgraded == consumed(customer.upgrades, right.lot)
+        and right.surrendered + right.kept + right.upgraded == right.quantity
     }
 }
 
