@@ -77,7 +77,6 @@ fn unused_days(prepaid: [Period], start: DayNumber, end: DayNumber) -> List<Unus
     }
 
     invariant are_own_days(unused, prepaid[..contract], start)
-    invariant are_spare_days(unused, prepaid, end)
 
     from = max(period.start(), start)
     overlap_end = min(period.end(), paid_until)

@@ -154,7 +154,6 @@ pub fn Contracts.history(self, ledger: Ledger, lot: Size) -> History {
     invariant at < ledger.lots.size and ledger.rank(at) <= steps
     invariant origin(records, ledger.lots[lot].id)
       == origin_within(records, ledger.lots[at].id, steps)
-    invariant every each in found { each < @all.size }
     invariant every i, each in @all {
       is_covered(records, ledger.lots[lot].id, each)
         == (found.count_of(i) > 0 or inherits(records, ledger.lots[at].id, each, steps))
@@ -170,13 +169,7 @@ pub fn Contracts.history(self, ledger: Ledger, lot: Size) -> History {
     }
 
     proof ledger.source_is_as_recorded(at)
-    spec before = found
     found.append(@by_lot[source].filter(contract => @all[contract].quantity > @left_behind[at]))
-    prove every i, each in @all {
-      found.count_of(i)
-        == before.count_of(i)
-          + Int(each.lot == ledger.lots[source].id and each.quantity > @left_behind[at])
-    }
 
     at = source
     spec steps -= 1

@@ -58,7 +58,6 @@ pub fn Ledger.new(customer: Customer) -> Ledger {
       lot.live == lot.quantity - consumed(customer.upgrades[..at], lot.id)
     }
 
-    invariant every i, lot in lots { lot.id == ids.names[i] }
     invariant lots.sum(lot => lot.live)
       == customer.purchases.sum(each => each.quantity)
         + customer.upgrades[at..].sum(each => each.quantity)

@@ -146,11 +146,9 @@ fn queues_for(stocks: [Stock]) -> Map<Text, List<Size>> {
   var order: List<Size> = List.filled_by(stocks.size, at => at)
   order.sort_by(at => (stocks[at].conversion?.cores else 0, -stocks[at].lapsed_days, -at))
   prove is_in_turn(order, stocks)
-  prove every at in 0..stocks.size { order.has(at) }
 
   var queues = Map<Text, List<Size>>()
   for done, at in order {
-    invariant are_queues_for(queues, stocks)
     invariant every earlier in order[..done] { is_queued(queues, stocks, earlier) }
     invariant every _, queue in queues { is_in_turn(queue, stocks) }
     invariant every _, queue in queues {
@@ -181,7 +179,6 @@ pub fn Pool.cover(edit self, need: Need) -> List<Share>? {
   while wanted > 0 {
     invariant are_same_licenses(@stocks, old @stocks)
     invariant have_less_left(@stocks, old @stocks, need.edition, need.cores * 1000 - wanted.units)
-    invariant wanted >= 0
     invariant shares.sum(share => share.cores.units) + wanted.units == need.cores * 1000
     invariant were_drawn(shares, need.edition, old @stocks, @stocks)
 

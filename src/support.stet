@@ -101,9 +101,6 @@ fn Support.lapse_start(self, history: History) -> DayNumber {
 
   first = min(paid_until, @term.start())
   prove first <= history.purchased or times_in(prepaid, first - 1) > 0
-  prove every lot: Text {
-    if @knows(history, lot) { not is_lapsed(@records, lot, @term.start(), first - 1) }
-  }
 
   first
 }
@@ -173,10 +170,8 @@ fn credits_for(
   claim have_credited(prepayments, old prepayments, contracts, result, licenses)
 
   var credits = List<Credit>()
-  for done, each in unused {
+  for each in unused {
     invariant are_for(prepayments, contracts)
-    invariant are_credits_for(credits, unused[..done], history, contracts)
-    invariant have_credited(prepayments, old prepayments, contracts, credits, licenses)
 
     at = history.contracts[each.contract]
     amount = prepayments[at].credit(licenses * each.period.days())

@@ -41,18 +41,10 @@ proof fn leaves_as_recorded(ledger: Ledger, order: [Size], done: Int, source: In
   then = order[done]
   upgrades = ledger.records.upgrades
   ledger.source_is_as_recorded(then)
-  ledger.source_is_as_recorded(source)
   prove granted(ledger.records, lots[source].id) == lots[source].quantity
 
-  sum_same(
-    order[..done + 1],
-    at => taken(lots, at, source),
-    at => taken_by_then(lots, at, source, then),
-  )
   prove every at in order[done + 1..] { taken_by_then(lots, at, source, then) == 0 }
   prove order[done + 1..].sum(at => taken_by_then(lots, at, source, then)) == 0
-  prove order.sum(at => taken_by_then(lots, at, source, then))
-    == order[..done + 1].sum(at => taken(lots, at, source))
   permutation_sum(
     order.map(at => Int(at)),
     range_list(0, lots.size),
@@ -61,9 +53,6 @@ proof fn leaves_as_recorded(ledger: Ledger, order: [Size], done: Int, source: In
   prove order.sum(at => taken_by_then(lots, at, source, then))
     == range_list(0, lots.size).sum(at => taken_by_then(lots, at, source, then))
   prove range_list(0, bought).sum(at => taken_by_then(lots, at, source, then)) == 0
-  prove every at in 0..upgrades.size {
-    taken_by_then(lots, bought + at, source, then) == consumed_by_then(upgrades, at, then - bought)
-  }
 
   sum_in_step(
     range_list(bought, lots.size),

@@ -19,6 +19,5 @@ proof fn Ledger.has_origin(self, at: Int, steps: Int) {
   claim origin_within(@records, @lots[at].id, steps) is not none
   decreases steps
 
-  @source_is_as_recorded(at)
   if @lots[at].source is some(source) { @has_origin(source, steps - 1) }
 }

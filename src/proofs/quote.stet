@@ -12,7 +12,4 @@ proof fn settles_one_more(
   require settles_each_once(support, rights[..at], customer, term)
   require settles_each_once(more, [rights[at]], customer, term)
   claim settles_each_once(support + more, rights[..at + 1], customer, term)
-
-  prove every each in support { each.lot != rights[at].lot }
-  prove every each in more { each.lot == rights[at].lot }
 }

@@ -82,10 +82,6 @@ proof fn credits_as_recorded(
   require settlement.fate is :surrendered or end == term.end()
   claim settlement.credits_the_right_contracts(customer, term)
 
-  prove every at in history.contracts {
-    is_covered(customer, settlement.lot, customer.contracts[at])
-  }
-
   prove every i, at in history.contracts {
     every day: Int {
       if times_in(prepaid[..i], day) > 0 { is_paid_earlier(customer, settlement.lot, at, day) }

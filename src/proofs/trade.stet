@@ -8,9 +8,7 @@ proof fn supply_is_left(trade: Trade, stocks: [Stock]) {
       and stocks[at].drawn == 0
   }
 
-  claim every edition: Text { trade.supply(edition) == left(stocks, edition) } by {
-    sum_in_step(trade.rights, stocks, right => right.supply(edition), stock => stock.left(edition))
-  }
+  claim every edition: Text { trade.supply(edition) == left(stocks, edition) }
 }
 
 // The ids are distinct, so the gaps say which placement each installation had.
@@ -32,7 +30,6 @@ proof fn keeps_the_order(
 
   claim trade.serves_in_order(installations, terms)
 
-  prove every at, each in installations { trade.is_gap(each.id) == (placements[at].shares is none) }
   prove every at, each in installations {
     installations[..at].sum(earlier => trade.served(earlier, each.edition, terms))
       == served(placements[..at], each.edition)
@@ -62,17 +59,6 @@ proof fn wastes_none(trade: Trade, stocks: [Stock]) {
 
   claim trade.surrenders_the_best_first() and trade.wastes_no_license()
 
-  prove every right in rights { (right.surrendered > 0) == (right.cores_assigned > 0) }
-  prove every b, later in rights {
-    if later.surrendered > 0 and later.conversion is some(conversion) {
-      every a, earlier in rights {
-        if goes_first(stocks, a, b) and earlier.conversion?.edition == conversion.edition {
-          earlier.kept == 0 and earlier.unused(conversion.edition) == 0
-        }
-      }
-    }
-  }
-
   prove every b, right in rights {
     if right.surrendered > 0 and right.conversion is some(conversion) {
       rights.sum(each => each.unused(conversion.edition)) < right.worth(1)
@@ -81,14 +67,6 @@ proof fn wastes_none(trade: Trade, stocks: [Stock]) {
     if right.surrendered > 0 and right.conversion is some(conversion) {
       prove every a, each in rights { each.unused(conversion.edition) < right.worth(1) } by {
         cases goes_first(stocks, a, b)
-      }
-
-      prove every y in 0..rights.size {
-        every x in 0..y {
-          rights[x].unused(conversion.edition) == 0 or rights[y].unused(conversion.edition) == 0
-        }
-      } by {
-        cases goes_first(stocks, x, y)
       }
 
       sum_of_one(rights, each => each.unused(conversion.edition), right.worth(1))
