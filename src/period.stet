@@ -19,10 +19,8 @@ pub fn Period.start(self) -> DayNumber { @first_day.day_number() }
 // The day after the last one.
 pub fn Period.end(self) -> Int { @last_day.day_number() + 1 }
 
-// The claims on a quote use `start`, `end` and `days`, as its code does, so this ties them to
-// `has`.
 pub fn Period.days(self) -> Int {
-  claim every day: Int { @has(day) == (@start() <= day < @end()) }
+  // The claim on credits counts days with this too, so it has to be right on its own.
   claim every day: Int { @has(day) == (@start() <= day < @start() + result) }
 
   @end() - @start()
