@@ -29,4 +29,4 @@ SPEC.md is a short brief. These are the answers that the program gives until the
 - The renewal date is the first day that the quote doesn't pay for. If its month is too short for the conversion's day, the earliest one is that month's last day.
 - One day's upgrades happened in the order listed. If a contract was signed that day too, its quantity says which of them came first.
 - Records are refused if an id repeats, a name is unknown, a lot is dated after the conversion, an upgrade is dated or a contract ends before its lot, upgrades form a cycle or consume more than a lot has, or a contract's quantity isn't what its lot had at signing.
-- An amount that doesn't fit in 64 bits is refused, and so is a billing year that ends after 9999.
+- An amount that doesn't fit in 64 bits is refused, and so is a billing year whose next anniversary is after 9999.

@@ -57,17 +57,40 @@ Each purchase and each upgrade makes a *lot* of licenses, which is named by its 
 
 ## What's proved, and what isn't
 
-Proved of every `Quote` that's returned:
+These are proved of every `Quote` that's returned. The claims are on `Quote.new`, and [src/lineage.stet](src/lineage.stet) defines, from the records alone, which contracts paid for a lot and when it had lapsed.
+
+**Licenses**
 
 - In each lot, the licenses that are surrendered, kept and consumed by upgrades add up to its quantity. So a consumed license is never traded in.
-- Each installation is listed exactly once, as covered or as a gap. A covered one gets a whole number of cores, and at least as many as it runs on.
-- At the ratios that the quote shows, each lot's surrendered licenses are enough for the cores that are assigned from it, are of the right edition, and wouldn't be enough with one fewer.
+- Every lot leads back to a purchase, and none is dated after the conversion. As many licenses are surrendered or kept as were bought.
+- Each lot has the ratio that the terms give its product. It has none only if they give none, or if its lapse is longer than they allow.
 
-Proved of the steps, while the code that joins them is only tested:
+**Installations**
 
-- An installation is a gap only if the cores left in its edition's pool can't cover it.
-- When a license's support is settled against the contracts that were found for it, each day of the term, and of a surrendered license's lapse, ends up paid for exactly once. No later day is paid for, and no prepaid day is billed. Finding those contracts, and choosing which licenses to settle, is only tested.
+- Each is listed exactly once, as covered or as a gap, with the fewest whole cores that are both what it runs on and its edition's minimum.
+- It's a gap exactly when its cores, with those of the ones that are covered before it, are more than its edition's live licenses convert to. No gap could be filled with what's left at the end.
+- Every covered core comes from a surrendered license of the right edition. No license is surrendered while one of that edition that's worth more is kept, and none could have been held back without uncovering a core.
 
-Checked on every call: a contract is never credited for more days than it bought. Given that, it's proved that the credits worked out for it never exceed what was paid, and equal it once every day is credited. That the quote shows those amounts is only tested.
+**Support**
 
-Only tested: that good records get a quote and bad ones the right refusal, eligibility, that the ratios and minimums come from the terms, that the fewest licenses are surrendered, prices and totals, and the command's input and output. [src/audit.tests](src/audit.tests) plays out generated histories, and checks their quotes for each license and each day. [test/large.sh](test/large.sh) quotes 200,000 records, which takes under a second.
+- A lot's surrendered licenses are settled exactly once, and so are its kept ones if they still have support. Nothing else is settled.
+- For those licenses, each day of the term, and of a surrendered license's lapse, ends up paid for exactly once. No later day stays paid for, no earlier day is touched, and no prepaid day is billed.
+- Each credit goes to a contract that paid for those licenses on those days. An overlap on a kept license is credited to the contract that begins later, or else is listed later.
+
+**Amounts**
+
+- The cores that are subscribed in each edition are those of its covered installations.
+- Each subscription and each support charge is what `prorate` makes of the price in the terms, and each discount is the terms' percentage, to the nearest cent. `prorate` itself is only tested.
+- The totals add up the lines. The customer, the currency and both dates are the ones given, and the term is no shorter than the terms allow.
+
+**Checked on every call:** a contract is never credited for more license days than it bought, or else the call panics. Given that, it's proved that its credits in the quote add up to those days' share of its price, rounded down, and so to no more than was paid.
+
+**Only tested:**
+
+- That good records get a quote without a panic, and bad ones the right refusal. The proofs say nothing about a call that fails.
+- The price of part of a year, or of several, which is compared with a day-by-day model.
+- Which of two equally valuable licenses a quote surrenders. The pool's order is proved, but not that it's given each lot's lapse.
+- How a contract's cents are split among its lines, and how an installation's cores are split among the surrendered lots.
+- The command: reading its JSON and options, and printing the quote.
+
+[src/audit.tests](src/audit.tests) plays out generated histories one license at a time, and checks their quotes for each license and each day, so it would notice a mistake in the definitions that the proofs rest on. [test/large.sh](test/large.sh) quotes 200,000 records, which takes under a second.
