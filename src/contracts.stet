@@ -170,7 +170,6 @@ pub fn Contracts.history(self, ledger: Ledger, lot: Size) -> History {
 
     proof ledger.source_is_as_recorded(at)
     found.append(@by_lot[source].filter(contract => @all[contract].quantity > @left_behind[at]))
-
     at = source
     spec steps -= 1
   }

@@ -100,6 +100,8 @@ fn Support.lapse_start(self, history: History) -> DayNumber {
   }
 
   first = min(paid_until, @term.start())
+
+  // The lapse goes no further back, since the day before was paid for or came before the purchase.
   prove first <= history.purchased or times_in(prepaid, first - 1) > 0
 
   first

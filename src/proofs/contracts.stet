@@ -45,6 +45,10 @@ proof fn leaves_as_recorded(ledger: Ledger, order: [Size], done: Int, source: In
 
   prove every at in order[done + 1..] { taken_by_then(lots, at, source, then) == 0 }
   prove order[done + 1..].sum(at => taken_by_then(lots, at, source, then)) == 0
+
+  // The lots that are done are just those that were granted by then, so their order doesn't matter.
+  prove order.sum(at => taken_by_then(lots, at, source, then))
+    == order[..done + 1].sum(at => taken(lots, at, source))
   permutation_sum(
     order.map(at => Int(at)),
     range_list(0, lots.size),

@@ -69,6 +69,15 @@ proof fn wastes_none(trade: Trade, stocks: [Stock]) {
         cases goes_first(stocks, a, b)
       }
 
+      // Of any two lots, the one that went first was used up before the other was touched.
+      prove every y in 0..rights.size {
+        every x in 0..y {
+          rights[x].unused(conversion.edition) == 0 or rights[y].unused(conversion.edition) == 0
+        }
+      } by {
+        cases goes_first(stocks, x, y)
+      }
+
       sum_of_one(rights, each => each.unused(conversion.edition), right.worth(1))
     }
   }
