@@ -10,3 +10,66 @@ cd "$project"
 stet new caller tool empty
 cd caller
 stet add "$library" company/trade_in
+
+# The README's example has to work as it's written.
+sed -n '/^## The library/,/^## The input/s/^    //p' "$library/README.md" > src/readme.stet
+
+# A caller has to be able to build each record, and to name each part of a quote or a refusal.
+cat > src/main.stet <<'END'
+import time { Date }
+import company/trade_in {
+  Catalog, Charge, Contract, Conversion, Covered, Credit, Customer, Edition, Installation, Need,
+  Period, Problem, Product, Purchase, Quote, Share, Terms, TradeIn, Upgrade,
+}
+import ./readme { print_gaps }
+
+fn date(text: Str) -> Date { Date.read(text) else panic("a test's dates are valid") }
+
+fn main() {
+  terms = Terms {
+    currency: "USD",
+    editions: [Edition { name: "Team", annual_core_price: 100 }],
+    products: [
+      Product { name: "Old", annual_support: 365 },
+      Product { name: "New", annual_support: 730, conversion: Conversion { edition: "Team", cores: 4 } },
+    ],
+    trade_in: TradeIn { minimum_months: 12 },
+  }
+
+  on = date("2027-01-01")
+  period = Period { first_day: date("2026-12-22"), last_day: date("2027-01-10") }
+  customer = Customer {
+    name: "Acme",
+    purchases: [Purchase { id: "P", date: period.first_day, product: "Old", quantity: 2 }],
+    upgrades: [Upgrade { id: "U", date: on, from: "P", product: "New", quantity: 1 }],
+    contracts: [Contract { id: "C", lot: "P", quantity: 2, period, paid: 40 }],
+    installations: [
+      Installation { id: "a", edition: "Team", cores: 2.5 },
+      Installation { id: "b", edition: "Team", cores: 2 },
+    ],
+  }
+
+  print_gaps(terms, customer, on)
+
+  quote = Quote(Catalog(terms), customer, on)
+  covered: Covered = quote.trade.covered[0]
+  share: Share = covered.shares[0]
+  gap: Need = quote.trade.gaps[0]
+  charge: Charge = quote.support[0].charges[0]
+  credit: Credit = quote.support[1].credits[0]
+  Console.print("{share.lot} covers {covered.installation}, but not {gap.installation}")
+  Console.print("charged {charge.amount}, credited {credit.amount}, due {quote.totals.due}")
+
+  _ = Quote(Catalog(terms), customer, date("2026-12-31")) catch Problem(problem) {
+    Console.print("{problem}")
+  }
+}
+END
+
+stet run > printed.txt
+diff - printed.txt <<'END'
+b needs 2 cores
+U covers a, but not b
+charged 355.00, credited 10.00, due 645.00
+lot U is dated after the conversion
+END
