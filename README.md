@@ -13,10 +13,10 @@ It exits with 0 for a quote, even one with gaps, 1 if the input is refused, 2 fo
 
 ## The library
 
+In your own project, run `stet add DIR company/trade_in`, where DIR is this folder and `company` is a scope of your choice. [trade_in.stet](trade_in.stet) lists what you can import.
+
     import time { Date }
-    import /src/customer { Customer }
-    import /src/quote { Quote }
-    import /src/terms { Catalog, Terms }
+    import company/trade_in { Catalog, Customer, Quote, Terms }
 
     pub fn print_gaps(terms: Terms, customer: Customer, conversion_date: Date) {
       quote = Quote(Catalog(terms), customer, conversion_date)

@@ -6,7 +6,7 @@ pub data Period { first_day: Date, last_day: Date }
   where first_day.day_number() <= last_day.day_number(), "last_day is before first_day"
 
 // The days from `start` up to `end`, which isn't included.
-pub fn Period.between(start: DayNumber, end: Int) -> Period {
+internal fn Period.between(start: DayNumber, end: Int) -> Period {
   require start < end, DayNumber.of(end - 1) is not none
   claim result.start() == start and result.end() == end
   claim every day: Int { result.has(day) == (start <= day < end) }
@@ -14,10 +14,10 @@ pub fn Period.between(start: DayNumber, end: Int) -> Period {
   Period { first_day: Date.from_day_number(start), last_day: Date.from_day_number(end - 1) }
 }
 
-pub fn Period.start(self) -> DayNumber { @first_day.day_number() }
+internal fn Period.start(self) -> DayNumber { @first_day.day_number() }
 
 // The day after the last one.
-pub fn Period.end(self) -> Int { @last_day.day_number() + 1 }
+internal fn Period.end(self) -> Int { @last_day.day_number() + 1 }
 
 pub fn Period.days(self) -> Int {
   // The claim on credits counts days with this too, so it has to be right on its own.

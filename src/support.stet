@@ -211,7 +211,7 @@ spec fn license_days_in(credits: [Credit], contract: Str, licenses: Int) -> Int 
 // Each day of the term, and of a surrendered license's lapse, ends up paid for once, and no later
 // day does. Earlier days are left alone, and nobody is billed for a day that they've already paid
 // for.
-pub spec fn Settlement.pays_each_day_once(self, customer: Customer, term: Period) -> Bool {
+internal spec fn Settlement.pays_each_day_once(self, customer: Customer, term: Period) -> Bool {
   every day: Int {
     prepaid = times_prepaid(customer, @lot, day)
     subscribed = Int(@fate is :surrendered and term.has(day))
@@ -229,7 +229,11 @@ pub spec fn Settlement.pays_each_day_once(self, customer: Customer, term: Period
 
 // Each credit goes to a contract that paid for these licenses on those days, and none gets a day
 // twice.
-pub spec fn Settlement.credits_the_right_contracts(self, customer: Customer, term: Period) -> Bool {
+internal spec fn Settlement.credits_the_right_contracts(
+  self,
+  customer: Customer,
+  term: Period,
+) -> Bool {
   every credit in @credits {
     any at in 0..customer.contracts.size { @is_due_to(credit, customer, at, term) }
   }
@@ -268,7 +272,7 @@ spec fn is_paid_earlier(customer: Customer, lot: Str, at: Int, day: Int) -> Bool
   }
 }
 
-pub spec fn Settlement.is_charged_at(self, annual: Price) -> Bool {
+internal spec fn Settlement.is_charged_at(self, annual: Price) -> Bool {
   every charge in @charges {
     prorate(annual, @licenses, charge.period) returns amount and charge.amount == amount
   }

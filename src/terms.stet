@@ -15,11 +15,11 @@ pub data Terms {
 
 pub Terms is Json
 
-pub spec fn Terms.edition(self, name: Str) -> Edition? {
+internal spec fn Terms.edition(self, name: Str) -> Edition? {
   @editions.first_where(edition => edition.name == name)
 }
 
-pub spec fn Terms.product(self, name: Str) -> Product? {
+internal spec fn Terms.product(self, name: Str) -> Product? {
   @products.first_where(product => product.name == name)
 }
 
@@ -41,14 +41,14 @@ pub data TradeIn {
 // Why a license can't be traded in.
 pub type Obstacle = no_conversion | lapsed_too_long
 
-pub fn TradeIn.obstacle(self, product: Product, lapsed_days: Count) -> Obstacle? {
+internal fn TradeIn.obstacle(self, product: Product, lapsed_days: Count) -> Obstacle? {
   if product.conversion is none { return :no_conversion }
   if @max_lapse_days is some(most) and lapsed_days > most { return :lapsed_too_long }
   none
 }
 
 // The days from the conversion to the eve of renewal. With no renewal date, it's the shortest term.
-pub fn TradeIn.first_term(self, conversion: Date, renewal: Date?) -> Period {
+internal fn TradeIn.first_term(self, conversion: Date, renewal: Date?) -> Period {
   claim if succeeds { result.start() == conversion.day_number() }
   claim if succeeds and renewal is some(date) { result.end() == date.day_number() }
 
@@ -59,7 +59,7 @@ pub fn TradeIn.first_term(self, conversion: Date, renewal: Date?) -> Period {
 }
 
 // The whole cores that have to be subscribed for an installation that runs on `cores`.
-pub fn Edition.cores_for(self, cores: SomeCores) -> Quantity {
+internal fn Edition.cores_for(self, cores: SomeCores) -> Quantity {
   claim result * 1000 >= cores.units and result >= @minimum_cores
   claim result == @minimum_cores or (result - 1) * 1000 < cores.units
 
@@ -71,7 +71,7 @@ pub type Catalog { pub readonly terms: Terms, editions: Directory, products: Dir
   claim @editions.names == @terms.editions.map(edition => edition.name)
   claim @products.names == @terms.products.map(product => product.name)
 
-pub fn Catalog.new(take terms: Terms) -> Catalog {
+pub fn Catalog.new(take terms: Terms) -> Catalog fails Problem {
   claim if succeeds { result.terms == terms }
 
   editions = Directory(:edition, terms.editions.map(edition => edition.name))
@@ -85,13 +85,13 @@ pub fn Catalog.new(take terms: Terms) -> Catalog {
   Catalog { terms, editions, products }
 }
 
-pub fn Catalog.edition(self, name: Str, named_by: Str) -> read Edition {
+internal fn Catalog.edition(self, name: Str, named_by: Str) -> read Edition {
   claim if succeeds { @terms.edition(name) == result }
 
   @terms.editions[@editions.find(name, named_by)]
 }
 
-pub fn Catalog.product(self, name: Str, named_by: Str) -> read Product {
+internal fn Catalog.product(self, name: Str, named_by: Str) -> read Product {
   claim if succeeds { @terms.product(name) == result }
 
   @terms.products[@products.find(name, named_by)]

@@ -28,7 +28,7 @@ pub data Right {
 pub data Covered { installation: Name, edition: Name, cores: Quantity, shares: List<Share> }
 
 // `lapsed_days` says, for each lot, how long it has gone without support.
-pub fn Trade.new(
+internal fn Trade.new(
   catalog: Catalog,
   lots: [Lot],
   lapsed_days: [Count],
@@ -133,7 +133,7 @@ fn right_to(lot: Lot, stock: Stock, obstacle: Obstacle?) -> Right {
 }
 
 // Each of a lot's live licenses is either surrendered or kept, and no other is.
-pub spec fn Trade.accounts_for(self, lots: [Lot]) -> Bool {
+internal spec fn Trade.accounts_for(self, lots: [Lot]) -> Bool {
   @rights.size == lots.size and every at, right in @rights {
     right.lot == lots[at].id
       and right.product == lots[at].product
@@ -145,7 +145,7 @@ pub spec fn Trade.accounts_for(self, lots: [Lot]) -> Bool {
 
 // Each installation is listed once, as covered or as a gap, with just the whole cores that it
 // needs. One that's covered gets all of those.
-pub spec fn Trade.places_each(self, installations: [Installation], terms: Terms) -> Bool {
+internal spec fn Trade.places_each(self, installations: [Installation], terms: Terms) -> Bool {
   every id: Text {
     times_listed(@covered, @gaps, id) == installations.count(each => each.id == id)
   }
@@ -160,7 +160,7 @@ pub spec fn Trade.places_each(self, installations: [Installation], terms: Terms)
 
 // An installation is a gap just if its cores, with those of the ones that are covered before it,
 // are more than all the live licenses of its edition convert to.
-pub spec fn Trade.serves_in_order(self, installations: [Installation], terms: Terms) -> Bool {
+internal spec fn Trade.serves_in_order(self, installations: [Installation], terms: Terms) -> Bool {
   every at, each in installations {
     taken = installations[..at].sum(earlier => @served(earlier, each.edition, terms))
     @is_gap(each.id) == (1000 * (taken + cores_needed(each, terms)) > @supply(each.edition))
@@ -168,7 +168,7 @@ pub spec fn Trade.serves_in_order(self, installations: [Installation], terms: Te
 }
 
 // Nobody is left with a gap that their other licenses could have filled.
-pub spec fn Trade.leaves_no_gap_that_fits(self) -> Bool {
+internal spec fn Trade.leaves_no_gap_that_fits(self) -> Bool {
   every gap in @gaps {
     1000 * (cores_of(@covered, gap.edition) + gap.cores) > @supply(gap.edition)
   }
@@ -195,7 +195,7 @@ spec fn Trade.served(self, installation: Installation, edition: Str, terms: Term
 
 // The cores that installations get from a lot are of its edition, and are paid for by its
 // surrendered licenses. One license fewer wouldn't be enough.
-pub spec fn Trade.is_backed_by_licenses(self) -> Bool {
+internal spec fn Trade.is_backed_by_licenses(self) -> Bool {
   every right in @rights {
     @covered.sum(covered => taken_from(covered.shares, right.lot)) == right.cores_assigned.units
       and right.cores_assigned.units <= right.worth(right.surrendered)
@@ -212,7 +212,7 @@ pub spec fn Trade.is_backed_by_licenses(self) -> Bool {
 }
 
 // No license is surrendered while one of the same edition that's worth more is kept.
-pub spec fn Trade.surrenders_the_best_first(self) -> Bool {
+internal spec fn Trade.surrenders_the_best_first(self) -> Bool {
   every right in @rights {
     if right.surrendered > 0 and right.conversion is some(conversion) {
       every other in @rights {
@@ -226,7 +226,7 @@ pub spec fn Trade.surrenders_the_best_first(self) -> Bool {
 
 // An edition's unused cores come to less than any license that's surrendered for it, so the
 // customer couldn't have held that one back.
-pub spec fn Trade.wastes_no_license(self) -> Bool {
+internal spec fn Trade.wastes_no_license(self) -> Bool {
   every right in @rights {
     if right.surrendered > 0 {
       right.conversion is some(conversion)
@@ -240,7 +240,7 @@ spec fn Right.unused(self, edition: Str) -> Int {
   if @conversion?.edition == edition { @worth(@surrendered) - @cores_assigned.units } else { 0 }
 }
 
-pub spec fn Right.follows(self, terms: Terms, lapsed_days: Int) -> Bool {
+internal spec fn Right.follows(self, terms: Terms, lapsed_days: Int) -> Bool {
   is_offer(terms, @product, lapsed_days, @conversion, @obstacle)
 }
 
