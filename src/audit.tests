@@ -122,6 +122,10 @@ fn audit_days(quote: Quote, license: License, fate: Fate, licenses: Int) {
   daily = if license.product == "large" { 200 } else { 100 }
   for charge in lines[0].charges {
     expect charge.amount.units == daily * licenses * length_of(charge.period)
+
+    // A run of unpaid days is one charge, since each piece of it would be rounded by itself.
+    next_day = charge.period.last_day.plus_days(1)
+    expect lines[0].charges.all(other => other.period.first_day != next_day)
   }
 }
 
@@ -145,6 +149,24 @@ fn audit_lots(quote: Quote, world: World) {
   }
 }
 
+// Of two lots of one product, the one with the shorter lapse is used up first, or else the one
+// that's listed first.
+fn audit_ties(quote: Quote, world: World) {
+  rights = quote.trade.rights
+  for a, traded in rights {
+    for b, other in rights {
+      if traded.product == other.product and traded.surrendered > 0 and other.kept > 0 {
+        expect (world.lapse_of(traded.lot), a) <= (world.lapse_of(other.lot), b)
+      }
+    }
+  }
+}
+
+fn World.lapse_of(self, lot: Str) -> Int {
+  license = @licenses.first_where(each => each.lot == lot) else panic("the lot has a live license")
+  -license.unpaid_since()
+}
+
 // Covers the installations in order, counting in half cores.
 fn audit_gaps(quote: Quote, world: World) {
   eligible = world.licenses.filter(license => license.unpaid_since() >= -30)
@@ -165,17 +187,21 @@ fn audit_gaps(quote: Quote, world: World) {
 }
 
 fn audit_credits(quote: Quote, contract: Contract) {
+  bought = contract.quantity * length_of(contract.period)
   var cents = 0, license_days = 0
   for line in quote.support {
     for credit in line.credits.filter(each => each.contract == contract.id) {
+      days = line.licenses * length_of(credit.period)
       cents += credit.amount.units
-      license_days += line.licenses * length_of(credit.period)
+      license_days += days
+
+      // Each line is less than a cent from its own share of the price.
+      expect (credit.amount.units * bought - contract.paid.units * days).abs() < bought
     }
   }
 
   expect cents <= contract.paid.units
-  expect cents
-    == contract.paid.units * license_days / (contract.quantity * length_of(contract.period))
+  expect cents == contract.paid.units * license_days / bought
 }
 
 test "a quote passes an audit of every license and every day" (
@@ -193,6 +219,7 @@ test "a quote passes an audit of every license and every day" (
 
   expect quote.renewal_date == day(renewal)
   audit_lots(quote, world)
+  audit_ties(quote, world)
   audit_gaps(quote, world)
   for contract in world.records.contracts { audit_credits(quote, contract) }
 }
