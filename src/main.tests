@@ -49,6 +49,20 @@ test "the amount due is labeled with the currency of the terms" with scenarios {
   })
 }
 
+test "the heading has the renewal date that was asked for" with scenarios {
+  with_tool(() => {
+    expect run_command("{usual} --renew 2028-07-01").stdout.lines()[1]
+      == "Converts on 2027-04-01. Everything renews on 2028-07-01."
+  })
+}
+
+test "an amount that's owed to the customer is printed as negative" with scenarios {
+  with_tool(() => {
+    // At 100.00 a license day, 91 days of five licenses take 45,500.00 off charges of 22,386.09.
+    expect run_with_change("5400", "219000").stdout.ends_with("\nAmount due (USD)   -23,113.91\n")
+  })
+}
+
 test "the quote is printed as JSON" with scenarios {
   with_tool(() => {
     quote = json.decode<Quote>(run_command("{usual} --renew 2029-04-01 --json").stdout)
