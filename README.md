@@ -70,6 +70,7 @@ These are proved of every `Quote` that's returned. The claims are on `Quote.new`
 - Each is listed exactly once, as covered or as a gap, with the fewest whole cores that are both what it runs on and its edition's minimum.
 - It's a gap exactly when its cores, with those of the ones that are covered before it, are more than its edition's live licenses convert to. No gap could be filled with what's left at the end.
 - Every covered core comes from a surrendered license of the right edition. No license is surrendered while one of that edition that's worth more is kept, and none could have been held back without uncovering a core.
+- Of licenses with the same ratio and edition, those with the shortest lapse are surrendered first, and then those that come first in the quote.
 
 **Support**
 
@@ -89,7 +90,6 @@ These are proved of every `Quote` that's returned. The claims are on `Quote.new`
 
 - That good records get a quote without a panic, and bad ones the right refusal. The proofs say nothing about a call that fails.
 - The price of part of a year, or of several, which is compared with a day-by-day model.
-- Which of two equally valuable licenses a quote surrenders. The pool's order is proved, but not that it's given each lot's lapse.
 - How a contract's cents are split among its lines, and how an installation's cores are split among the surrendered lots.
 - The command: reading its JSON and options, and printing the quote.
 

@@ -81,6 +81,9 @@ pub fn Quote.new(
   claim if succeeds { result.trade.is_backed_by_licenses() }
   claim if succeeds { result.trade.surrenders_the_best_first() }
   claim if succeeds { result.trade.wastes_no_license() }
+  claim if succeeds {
+    surrenders_the_least_lapsed(result.trade, customer, conversion_date.day_number())
+  }
 
   // No day of support is unpaid or paid for twice.
   claim if succeeds {

@@ -45,6 +45,18 @@ spec fn is_offered_by(terms: Terms, right: Right, customer: Customer, conversion
   }
 }
 
+// Ties between equally valuable licenses are broken by the lapses that the records show.
+spec fn surrenders_the_least_lapsed(trade: Trade, customer: Customer, conversion: Int) -> Bool {
+  any lapses: List<Count> {
+    lapses.size == trade.rights.size
+      and trade.breaks_ties_by(lapses)
+      and every at, right in trade.rights {
+        right.surrendered + right.kept == 0
+          or has_lapsed_for(customer, right.lot, conversion, lapses[at])
+      }
+  }
+}
+
 // Support is charged at the price in the terms for the lot's own product.
 spec fn are_charged_by(terms: Terms, support: [Settlement], rights: [Right]) -> Bool {
   every each in support {

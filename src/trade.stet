@@ -52,6 +52,8 @@ internal fn Trade.new(
     result.surrenders_the_best_first() and result.wastes_no_license()
   }
 
+  claim if succeeds { result.breaks_ties_by(lapsed_days) }
+
   var stocks = List<Stock>(), obstacles = List<Obstacle?>()
   for at, lot in lots {
     invariant stocks.size == at and obstacles.size == at
@@ -60,7 +62,10 @@ internal fn Trade.new(
     }
 
     invariant every i, stock in stocks {
-      stock.lot == lots[i].id and stock.licenses == lots[i].live and stock.drawn == 0
+      stock.lot == lots[i].id
+        and stock.licenses == lots[i].live
+        and stock.lapsed_days == lapsed_days[i]
+        and stock.drawn == 0
     }
 
     product = catalog.product(lot.product, lot.id)
@@ -219,6 +224,17 @@ internal spec fn Trade.surrenders_the_best_first(self) -> Bool {
         other.kept == 0
           or other.conversion?.edition != conversion.edition
           or other.worth(1) <= right.worth(1)
+      }
+    }
+  }
+}
+
+// Of equally valuable licenses, the least lapsed go first, and then those that are listed first.
+internal spec fn Trade.breaks_ties_by(self, lapsed_days: [Count]) -> Bool {
+  lapsed_days.size == @rights.size and every a, right in @rights {
+    every b, other in @rights {
+      if right.surrendered > 0 and other.kept > 0 and right.conversion == other.conversion {
+        lapsed_days[a] < lapsed_days[b] or (lapsed_days[a] == lapsed_days[b] and a <= b)
       }
     }
   }
