@@ -8,7 +8,12 @@ SPEC.md is a short brief. These are the answers that the program gives until the
 - **May cores of one edition cover an installation of another?** No. Each old product converts to one edition.
 - **Can an upgrade merge several licenses into one?** No. A license is for one server, so an upgrade is one for one.
 - **Who goes without when there are too few cores?** Installations are served in the order that the customer lists them. One that doesn't fit is a gap and takes nothing, so a later, smaller one may still be covered.
-- **Are old holes and overlaps in support put right?** No. A lapse that runs up to the conversion date is charged if the license is surrendered. All else before the conversion counts as settled.
+- **Are old holes and overlaps in support put right?** No. A lapse that runs up to the conversion date is charged if the license is surrendered. All else before the conversion counts as settled. So one free day of support on the eve of the conversion clears ten years without any, and gets past `max_lapse_days`. The alternative is to count every unpaid day since the purchase.
+- **Which of two overlapping contracts is credited on a kept license?** The one that begins later, or else is listed later. So a customer who upgrades, and buys 6,000 of support while 900 for the old product still runs, gets the 6,000 back and keeps the support. The alternative is to credit the contract for the older product.
+- **Should a quote surrender the fewest licenses, or cost the least?** The fewest. Two cores take an 8-core license that owes 60,000 for a lapse, if the terms allow that lapse, though a paid-up 2.5-core license would do. The alternative is to draw on paid-up licenses first.
+- **Does a gap keep an old license to run on?** Not always, since the records don't say which server a license is for. With two 8-core licenses and servers of 9 and 8 cores, both licenses go to the first, and the second is left with none. The alternative is to hold one back for each gap.
+- **Does a contract that begins after the renewal date count as support?** Yes. A kept license that has only that contract gets it back, and is billed for the whole term. The alternative is to credit it and leave the license without support.
+- **May a contract be signed before its lot's date, or after the conversion?** Yes, and it counts like any other, so a backdated one clears a lapse. Before its date, a lot counts as having all its licenses. The alternative is to refuse those records.
 - **What if the credit is more than the charges?** The amount due is negative. Whether that's refunded or carried forward is left to the company.
 
 ## Rules that always hold
@@ -24,7 +29,6 @@ SPEC.md is a short brief. These are the answers that the program gives until the
 - A license that never had support has lapsed since its original purchase.
 - Support is charged at the terms' price for the license's present product, even for days before an upgrade. It's credited at what the contract cost.
 - A kept license still has support if a contract covers the eve of the conversion or any later day. Otherwise it stays without support, and costs nothing.
-- Where two contracts overlap on a kept license, the one that begins later is credited, or else the one that's listed later.
 - A whole year costs the annual price, leap year or not, and other days cost their share of the year from the last anniversary. Each charge and discount is rounded to the nearest cent, with halves up. The sum of a contract's credits is rounded down.
 - The renewal date is the first day that the quote doesn't pay for. If its month is too short for the conversion's day, the earliest one is that month's last day.
 - One day's upgrades happened in the order listed. If a contract was signed that day too, its quantity says which of them came first.
