@@ -90,7 +90,10 @@ These are proved of every `Quote` that's returned. The claims are on `Quote.new`
 
 - That good records get a quote without a panic, and bad ones the right refusal. The proofs say nothing about a call that fails.
 - The price of part of a year, or of several, which is compared with a day-by-day model.
-- How a contract's cents are split among its lines, and how an installation's cores are split among the surrendered lots.
+- That a run of unpaid days is one charge, and so is rounded once, and that each credit is within a cent of its own share of the contract's price.
+- How an installation's cores are split among the surrendered lots.
 - The command: reading its JSON and options, and printing the quote.
 
-[src/audit.tests](src/audit.tests) plays out generated histories one license at a time, and checks their quotes for each license and each day, so it would notice a mistake in the definitions that the proofs rest on. [test/large.sh](test/large.sh) quotes 200,000 records, which takes under a second.
+[src/audit.tests](src/audit.tests) plays out generated histories one license at a time, and checks their quotes for each license and each day, so it would notice a mistake in the definitions that the proofs rest on. [test/large.sh](test/large.sh) quotes 200,000 records, which takes under a second, and [test/library.sh](test/library.sh) calls the library from another project.
+
+Each live lot is traced back through all its upgrades and their lots' contracts, so the time grows with the number of lots times the length of their histories. 50,000 upgrades from a lot with 240 contracts take about half a second, but 20,000 from one with 20,000 contracts take about 25 seconds.
