@@ -75,9 +75,11 @@ proof fn wastes_none(trade: Trade, stocks: [Stock]) {
           rights[x].unused(conversion.edition) == 0 or rights[y].unused(conversion.edition) == 0
         }
       } by {
+        // Either of the two may have gone first.
         cases goes_first(stocks, x, y)
       }
 
+      // So the edition's unused cores are all in one lot.
       sum_of_one(rights, each => each.unused(conversion.edition), right.worth(1))
     }
   }
