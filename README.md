@@ -41,7 +41,7 @@ In your own project, run `stet add DIR company/trade_in`, where DIR is this fold
 | `name` | |
 | [`purchases`] | `id`, `date`, `product`, `quantity` |
 | [`upgrades`] | `id`, `date`, `from` a lot, `product`, `quantity` |
-| [`contracts`] for support | `id`, `lot`, `quantity`, `paid`, a `period` from `first_day` through `last_day`, [`signed`] if not on its first day |
+| [`contracts`] for support | `id`, `lot`, `quantity`, `paid`, a `period` from `first_day` through `last_day`, [`signed`] if not on its first day. A `signed` after the conversion is refused |
 | [`installations`], the most important first | `id`, `edition`, `cores` |
 
 Each purchase and each upgrade makes a *lot* of licenses, which is named by its id. A contract covers all the licenses that its lot had at signing, and follows them through later upgrades. List a contract that spans several lots as one for each, and a purchase that's only partly supported as two.

@@ -92,6 +92,8 @@ test "a refusal names the record that's at fault" with scenarios {
   with_tool(() => {
     expect run_with_change("2026-11-01", "2027-04-02")
       == refusal("lot U-1 is dated after the conversion")
+    expect run_with_change(`"paid": 6000`, `"paid": 6000, "signed": "2027-04-02"`)
+      == refusal("contract S-2 is signed after the conversion")
     expect run_with_change("2026-11-01", "2019-05-09")
       == refusal("U-1 is dated before its lot, P-1")
     expect run_with_change("2026-11-01", "2026-06-30")

@@ -9,6 +9,7 @@ pub type Problem =
   | upgrade_cycle(upgrade: Text)
   | wrong_quantity(contract: Text, covered: Int, lot: Text, held: Int)
   | after_conversion(lot: Text)
+  | signed_after_conversion(contract: Text)
   | renewal_too_soon(earliest: Date)
   | too_large(what: Text)
 
@@ -26,6 +27,7 @@ pub Problem is Shown {
         "contract {contract} has a quantity of {covered}, but lot {lot} had {held} at signing"
       }
       :after_conversion(lot) => "lot {lot} is dated after the conversion"
+      :signed_after_conversion(contract) => "contract {contract} is signed after the conversion"
       :renewal_too_soon(earliest) => "the renewal date can't be before {earliest}"
       :too_large(what) => "{what} is too large to work out"
     }

@@ -101,6 +101,12 @@ pub fn Quote.new(
 
   // The amounts.
   claim if succeeds {
+    every contract in customer.contracts {
+      if contract.signed is some(signed) { signed <= conversion_date }
+    }
+  }
+
+  claim if succeeds {
     every contract in customer.contracts { is_credited_fairly(contract, result.support) }
   }
 
@@ -117,6 +123,13 @@ pub fn Quote.new(
   ledger = Ledger(customer)
   if ledger.lots.first_where(lot => lot.date > conversion_date) is some(late) {
     fail Problem.after_conversion(late.id)
+  }
+
+  // A contract that doesn't say when it was signed may begin on any day.
+  for contract in customer.contracts {
+    if contract.signed is some(signed) and signed > conversion_date {
+      fail Problem.signed_after_conversion(contract.id)
+    }
   }
 
   contracts = Contracts(customer.contracts, ledger)
