@@ -53,7 +53,7 @@ Each purchase and each upgrade makes a *lot* of licenses, which is named by its 
 3. Each installation is rounded up to whole cores and to its edition's minimum. In the order listed, it gets all of those or is a gap.
 4. The licenses that were drawn on are surrendered. The rest are kept.
 5. A surrendered license is credited for its prepaid days from the conversion on, and charged for any lapse that runs up to the conversion.
-6. A kept license that still has support is charged for the term's unpaid days, and credited for days that are paid twice or fall after the term.
+6. A kept license that still has support is charged for the term's unpaid days, and credited for days that are paid twice or fall after the term. Of the contracts that paid for a day, the one that stays is that of the latest lot in the license's chain of upgrades, then the one that begins first, and then the one that's listed first.
 
 ## What's proved, and what isn't
 

@@ -7,13 +7,14 @@ pub data Alignment {
   unused: List<Unused> = [],
 }
 
-// Days that a contract paid for, which are past the end or which an earlier contract paid for too.
+// Days that a contract paid for, which are past the end or which one before it paid for too.
 pub data Unused { contract: Size, period: Period }
 
 // Support is needed from `start` up to `end`. Earlier days are left as they are. `prepaid` has the
-// periods of the contracts, and an Unused names a contract by its position there.
+// periods of the contracts, and an Unused names a contract by its position there. Of those that
+// paid for one day, the first in that list stays, whenever the others begin.
 pub fn align(prepaid: [Period], start: DayNumber, end: DayNumber) -> Alignment {
-  require start <= end, is_in_order(prepaid)
+  require start <= end
 
   // Each day that's needed ends up paid for once, and each later day not at all.
   claim every day: Int {
@@ -28,8 +29,113 @@ pub fn align(prepaid: [Period], start: DayNumber, end: DayNumber) -> Alignment {
   }
 
   claim are_own_days(result.unused, prepaid, start), are_spare_days(result.unused, prepaid, end)
+  claim has_every_overlap(result.unused, prepaid, start, end)
 
-  Alignment { unpaid: unpaid_days(prepaid, start, end), unused: unused_days(prepaid, start, end) }
+  var paid = List<Period>(), unused = List<Unused>()
+  for contract, period in prepaid {
+    invariant are_apart(paid)
+    invariant every day: Int {
+      includes(paid, day) == (start <= day < end and includes(prepaid[..contract], day))
+    }
+
+    invariant every day: Int {
+      if day >= start {
+        times_credited(unused, day) == surplus(prepaid[..contract], end, day)
+      }
+    }
+
+    invariant are_own_days(unused, prepaid[..contract], start)
+    invariant are_spare_days(unused, prepaid, end)
+    invariant has_every_overlap(unused, prepaid[..contract], start, end)
+
+    spare = spend(edit paid, period, start, end)
+    unused.append(spare.map(days => Unused { contract, period: days }))
+  }
+
+  Alignment { unpaid: unpaid_days(paid, start, end), unused }
+}
+
+// Adds a contract's days from `start` up to `end` to those that are paid. Returns the ones that
+// were paid already, and then the ones from `end` on.
+fn spend(
+  edit paid: List<Period>,
+  period: Period,
+  start: DayNumber,
+  end: DayNumber,
+) -> List<Period> {
+  proved require start <= end, are_apart(paid)
+  claim are_apart(paid), are_by_date(result)
+  claim every day: Int {
+    includes(paid, day) == (includes(old paid, day) or (start <= day < end and period.has(day)))
+  }
+
+  claim every day: Int {
+    times_in(result, day)
+      == Int(day >= start and period.has(day) and (day >= end or includes(old paid, day)))
+  }
+
+  claim every each in result {
+    max(start, period.start()) <= each.start() and each.end() <= period.end()
+  }
+
+  from = max(period.start(), start)
+  until = min(period.end(), end)
+  var spare = if from < until { merge(edit paid, from, until) } else { List<Period>() }
+  if end < period.end() { spare.push(Period.between(max(from, end), period.end())) }
+  spare
+}
+
+// Joins the days from `start` up to `end` with the runs that they touch, and returns the overlaps.
+fn merge(edit runs: List<Period>, start: DayNumber, end: DayNumber) -> List<Period> {
+  proved require start < end, are_apart(runs)
+  claim are_apart(runs), are_apart(result)
+  claim every day: Int {
+    includes(runs, day) == (includes(old runs, day) or start <= day < end)
+  }
+
+  claim every day: Int {
+    times_in(result, day) == Int(start <= day < end and includes(old runs, day))
+  }
+
+  claim every each in result { start <= each.start() and each.end() <= end }
+
+  first = runs.partition_point(run => run.end() < start)
+  after = runs.partition_point(run => run.start() <= end)
+  overlaps = days_within(runs[first..after], start, end)
+  joined = if first == after {
+    Period.between(start, end)
+  } else {
+    Period.between(min(start, runs[first].start()), max(end, runs[after - 1].end()))
+  }
+
+  runs.remove_range(first, after)
+  runs.insert(first, joined)
+  overlaps
+}
+
+fn days_within(runs: [Period], start: DayNumber, end: DayNumber) -> List<Period> {
+  proved require are_apart(runs)
+  claim are_apart(result)
+  claim every day: Int {
+    times_in(result, day) == Int(start <= day < end and includes(runs, day))
+  }
+
+  claim every each in result { start <= each.start() and each.end() <= end }
+
+  var parts = List<Period>()
+  for at, run in runs {
+    invariant are_apart(parts)
+    invariant every each in parts { at == runs.size or each.end() < runs[at].start() }
+    invariant every day: Int {
+      times_in(parts, day) == Int(start <= day < end and includes(runs[..at], day))
+    }
+
+    from = max(run.start(), start)
+    until = min(run.end(), end)
+    if from < until { parts.push(Period.between(from, until)) }
+  }
+
+  parts
 }
 
 fn unpaid_days(prepaid: [Period], start: DayNumber, end: DayNumber) -> List<Period> {
@@ -56,56 +162,25 @@ fn unpaid_days(prepaid: [Period], start: DayNumber, end: DayNumber) -> List<Peri
   unpaid
 }
 
-fn unused_days(prepaid: [Period], start: DayNumber, end: DayNumber) -> List<Unused> {
-  require start <= end, is_in_order(prepaid)
-  claim every day: Int {
-    if day >= start { times_credited(result, day) == surplus(prepaid, end, day) }
+pub fn is_in_order(periods: [Period]) -> Bool { periods.map(period => period.start()).is_sorted() }
+
+// Each ends before the next begins.
+spec fn are_by_date(periods: [Period]) -> Bool {
+  every b in 0..periods.size {
+    every a in 0..b { periods[a].end() <= periods[b].start() }
   }
-
-  claim are_own_days(result, prepaid, start), are_spare_days(result, prepaid, end)
-
-  var unused = List<Unused>(), paid_until = start
-  for contract, period in prepaid {
-    invariant start <= paid_until <= end
-    invariant every earlier in prepaid[..contract] { min(earlier.end(), end) <= paid_until }
-    invariant paid_until == start
-      or any earlier in prepaid[..contract] { paid_until <= earlier.end() }
-    invariant every day: Int {
-      if day >= start {
-        times_credited(unused, day) == surplus(prepaid[..contract], end, day)
-      }
-    }
-
-    invariant are_own_days(unused, prepaid[..contract], start)
-
-    from = max(period.start(), start)
-    overlap_end = min(period.end(), paid_until)
-
-    // No earlier contract starts after this one, so they leave no hole before `paid_until`.
-    prove every day in from..end {
-      (times_in(prepaid[..contract], day) > 0) == (day < paid_until)
-    }
-
-    spec before = unused
-    if from < overlap_end {
-      unused.push(Unused { contract, period: Period.between(from, overlap_end) })
-    }
-
-    prove every day: Int {
-      times_credited(unused, day) == times_credited(before, day) + Int(from <= day < overlap_end)
-    }
-
-    if end < period.end() {
-      unused.push(Unused { contract, period: Period.between(max(from, end), period.end()) })
-    }
-
-    paid_until = max(paid_until, min(period.end(), end))
-  }
-
-  unused
 }
 
-pub fn is_in_order(periods: [Period]) -> Bool { periods.map(period => period.start()).is_sorted() }
+// They're by date, with at least a day between any two.
+spec fn are_apart(runs: [Period]) -> Bool {
+  every b in 0..runs.size {
+    every a in 0..b { runs[a].end() < runs[b].start() }
+  }
+}
+
+spec fn includes(periods: [Period], day: Int) -> Bool {
+  any period in periods { period.has(day) }
+}
 
 pub spec fn times_in(periods: [Period], day: Int) -> Int {
   periods.count(period => period.has(day))
@@ -125,14 +200,16 @@ spec fn surplus(prepaid: [Period], end: Int, day: Int) -> Int {
   max(0, times_in(prepaid, day) - Int(day < end))
 }
 
-// A contract is credited only for its own days from `start` on, and for each at most once.
+// A contract is credited only for its own days from `start` on, and for each at most once. The
+// credits are in the order of the contracts, and then by date.
 pub spec fn are_own_days(unused: [Unused], prepaid: [Period], start: Int) -> Bool {
   every at, each in unused {
     each.contract < prepaid.size
       and max(start, prepaid[each.contract].start()) <= each.period.start()
       and each.period.end() <= prepaid[each.contract].end()
       and every earlier in unused[..at] {
-        earlier.contract != each.contract or earlier.period.end() <= each.period.start()
+        earlier.contract < each.contract
+          or (earlier.contract == each.contract and earlier.period.end() <= each.period.start())
       }
   }
 }
@@ -142,6 +219,17 @@ pub spec fn are_spare_days(unused: [Unused], prepaid: [Period], end: Int) -> Boo
   every each in unused {
     each.contract < prepaid.size and every day in each.period.start()..min(each.period.end(), end) {
       times_in(prepaid[..each.contract], day) > 0
+    }
+  }
+}
+
+// Of any two contracts that paid for a day that's needed, the second is credited for it.
+pub spec fn has_every_overlap(unused: [Unused], prepaid: [Period], start: Int, end: Int) -> Bool {
+  every at, period in prepaid {
+    every day in start..end {
+      if period.has(day) and includes(prepaid[..at], day) {
+        any each in unused { each.contract == at and each.period.has(day) }
+      }
     }
   }
 }

@@ -20,6 +20,18 @@ test "holes are charged, and overlaps are credited to the later contract" {
   }
 }
 
+test "a contract is credited around those before it, even if they begin later" {
+  expect align([days(16, 18), days(12, 14), days(11, 25)], 10, 20) == Alignment {
+    unpaid: [days(10, 11)],
+    unused: [unused(2, 12, 14), unused(2, 16, 18), unused(2, 20, 25)],
+  }
+}
+
+test "a run of days is one credit, however many contracts supersede it" {
+  expect align([days(16, 18), days(12, 14), days(14, 16), days(0, 20)], 10, 20)
+    == Alignment { unused: [unused(3, 12, 18)] }
+}
+
 test "if no day is needed, all that's left is credited" {
   expect align([days(0, 15), days(5, 12)], 10, 10)
     == Alignment { unused: [unused(0, 10, 15), unused(1, 10, 12)] }

@@ -31,7 +31,14 @@ fn day(offset: Int) -> Date {
 
 fn includes(period: Period, when: Date) -> Bool { period.first_day <= when <= period.last_day }
 
-data License { lot: Text, product: Text, bought: Int, contracts: List<Contract> = [] }
+data License {
+  lot: Text,
+  product: Text,
+  bought: Int,
+  chain: List<Text>,  // The lots that it has been in, with the latest first.
+  contracts: List<Contract> = [],
+}
+
 data World { today: Int = -45, licenses: List<License> = [], records: Customer }
 
 fn World.play(edit self, id: Str, event: Event) {
@@ -40,7 +47,7 @@ fn World.play(edit self, id: Str, event: Event) {
     :buy(pick, quantity) => {
       product = products[pick % 4]
       @records.purchases.push(Purchase { id, date: day(@today), product, quantity })
-      @licenses.grow_by(quantity, License { lot: id, product, bought: @today })
+      @licenses.grow_by(quantity, License { lot: id, product, bought: @today, chain: [id] })
     }
     :upgrade(lot, pick, most) => {
       from = @lot_for(lot) else return
@@ -49,6 +56,7 @@ fn World.play(edit self, id: Str, event: Event) {
       for edit license in @licenses {
         if license.lot != from or quantity == most { continue }
         license = License { ..license, lot: id, product }
+        license.chain.insert(0, id)
         quantity += 1
       }
 
@@ -98,6 +106,34 @@ fn License.unpaid_since(self) -> Int {
   since
 }
 
+// The days that each contract gets back, in the order that the quote has to list them.
+fn License.credits(self, fate: Fate) -> List<(Text, Period)> {
+  ranked = @contracts.sorted_by(contract => {
+    place = @chain.find(contract.lot) else panic("it was in the lot at signing")
+    (place, contract.period.first_day)
+  })
+
+  var credits = List<(Text, Period)>()
+  for rank, contract in ranked {
+    var is_in_run = false
+    for offset in 0..=horizon {
+      when = day(offset)
+      is_first = not ranked[..rank].any(other => includes(other.period, when))
+      stays = fate is :kept and offset < renewal and is_first
+      is_credited = includes(contract.period, when) and not stays
+      if is_credited and is_in_run and not (fate is :kept and offset == renewal) {
+        credits[credits.size - 1].1.last_day = when
+      } else if is_credited {
+        credits.push((contract.id, Period { first_day: when, last_day: when }))
+      }
+
+      is_in_run = is_credited
+    }
+  }
+
+  credits
+}
+
 fn audit_days(quote: Quote, license: License, fate: Fate, licenses: Int) {
   lines = quote.support.filter(line => line.lot == license.lot and line.fate == fate)
   if fate is :kept and every offset in -1..=horizon { license.prepaid(offset) == 0 } {
@@ -106,6 +142,7 @@ fn audit_days(quote: Quote, license: License, fate: Fate, licenses: Int) {
   }
 
   expect lines.map(line => Int(line.licenses)) == [licenses]
+  expect lines[0].credits.map(each => ("{each.contract}", each.period)) == license.credits(fate)
   since = if fate is :kept { 0 } else { license.unpaid_since() }
   for offset in -50..=horizon {
     when = day(offset)

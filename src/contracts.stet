@@ -4,8 +4,8 @@ import ./customer { Contract, Customer }
 import ./directory { Directory }
 import ./ledger { Ledger, Lot }
 import ./lineage {
-  consumed_by_then, granted, inherits, is_covered, left_after, origin, origin_within, upgrade_to,
-  was_signed_before,
+  consumed_by_then, distance, distance_within, granted, inherits, is_covered, left_after, origin,
+  origin_within, upgrade_to, was_signed_before,
 }
 import ./problem { Problem }
 import ./sums { are_distinct, sum_in_step }
@@ -21,11 +21,10 @@ pub type Contracts {
 }
 
 // The support that was bought for one lot's licenses. The contracts are given by their positions in
-// the records, and are in order of their first days.
+// the records, with the latest lot's first, and each lot's in order of their first days.
 pub data History { purchased: DayNumber, contracts: List<Size> }
 
-// It has just the contracts that paid for the lot's licenses, once each. Those that begin on one
-// day are in the order listed.
+// It has just the contracts that paid for the lot's licenses, once each and in order.
 pub spec fn History.is_of(self, customer: Customer, all: [Contract], lot: Str) -> Bool {
   origin(customer, lot)?.date.day_number() == @purchased
     and every at in @contracts { at < all.size }
@@ -33,11 +32,23 @@ pub spec fn History.is_of(self, customer: Customer, all: [Contract], lot: Str) -
       @contracts.count_of(at) == Int(is_covered(customer, lot, contract))
     }
     and every b in 0..@contracts.size {
-      every a in 0..b { comes_before(all, @contracts[a], @contracts[b]) }
+      every a in 0..b {
+        comes_before(customer, all, lot, @contracts[a], @contracts[b])
+      }
     }
 }
 
-pub spec fn comes_before(all: [Contract], a: Int, b: Int) -> Bool {
+// Whether the contract at `a` stays in preference to the one at `b`, if both paid for a day of this
+// lot's support.
+pub spec fn comes_before(customer: Customer, all: [Contract], lot: Str, a: Int, b: Int) -> Bool {
+  one = all.get(a) else return false
+  other = all.get(b) else return false
+  if one.lot == other.lot { return begins_before(all, a, b) }
+  distance(customer, lot, one.lot) < distance(customer, lot, other.lot)
+}
+
+// Contracts that begin on one day are in the order listed.
+spec fn begins_before(all: [Contract], a: Int, b: Int) -> Bool {
   one = all.get(a) else return false
   other = all.get(b) else return false
   one.period.start() < other.period.start()
@@ -148,7 +159,7 @@ pub fn Contracts.history(self, ledger: Ledger, lot: Size) -> History {
   proved require @are_for(@all, ledger), lot < ledger.lots.size
   claim result.is_of(records, @all, ledger.lots[lot].id)
 
-  var found = @by_lot[lot], at = lot
+  var found = by_first_day(@by_lot[lot], @all), at = lot
   spec var steps = ledger.lots.size
   while ledger.lots[at].source is some(source) {
     invariant at < ledger.lots.size and ledger.rank(at) <= steps
@@ -169,14 +180,25 @@ pub fn Contracts.history(self, ledger: Ledger, lot: Size) -> History {
     }
 
     proof ledger.source_is_as_recorded(at)
-    found.append(@by_lot[source].filter(contract => @all[contract].quantity > @left_behind[at]))
+    inherited = @by_lot[source].filter(contract => @all[contract].quantity > @left_behind[at])
+    found.append(by_first_day(inherited, @all))
     at = source
     spec steps -= 1
   }
 
   proof ledger.source_is_as_recorded(at)
-  found.sort_by(contract => (@all[contract].period.start(), contract))
-  prove every each in found { each < @all.size and found.count_of(each) <= 1 }
-  proof are_distinct(found)
   History { purchased: ledger.lots[at].date.day_number(), contracts: found }
+}
+
+// Sorts the positions of one lot's contracts.
+fn by_first_day(take positions: List<Size>, all: [Contract]) -> List<Size> {
+  proved require every at in positions { at < all.size and positions.count_of(at) <= 1 }
+  claim is_permutation(result, old positions)
+  claim every b in 0..result.size {
+    every a in 0..b { begins_before(all, result[a], result[b]) }
+  }
+
+  positions.sort_by(at => (all[at].period.start(), at))
+  proof are_distinct(positions)
+  positions
 }

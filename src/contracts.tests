@@ -19,7 +19,18 @@ fn traced(all: [Contract]) -> List<Text> {
 
 test "support follows a license through its upgrades, and never the other way" {
   expect traced([contract("B", "U", 4, year(2024)), contract("A", "P", 10, year(2021))])
-    == ["A", "A B", "A B"]
+    == ["A", "B A", "B A"]
+}
+
+test "the latest lot's contracts come first, and each lot's by first day and then as listed" {
+  expect traced([
+    contract("A", "P", 10, year(2021)),
+    contract("B", "P", 10, year(2020)),
+    contract("C", "U", 4, year(2024)),
+    contract("D", "V", 1, year(2026)),
+    contract("E", "U", 4, year(2024)),
+    contract("F", "V", 1, year(2025)),
+  ]) == ["B A", "C E B A", "F D C E B A"]
 }
 
 test "a renewal doesn't cover the licenses that had already left its lot" {

@@ -25,6 +25,19 @@ pub spec fn origin_within(customer: Customer, lot: Str, steps: Int) -> Purchase?
   origin_within(customer, customer.upgrades[at].from, steps - 1)
 }
 
+// How many upgrades lead from `earlier`, which is in a lot's chain of upgrades, to that lot.
+pub spec fn distance(customer: Customer, lot: Str, earlier: Str) -> Int {
+  distance_within(customer, lot, earlier, lot_count(customer))
+}
+
+pub spec fn distance_within(customer: Customer, lot: Str, earlier: Str, steps: Int) -> Int {
+  decreases steps
+
+  at = upgrade_to(customer, lot) else return 0
+  if lot == earlier or steps <= 0 { return 0 }
+  1 + distance_within(customer, customer.upgrades[at].from, earlier, steps - 1)
+}
+
 // How many contracts paid for a day of support for a lot's licenses.
 pub spec fn times_prepaid(customer: Customer, lot: Str, day: Int) -> Int {
   customer.contracts.count(each => is_covered(customer, lot, each) and each.period.has(day))

@@ -94,9 +94,21 @@ test "the quote names its customer, its dates and the currency of the terms" {
   expect quote.conversion_date == date("2027-03-15") and quote.renewal_date == date("2028-07-01")
 }
 
-test "an overlap is credited to the contract that begins later, or else is listed later" {
+test "an overlap is credited to the older lot's contract, whichever begins or is listed first" {
   // Both cover U's one license. A was signed before the upgrade, and B after it.
-  a = Contract { ..contract("A", "P", 1, year(2027), 100), signed: date("2021-01-01") }
+  first_day = each("2026-12-30", "2026-12-31", "2027-01-01")
+  a = Contract {
+    ..contract("A", "P", 1, days("2026-12-31", "2027-12-31"), 366),
+    signed: date("2021-01-01"),
+  }
+
+  b = contract("B", "U", 1, days(first_day, "2027-12-31"), 900)
+  expect credits_for([a, b]) == [Credit { contract: "A", period: year(2027), amount: 365 }]
+  expect credits_for([b, a]) == [Credit { contract: "A", period: year(2027), amount: 365 }]
+}
+
+test "an overlap in one lot is credited to the contract that begins later, or else is listed later" {
+  a = contract("A", "U", 1, year(2027), 100)
   b = contract("B", "U", 1, year(2027), 900)
   earlier_b = Contract { ..b, period: days("2026-12-31", "2027-12-31") }
   expect credits_for([a, b]) == [Credit { contract: "B", period: year(2027), amount: 900 }]

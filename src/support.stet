@@ -3,7 +3,7 @@ import time { DayNumber }
 import ./alignment { Unused, align, are_own_days, are_spare_days, times_credited, times_in }
 import ./contracts { History, comes_before, have_distinct_ids }
 import ./customer { Contract, Customer }
-import ./lineage { has_lapsed_for, has_support, is_covered, is_lapsed, times_prepaid }
+import ./lineage { distance, has_lapsed_for, has_support, is_covered, is_lapsed, times_prepaid }
 import ./period { Period }
 import ./pricing { Prepayment, prorate }
 import ./problem { Problem }
@@ -228,7 +228,7 @@ internal spec fn Settlement.pays_each_day_once(self, customer: Customer, term: P
 }
 
 // Each credit goes to a contract that paid for these licenses on those days, and none gets a day
-// twice.
+// twice. They're listed by contract, in the order that says which one stays, and then by date.
 internal spec fn Settlement.credits_the_right_contracts(
   self,
   customer: Customer,
@@ -242,9 +242,44 @@ internal spec fn Settlement.credits_the_right_contracts(
         earlier.contract != credit.contract or earlier.period.end() <= credit.period.start()
       }
     }
+    and @lists_credits_by_contract(customer)
+    and (@fate is :surrendered or @credits_the_superseded(customer, term))
 }
 
-// A kept license gets a day of the term back only from the later of two contracts that paid for it.
+spec fn Settlement.lists_credits_by_contract(self, customer: Customer) -> Bool {
+  every b in 0..@credits.size {
+    every a in 0..b {
+      one = position_of(customer, @credits[a].contract)
+      other = position_of(customer, @credits[b].contract)
+      one == other or comes_before(customer, customer.contracts, @lot, one, other)
+    }
+  }
+}
+
+spec fn position_of(customer: Customer, contract: Str) -> Int {
+  customer.contracts.find_where(each => each.id == contract) else customer.contracts.size
+}
+
+// No day of the term stays paid for by an older lot's contract when a later lot's paid for it too.
+spec fn Settlement.credits_the_superseded(self, customer: Customer, term: Period) -> Bool {
+  every older in customer.contracts {
+    every day in term.start()..term.end() {
+      if is_superseded(customer, @lot, older, day) {
+        any credit in @credits { credit.contract == older.id and credit.period.has(day) }
+      }
+    }
+  }
+}
+
+spec fn is_superseded(customer: Customer, lot: Str, older: Contract, day: Int) -> Bool {
+  is_covered(customer, lot, older) and older.period.has(day) and any later in customer.contracts {
+    is_covered(customer, lot, later)
+      and later.period.has(day)
+      and distance(customer, lot, later.lot) < distance(customer, lot, older.lot)
+  }
+}
+
+// A kept license gets a day of the term back only from a contract that another comes before.
 spec fn Settlement.is_due_to(
   self,
   credit: Credit,
@@ -268,7 +303,7 @@ spec fn is_paid_earlier(customer: Customer, lot: Str, at: Int, day: Int) -> Bool
   any other, contract in customer.contracts {
     is_covered(customer, lot, contract)
       and contract.period.has(day)
-      and comes_before(customer.contracts, other, at)
+      and comes_before(customer, customer.contracts, lot, other, at)
   }
 }
 
