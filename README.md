@@ -51,9 +51,11 @@ Each purchase and each upgrade makes a *lot* of licenses, which is named by its 
 1. An upgrade consumes licenses, and grants as many of its own product. The others are live.
 2. Live licenses convert to cores, which are pooled by edition.
 3. Each installation is rounded up to whole cores and to its edition's minimum. In the order listed, it gets all of those or is a gap.
-4. The licenses that were drawn on are surrendered. The rest are kept.
+4. An edition's lapsed licenses are surrendered only for the covered cores that all its paid-up licenses together couldn't cover. Paid-up ones, which owe for no day of lapse, are surrendered for whatever the full worth of those leaves uncovered. The rest are kept. Each kind goes by the most cores, then the shortest lapse, then purchases before upgrades, and then the order listed. Installations draw on all the surrendered licenses in that order.
 5. A surrendered license is credited for its prepaid days from the conversion on, and charged for any lapse that runs up to the conversion.
 6. A kept license that still has support is charged for the term's unpaid days, and credited for days that are paid twice or fall after the term. Of the contracts that paid for a day, the one that stays is that of the latest lot in the license's chain of upgrades, then the one that begins first, and then the one that's listed first.
+
+This needn't be the cheapest quote possible. Licenses are chosen by those rules, and the prices of other choices aren't compared.
 
 ## What's proved, and what isn't
 

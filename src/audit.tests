@@ -6,7 +6,7 @@ import ./period { Period }
 import ./quote { Quote }
 import ./samples { date, sample_terms }
 import ./support { Fate }
-import ./terms { Catalog }
+import ./terms { Catalog, Conversion, Product }
 import ./units { Cores, Money }
 
 type Few = Int where 1 <= it <= 4
@@ -42,16 +42,16 @@ data License {
 data World { today: Int = -45, licenses: List<License> = [], records: Customer }
 
 fn World.play(edit self, id: Str, event: Event) {
-  products = ["small", "large", "small", "retired"]
+  products = ["small", "large", "small", "retired", "medium", "medium"]
   match event {
     :buy(pick, quantity) => {
-      product = products[pick % 4]
+      product = products[pick % 6]
       @records.purchases.push(Purchase { id, date: day(@today), product, quantity })
       @licenses.grow_by(quantity, License { lot: id, product, bought: @today, chain: [id] })
     }
     :upgrade(lot, pick, most) => {
       from = @lot_for(lot) else return
-      product = products[pick % 4]
+      product = products[pick % 6]
       var quantity = 0
       for edit license in @licenses {
         if license.lot != from or quantity == most { continue }
@@ -168,6 +168,16 @@ fn audit_days(quote: Quote, license: License, fate: Fate, licenses: Int) {
 
 fn length_of(period: Period) -> Int { period.first_day.through(period.last_day).size }
 
+// What a license converts to in an edition.
+fn half_cores(license: License, edition: Str) -> Int {
+  match (license.product, edition) {
+    ("small", "basic") => 5
+    ("medium", "basic") => 8
+    ("large", "pro") => 16
+    else => 0
+  }
+}
+
 fn audit_lots(quote: Quote, world: World) {
   expect quote.trade.rights.sum(right => right.surrendered + right.kept) == world.licenses.size
   for right in quote.trade.rights {
@@ -177,7 +187,7 @@ fn audit_lots(quote: Quote, world: World) {
     var granted: Cores = 0
     for license in held[..right.surrendered] {
       expect license.product != "retired" and license.unpaid_since() >= -30
-      granted += if license.product == "large" { 8 } else { 2.5 }
+      granted += Cores.units(500 * (half_cores(license, "basic") + half_cores(license, "pro")))
       audit_days(quote, license, :surrendered, right.surrendered)
     }
 
@@ -207,8 +217,8 @@ fn World.lapse_of(self, lot: Str) -> Int {
 // Covers the installations in order, counting in half cores.
 fn audit_gaps(quote: Quote, world: World) {
   eligible = world.licenses.filter(license => license.unpaid_since() >= -30)
-  for (edition, product, worth, minimum) in [("basic", "small", 5, 1), ("pro", "large", 16, 4)] {
-    supply = worth * eligible.count(license => license.product == product)
+  for (edition, minimum) in [("basic", 1), ("pro", 4)] {
+    supply = eligible.sum(license => half_cores(license, edition))
     var used = 0
     for each in world.records.installations {
       if each.edition != edition { continue }
@@ -220,6 +230,23 @@ fn audit_gaps(quote: Quote, world: World) {
 
     expect quote.subscriptions.filter(line => line.edition == edition).sum(line => line.cores)
       == used
+  }
+}
+
+// No surrendered license could have been held back, and no lapsed one goes if the paid-up ones
+// would have done.
+fn audit_surrenders(quote: Quote, world: World, edition: Str) {
+  covered = 2 * quote.subscriptions.filter(line => line.edition == edition).sum(line => line.cores)
+  licenses = world.licenses.filter(each => half_cores(each, edition) > 0)
+  paid_up = licenses.filter(each => each.unpaid_since() == 0).sum(each => half_cores(each, edition))
+  surrendered = quote.trade.rights.flat_map(right => {
+    copy licenses.filter(each => each.lot == right.lot).first_items(right.surrendered)
+  })
+
+  worth = surrendered.sum(each => half_cores(each, edition))
+  for license in surrendered {
+    expect worth - half_cores(license, edition) < covered
+    expect license.unpaid_since() == 0 or paid_up < covered
   }
 }
 
@@ -252,12 +279,15 @@ test "a quote passes an audit of every license and every day" (
 
   var terms = sample_terms()
   terms.trade_in.minimum_months = 1
+  conversion = Conversion { edition: "basic", cores: 4 }
+  terms.products.push(Product { name: "medium", annual_support: 365, conversion })
   quote = Quote(Catalog(terms), world.records, day(0))
 
   expect quote.renewal_date == day(renewal)
   audit_lots(quote, world)
   audit_ties(quote, world)
   audit_gaps(quote, world)
+  for edition in ["basic", "pro"] { audit_surrenders(quote, world, edition) }
   for contract in world.records.contracts { audit_credits(quote, contract) }
 }
 

@@ -1,10 +1,12 @@
 // The owner's worked cases, which all convert on 2027-04-01.
 import json
 import ./customer { Contract, Customer, Purchase, Upgrade }
+import ./pool { Share }
 import ./quote { Quote }
 import ./samples { contract, date, days, installation, purchase, upgrade }
 import ./support { Credit }
 import ./terms { Catalog, Conversion, Product, Terms }
+import ./units { Money, Quantity, SomeCores }
 
 const example_terms: Str = embed "../example/terms.json"
 
@@ -22,6 +24,51 @@ fn quote_for(customer: Customer) -> Quote {
 }
 
 fn old_license() -> Purchase { purchase("OLD", "Enterprise", 1, "2017-04-01") }
+
+// OLD has never had support, and NEW's licenses are paid up.
+fn quote_for_both(new_licenses: Quantity, cores: SomeCores) -> Quote {
+  last_year = days("2026-04-01", "2027-03-31")
+  quote_for(Customer {
+    name: "Acme",
+    purchases: [old_license(), purchase("NEW", "Business", new_licenses, "2026-04-01")],
+    contracts: [contract("S", "NEW", new_licenses, last_year, Money(3000 * new_licenses))],
+    installations: [installation("db", "Advanced", cores)],
+  })
+}
+
+// How many of each lot's licenses are surrendered, and how many are kept.
+fn fates(quote: Quote) -> List<(Int, Int)> {
+  quote.trade.rights.map(right => (right.surrendered, right.kept))
+}
+
+fn charges(quote: Quote) -> List<Text> {
+  quote.support.flat_map(line => line.charges.map(charge => "{line.lot} {charge.amount}"))
+}
+
+test "a paid-up license is surrendered in place of a lapsed one that's worth more" {
+  quote = quote_for_both(1, 4)
+  expect fates(quote) == [(0, 1), (1, 0)]
+  expect quote.support.all(line => line.charges == [] and line.credits == [])
+  expect quote.totals.due == 3740
+}
+
+test "paid-up licenses are surrendered first, even if that takes more of them" {
+  quote = quote_for_both(3, 13)
+  expect fates(quote) == [(0, 1), (3, 0)] and quote.totals.due == 12_155
+}
+
+test "a lapsed license that has to go may leave nothing for the paid-up ones to cover" {
+  quote = quote_for_both(1, 7)
+  expect fates(quote) == [(1, 0), (0, 1)]
+  expect charges(quote) == ["OLD 60000.00", "NEW 3000.00"] and quote.totals.due == 69_545
+}
+
+test "a lapsed license that has to go counts in full, and is drawn on in its turn" {
+  quote = quote_for_both(3, 20)
+  expect fates(quote) == [(1, 0), (2, 1)] and quote.totals.due == 81_700
+  expect quote.trade.covered[0].shares
+    == [Share { lot: "OLD", cores: 8 }, Share { lot: "NEW", cores: 12 }]
+}
 
 // P's one license is kept. Contract A runs through the term, and so does `second`.
 fn quote_with_overlap(upgrades: List<Upgrade>, second: Contract) -> Quote {

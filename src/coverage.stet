@@ -1,38 +1,66 @@
 // Decides which installations the old licenses cover.
 import ./pool {
-  Need, Pool, Share, Stock, are_drawn_in_turn, are_same_licenses, have_distinct_lots, left,
-  taken_from,
+  Need, Pool, Share, Stock, are_drawn_in_turn, are_same_licenses, cores_by_edition,
+  have_distinct_lots, left, taken_from, units_of,
 }
+import ./surrender { are_chosen_in_turn, are_split_from, hold_back, kept_cores, kept_lapsed_cores }
+import ./units { Cores }
 
 pub data Placement { need: Need, shares: List<Share>? }  // A gap's shares are none.
 
-// There's a placement for each need, and the stocks say what was drawn for all of them.
+// There's a placement for each need, and the stocks say what was drawn for all of them. The
+// licenses that they haven't kept are surrendered.
 pub data Coverage { placements: List<Placement>, stocks: List<Stock> }
 
 // Serves the needs in order. One that doesn't fit takes nothing, so later ones may still be met.
 pub fn assign(stocks: [Stock], needs: [Need]) -> Coverage {
-  proved require have_distinct_lots(stocks), stocks.all(stock => stock.drawn == 0)
+  proved require have_distinct_lots(stocks),
+    stocks.all(stock => stock.kept == 0 and stock.drawn == 0)
   claim if succeeds {
-    are_same_licenses(result.stocks, stocks)
-      and result.placements.size == needs.size
-      and every at, placement in result.placements { placement.need == needs[at] }
-  }
-
-  claim if succeeds {
-    every placement in result.placements {
-      placement.is_whole(stocks) and placement.is_covered_or_too_big(result.stocks)
-    }
-  }
-
-  claim if succeeds {
-    every stock in result.stocks {
-      assigned_from(result.placements, stock.lot) == stock.drawn.units
-        and 0 <= stock.drawn.units <= stock.worth(stock.licenses)
-    }
+    are_split_from(result.stocks, stocks) and result.is_drawn_for(needs)
   }
 
   claim if succeeds { are_served_in_order(result.placements, stocks) }
-  claim if succeeds { are_drawn_in_turn(result.stocks) }
+  claim if succeeds {
+    every placement in result.placements { placement.is_covered_or_too_big(result.stocks) }
+  }
+
+  claim if succeeds {
+    are_chosen_in_turn(result.stocks) and have_none_to_spare(result.stocks)
+  }
+
+  claim if succeeds {
+    every edition: Text {
+      left(result.stocks, edition) + kept_cores(result.stocks, edition)
+        == left(stocks, edition) - 1000 * served(result.placements, edition)
+    }
+  }
+
+  // Only spare cores are held back, so the same needs still fit.
+  spare = spare_cores(stocks, needs)
+  surrendered = hold_back(stocks, spare)
+  draw(surrendered, needs)
+}
+
+// The cores that each edition would have left, if all its licenses were surrendered.
+fn spare_cores(stocks: [Stock], needs: [Need]) -> Map<Text, Cores> {
+  proved require stocks.all(stock => stock.drawn == 0)
+
+  var spare = cores_by_edition(stocks)
+  for need in needs {
+    if need.fits_in(spare) { spare[need.edition] -= Cores(need.cores) }
+  }
+
+  spare
+}
+
+fn draw(stocks: [Stock], needs: [Need]) -> Coverage {
+  proved require have_distinct_lots(stocks), stocks.all(stock => stock.drawn == 0)
+  claim if succeeds {
+    are_same_licenses(result.stocks, stocks) and result.is_drawn_for(needs)
+  }
+
+  claim if succeeds { are_served_in_order(result.placements, stocks) }
   claim if succeeds {
     every edition: Text {
       left(result.stocks, edition)
@@ -63,6 +91,35 @@ pub fn assign(stocks: [Stock], needs: [Need]) -> Coverage {
   Coverage { placements, stocks: supply.stocks }
 }
 
+// Each need has its placement, and their shares are just what was drawn from the stocks, in turn.
+pub spec fn Coverage.is_drawn_for(self, needs: [Need]) -> Bool {
+  @placements.size == needs.size
+    and every at, placement in @placements { placement.need == needs[at] }
+    and every placement in @placements { placement.is_whole(@stocks) }
+    and every stock in @stocks {
+      assigned_from(@placements, stock.lot) == stock.drawn.units
+        and 0 <= stock.drawn.units <= stock.worth(stock.licenses)
+    }
+    and are_drawn_in_turn(@stocks)
+}
+
+// An edition's undrawn cores come to less than any license that's surrendered. With the paid-up
+// licenses that are kept, they still come to less than any lapsed one.
+pub spec fn have_none_to_spare(stocks: [Stock]) -> Bool {
+  every stock in stocks {
+    if stock.licenses > 0 {
+      stock.conversion is some(conversion)
+        and left(stocks, conversion.edition) < stock.worth(1)
+        and (stock.lapsed_days == 0
+          or left_with_paid_up(stocks, conversion.edition) < stock.worth(1))
+    }
+  }
+}
+
+pub spec fn left_with_paid_up(stocks: [Stock], edition: Str) -> Int {
+  left(stocks, edition) + kept_cores(stocks, edition) - kept_lapsed_cores(stocks, edition)
+}
+
 // If it's covered, it has exactly the cores that it needs, from lots that convert to its edition.
 pub spec fn Placement.is_whole(self, stocks: [Stock]) -> Bool {
   if @shares is some(shares) {
@@ -73,9 +130,11 @@ pub spec fn Placement.is_whole(self, stocks: [Stock]) -> Bool {
   }
 }
 
-// It's only a gap if what's left of these stocks couldn't cover it.
+// It's only a gap if what's left of these stocks, kept or not, couldn't cover it.
 pub spec fn Placement.is_covered_or_too_big(self, stocks: [Stock]) -> Bool {
-  if @shares is none { left(stocks, @need.edition) < @need.cores * 1000 }
+  if @shares is none {
+    left(stocks, @need.edition) + kept_cores(stocks, @need.edition) < @need.cores * 1000
+  }
 }
 
 // Each is a gap just if its cores and those served before it are more than its edition has.

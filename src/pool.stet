@@ -6,7 +6,8 @@ import ./units { Cores, Count, Name, Quantity }
 // The live licenses of one lot, and the cores that have been drawn from them.
 pub data Stock {
   lot: Name,
-  licenses: Count,
+  licenses: Count,          // Those that may be drawn on.
+  kept: Count = 0,          // Those that have been held back.
   conversion: Conversion?,  // This is none if they can't be traded in.
   lapsed_days: Count = 0,
   drawn: Cores = 0,
@@ -25,9 +26,7 @@ pub type Pool {
   queues: Map<Text, List<Size>>,
 }
   claim every stock in @stocks { 0 <= stock.drawn.units <= stock.worth(stock.licenses) }
-  claim every edition: Text {
-    (@available.get(edition) else 0).units == left(@stocks, edition)
-  }
+  claim every edition: Text { units_of(@available, edition) == left(@stocks, edition) }
   claim are_queues_for(@queues, @stocks), are_queued_in_turn(@queues, @stocks)
   claim are_drawn_in_turn(@stocks)
 
@@ -45,6 +44,10 @@ pub spec fn left(stocks: [Stock], edition: Str) -> Int { stocks.sum(stock => sto
 
 pub spec fn Stock.left(self, edition: Str) -> Int {
   if @converts_to(edition) { @worth(@licenses) - @drawn.units } else { 0 }
+}
+
+pub spec fn units_of(cores: Map<Text, Cores>, edition: Str) -> Int {
+  (cores.get(edition) else 0).units
 }
 
 // The thousandths of a core that these shares take from a lot.
@@ -121,11 +124,18 @@ pub fn Pool.new(take stocks: List<Stock>) -> Pool {
   require stocks.all(stock => stock.drawn == 0)
   claim if succeeds { result.stocks == stocks }
 
+  Pool { available: cores_by_edition(stocks), queues: queues_for(stocks), stocks }
+}
+
+pub fn cores_by_edition(stocks: [Stock]) -> Map<Text, Cores> {
+  proved require every stock in stocks { stock.drawn == 0 }
+  claim if succeeds {
+    every edition: Text { units_of(result, edition) == left(stocks, edition) }
+  }
+
   var available = Map<Text, Cores>()
   for at, stock in stocks {
-    invariant every edition: Text {
-      (available.get(edition) else 0).units == left(stocks[..at], edition)
-    }
+    invariant every edition: Text { units_of(available, edition) == left(stocks[..at], edition) }
 
     Conversion { edition, cores } = stock.conversion else continue
     worth = cores.units.checked_mul(stock.licenses)
@@ -134,17 +144,25 @@ pub fn Pool.new(take stocks: List<Stock>) -> Pool {
       else fail Problem.too_large("the number of cores of {edition}")
   }
 
-  Pool { queues: queues_for(stocks), stocks, available }
+  available
 }
 
-// The licenses that are worth most go first, so that the fewest are surrendered. Among equals, the
-// ones that owe least for lapsed support go first, and then the ones that are listed first.
+internal fn Need.fits_in(self, available: Map<Text, Cores>) -> Bool {
+  @cores <= (available.get(@edition) else 0).to_int(:floor)
+}
+
+// The stock with the highest priority goes first. That's the one whose licenses are worth most,
+// then the one with the shortest lapse, and then the one that's listed first.
+pub fn priority(stocks: [Stock], at: Size) -> (Cores, Int, Int) {
+  (stocks[at].conversion?.cores else 0, -stocks[at].lapsed_days, -at)
+}
+
 fn queues_for(stocks: [Stock]) -> Map<Text, List<Size>> {
   proved require every stock in stocks { stock.drawn == 0 }
   claim are_queues_for(result, stocks), are_queued_in_turn(result, stocks)
 
   var order: List<Size> = List.filled_by(stocks.size, at => at)
-  order.sort_by(at => (stocks[at].conversion?.cores else 0, -stocks[at].lapsed_days, -at))
+  order.sort_by(at => priority(stocks, at))
   prove is_in_turn(order, stocks)
 
   var queues = Map<Text, List<Size>>()
@@ -173,7 +191,7 @@ pub fn Pool.cover(edit self, need: Need) -> List<Share>? {
       and have_less_left(@stocks, old @stocks, need.edition, need.cores * 1000)
   }
 
-  if (@available.get(need.edition) else 0).to_int(:floor) < need.cores { return none }
+  if not need.fits_in(@available) { return none }
 
   var shares = List<Share>(), wanted = Cores(need.cores)
   while wanted > 0 {
@@ -220,17 +238,4 @@ fn Pool.draw(edit self, edition: Str, wanted: Cores) -> Share {
   @available[edition] -= cores
   if cores == remaining { _ = @queues[edition].pop() }
   Share { lot: @stocks[at].lot, cores }
-}
-
-// The licenses that have to be given up for the cores that were drawn.
-pub fn Stock.surrendered(self) -> Count {
-  require @drawn >= 0
-  claim if @drawn.units <= @worth(@licenses) {
-    result <= @licenses
-      and @drawn.units <= @worth(result)
-      and (result == 0 or @worth(result - 1) < @drawn.units)
-  }
-
-  conversion = @conversion else return 0
-  @drawn.units.ceil_div(conversion.cores.units)
 }

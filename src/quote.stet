@@ -79,10 +79,9 @@ pub fn Quote.new(
   claim if succeeds { result.trade.serves_in_order(customer.installations, terms) }
   claim if succeeds { result.trade.leaves_no_gap_that_fits() }
   claim if succeeds { result.trade.is_backed_by_licenses() }
-  claim if succeeds { result.trade.surrenders_the_best_first() }
   claim if succeeds { result.trade.wastes_no_license() }
   claim if succeeds {
-    surrenders_the_least_lapsed(result.trade, customer, conversion_date.day_number())
+    surrenders_the_right_licenses(result.trade, customer, conversion_date.day_number())
   }
 
   // No day of support is unpaid or paid for twice.

@@ -45,11 +45,11 @@ spec fn is_offered_by(terms: Terms, right: Right, customer: Customer, conversion
   }
 }
 
-// Ties between equally valuable licenses are broken by the lapses that the records show.
-spec fn surrenders_the_least_lapsed(trade: Trade, customer: Customer, conversion: Int) -> Bool {
+// Licenses are paid up or not, and ties are broken, by the lapses that the records show.
+spec fn surrenders_the_right_licenses(trade: Trade, customer: Customer, conversion: Int) -> Bool {
   any lapses: List<Count> {
     lapses.size == trade.rights.size
-      and trade.breaks_ties_by(lapses)
+      and trade.chooses_by(lapses)
       and every at, right in trade.rights {
         right.surrendered + right.kept == 0
           or has_lapsed_for(customer, right.lot, conversion, lapses[at])

@@ -48,11 +48,8 @@ internal fn Trade.new(
   claim if succeeds { result.is_backed_by_licenses() }
   claim if succeeds { result.serves_in_order(installations, catalog.terms) }
   claim if succeeds { result.leaves_no_gap_that_fits() }
-  claim if succeeds {
-    result.surrenders_the_best_first() and result.wastes_no_license()
-  }
-
-  claim if succeeds { result.breaks_ties_by(lapsed_days) }
+  claim if succeeds { result.wastes_no_license() }
+  claim if succeeds { result.chooses_by(lapsed_days) }
 
   var stocks = List<Stock>(), obstacles = List<Obstacle?>()
   for at, lot in lots {
@@ -123,14 +120,13 @@ fn separate(placements: [Placement]) -> (List<Covered>, List<Need>) {
 }
 
 fn right_to(lot: Lot, stock: Stock, obstacle: Obstacle?) -> Right {
-  surrendered = stock.surrendered()
   Right {
     lot: lot.id,
     product: lot.product,
     quantity: lot.quantity,
     upgraded: lot.quantity - lot.live,
-    surrendered,
-    kept: lot.live - surrendered,
+    surrendered: stock.licenses,
+    kept: stock.kept,
     conversion: stock.conversion,
     obstacle,
     cores_assigned: stock.drawn,
@@ -216,21 +212,71 @@ internal spec fn Trade.is_backed_by_licenses(self) -> Bool {
     }
 }
 
-// No license is surrendered while one of the same edition that's worth more is kept.
-internal spec fn Trade.surrenders_the_best_first(self) -> Bool {
-  every right in @rights {
+// The rules for choosing and drawing on licenses that depend on each lot's lapse.
+internal spec fn Trade.chooses_by(self, lapsed_days: [Count]) -> Bool {
+  @spares_the_lapsed(lapsed_days)
+    and @surrenders_the_best_first(lapsed_days)
+    and @breaks_ties_by(lapsed_days)
+    and @draws_in_turn(lapsed_days)
+}
+
+// A lapsed license is surrendered only if all its edition's paid-up licenses couldn't cover the
+// covered cores, by themselves or with the other lapsed ones that are surrendered.
+spec fn Trade.spares_the_lapsed(self, lapsed_days: [Count]) -> Bool {
+  lapsed_days.size == @rights.size and every at, right in @rights {
+    if right.surrendered > 0 and lapsed_days[at] > 0 and right.conversion is some(conversion) {
+      covered = 1000 * cores_of(@covered, conversion.edition)
+      lots = range_list(0, @rights.size)
+      paid_up = lots.sum(lot => paid_up_supply(@rights, lapsed_days, lot, conversion.edition))
+      lapsed = lots.sum(lot => lapsed_surrendered(@rights, lapsed_days, lot, conversion.edition))
+      paid_up < covered and paid_up + lapsed - right.worth(1) < covered
+    }
+  }
+}
+
+spec fn paid_up_supply(rights: [Right], lapsed_days: [Count], at: Int, edition: Str) -> Int {
+  right = rights.get(at) else return 0
+  if lapsed_days.get(at) == 0 { right.supply(edition) } else { 0 }
+}
+
+spec fn lapsed_surrendered(rights: [Right], lapsed_days: [Count], at: Int, edition: Str) -> Int {
+  right = rights.get(at) else return 0
+  counts = lapsed_days.get(at) != 0 and right.conversion?.edition == edition
+  if counts { right.worth(right.surrendered) } else { 0 }
+}
+
+// No license is surrendered while one of the same edition that's worth more is kept, unless the
+// surrendered one is paid up and the kept one has lapsed.
+spec fn Trade.surrenders_the_best_first(self, lapsed_days: [Count]) -> Bool {
+  lapsed_days.size == @rights.size and every a, right in @rights {
     if right.surrendered > 0 and right.conversion is some(conversion) {
-      every other in @rights {
+      every b, other in @rights {
         other.kept == 0
           or other.conversion?.edition != conversion.edition
           or other.worth(1) <= right.worth(1)
+          or (lapsed_days[a] == 0 and lapsed_days[b] > 0)
+      }
+    }
+  }
+}
+
+// Of an edition's surrendered lots, only the last has cores that aren't used. That's the one that's
+// worth least, then the most lapsed, and then the one that's listed last.
+spec fn Trade.draws_in_turn(self, lapsed_days: [Count]) -> Bool {
+  lapsed_days.size == @rights.size and every a, right in @rights {
+    if right.surrendered > 0 and right.conversion is some(conversion) {
+      every b, last in @rights {
+        if last.unused(conversion.edition) > 0 and last.worth(1) >= right.worth(1) {
+          last.worth(1) == right.worth(1)
+            and (lapsed_days[a] < lapsed_days[b] or (lapsed_days[a] == lapsed_days[b] and a <= b))
+        }
       }
     }
   }
 }
 
 // Of equally valuable licenses, the least lapsed go first, and then those that are listed first.
-internal spec fn Trade.breaks_ties_by(self, lapsed_days: [Count]) -> Bool {
+spec fn Trade.breaks_ties_by(self, lapsed_days: [Count]) -> Bool {
   lapsed_days.size == @rights.size and every a, right in @rights {
     every b, other in @rights {
       if right.surrendered > 0 and other.kept > 0 and right.conversion == other.conversion {

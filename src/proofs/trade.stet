@@ -57,7 +57,7 @@ proof fn wastes_none(trade: Trade, stocks: [Stock]) {
         or right.worth(right.surrendered - 1) < right.cores_assigned.units)
   }
 
-  claim trade.surrenders_the_best_first() and trade.wastes_no_license()
+  claim trade.wastes_no_license()
 
   prove every b, right in rights {
     if right.surrendered > 0 and right.conversion is some(conversion) {

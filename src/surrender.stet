@@ -1,0 +1,83 @@
+// Chooses the licenses to surrender, once it's known how many cores each edition can spare.
+import ./pool { Stock, goes_first, priority, units_of }
+import ./terms { Conversion }
+import ./units { Cores }
+
+// Keeps as many licenses as the spare cores allow: the lapsed ones first, and each kind from the
+// last in the order of drawing.
+//
+// That leaves just the first lapsed licenses that are needed on top of all the paid-up ones, and
+// then just the first paid-up licenses that are needed on top of those.
+pub fn hold_back(take stocks: List<Stock>, take spare: Map<Text, Cores>) -> List<Stock> {
+  proved require every stock in stocks { stock.kept == 0 and stock.drawn == 0 }
+  proved require every edition: Text { 0 <= units_of(spare, edition) }
+  claim are_split_from(result, old stocks), every stock in result { stock.drawn == 0 }
+  claim every edition: Text { kept_cores(result, edition) <= units_of(old spare, edition) }
+  claim are_all_needed(result, old spare), are_chosen_in_turn(result)
+
+  var order: List<Size> = List.filled_by(stocks.size, at => at)
+  order.sort_by(at => (stocks[at].lapsed_days == 0, priority(stocks, at)))
+  for at in order { keep_from(edit stocks[at], edit spare) }
+  stocks
+}
+
+// A stock that can't be traded in is kept whole.
+fn keep_from(edit stock: Stock, edit spare: Map<Text, Cores>) {
+  stock.kept = stock.licenses
+  if stock.conversion is some(Conversion { edition, cores }) {
+    stock.kept = min(stock.licenses, spare[edition].units / cores.units)
+    spare[edition] -= cores * stock.kept
+  }
+
+  stock.licenses -= stock.kept
+}
+
+// Whether the two lists differ only in which licenses are kept, and in what's been drawn.
+pub spec fn are_split_from(now: [Stock], before: [Stock]) -> Bool {
+  now.size == before.size and every at, stock in now {
+    stock == Stock { ..before[at], licenses: stock.licenses, kept: stock.kept, drawn: stock.drawn }
+      and stock.licenses + stock.kept == before[at].licenses
+  }
+}
+
+// What an edition's kept licenses are worth, in thousandths of a core.
+pub spec fn kept_cores(stocks: [Stock], edition: Str) -> Int {
+  stocks.sum(stock => if stock.converts_to(edition) { stock.worth(stock.kept) } else { 0 })
+}
+
+pub spec fn kept_lapsed_cores(stocks: [Stock], edition: Str) -> Int {
+  stocks.sum(stock => {
+    if stock.converts_to(edition) and stock.lapsed_days > 0 { stock.worth(stock.kept) } else { 0 }
+  })
+}
+
+// The spare cores wouldn't stretch to keeping one more license. Nor would they to a lapsed one,
+// even if no paid-up license were kept.
+pub spec fn are_all_needed(stocks: [Stock], spare: Map<Text, Cores>) -> Bool {
+  every stock in stocks { is_needed(stock, stocks, spare) }
+}
+
+spec fn is_needed(stock: Stock, stocks: [Stock], spare: Map<Text, Cores>) -> Bool {
+  if stock.licenses > 0 {
+    conversion = stock.conversion else return false
+    room = units_of(spare, conversion.edition) - stock.worth(1)
+    kept_cores(stocks, conversion.edition) > room
+      and (stock.lapsed_days == 0 or kept_lapsed_cores(stocks, conversion.edition) > room)
+  }
+}
+
+// No license is surrendered ahead of one that goes before it, unless that spares a lapsed license
+// by giving up a paid-up one.
+pub spec fn are_chosen_in_turn(stocks: [Stock]) -> Bool {
+  every b in 0..stocks.size { is_chosen_in_turn(stocks, b) }
+}
+
+spec fn is_chosen_in_turn(stocks: [Stock], b: Int) -> Bool {
+  if stocks.get(b) is some(later) and later.licenses > 0 and later.conversion is some(conversion) {
+    every a, earlier in stocks {
+      if earlier.kept > 0 and earlier.converts_to(conversion.edition) and goes_first(stocks, a, b) {
+        earlier.lapsed_days > 0 and later.lapsed_days == 0
+      }
+    }
+  }
+}

@@ -1,0 +1,128 @@
+// Compares `assign` with a slow model of the rule, which gives up one license at a time.
+import ./coverage { assign }
+import ./pool { Need, Share }
+
+type Few = Int where 0 <= it <= 4
+type Small = Int where 1 <= it <= 12
+type Lapse = Int where 1 <= it <= 2
+
+data License { lot: Text, cores: Cores, is_lapsed: Bool }
+
+fn edition_name(is_pro: Bool) -> Text {
+  if is_pro { "pro" } else { "basic" }
+}
+
+fn worth_of(licenses: [License]) -> Cores { Cores.units(licenses.sum(each => each.cores.units)) }
+
+// The most cores first, then the shortest lapse, and then as listed.
+fn licenses_in_order(stocks: [Stock], edition: Str) -> List<License> {
+  var licenses = List<License>()
+  for stock in stocks.sorted_by(each => each.lapsed_days) {
+    if stock.conversion is some(conversion) and conversion.edition == edition {
+      is_lapsed = stock.lapsed_days > 0
+      licenses.grow_by(stock.licenses, License {
+        lot: stock.lot,
+        cores: conversion.cores,
+        is_lapsed,
+      })
+    }
+  }
+
+  licenses.sorted_by(each => -each.cores)
+}
+
+fn to_surrender(licenses: [License], covered: Cores) -> List<License> {
+  beyond_paid_up = covered - worth_of(licenses.filter(each => not each.is_lapsed))
+  var chosen = List<Size>(), worth: Cores = 0
+  for (is_lapsed, wanted) in [(true, beyond_paid_up), (false, covered)] {
+    for at, license in licenses {
+      if license.is_lapsed == is_lapsed and worth < wanted {
+        chosen.push(at)
+        worth += license.cores
+      }
+    }
+  }
+
+  chosen.sorted().map(at => licenses[at])
+}
+
+// Takes half a core at a time from the first license that has any left.
+fn draw(edit licenses: List<License>, cores: Int) -> List<Share> {
+  var by_lot = Map<Text, Cores>()
+  for _ in 0..2 * cores {
+    edit license = licenses.first_where(each => each.cores > 0) else panic("enough were chosen")
+    license.cores -= 0.5
+    by_lot.get_or_insert(license.lot, 0) += 0.5
+  }
+
+  by_lot.map((lot, drawn) => Share { lot, cores: drawn })
+}
+
+test "the gaps, the licenses that are surrendered and each share are those of the model" (
+  lots: [(Bool, Few, Small, Lapse?); 8],
+  installations: [(Bool, Small); 5],
+) {
+  stocks = List.filled_by(lots.size, at => {
+    (is_pro, licenses, half_cores, lapse) = lots[at]
+    conversion = Conversion { edition: edition_name(is_pro), cores: Cores.units(500 * half_cores) }
+    Stock { lot: "L{at}", licenses, conversion, lapsed_days: lapse else 0 }
+  })
+
+  needs = installations.map(((is_pro, cores)) => {
+    Need { installation: "db", edition: edition_name(is_pro), cores }
+  })
+
+  coverage = assign(stocks, needs)
+  for edition in ["basic", "pro"] {
+    licenses = licenses_in_order(stocks, edition)
+    placements = coverage.placements.filter(each => each.need.edition == edition)
+    var covered: Cores = 0
+    for each in placements {
+      fits = covered + Cores(each.need.cores) <= worth_of(licenses)
+      expect (each.shares is not none) == fits
+      if fits { covered += Cores(each.need.cores) }
+    }
+
+    var surrendered = to_surrender(licenses, covered)
+    for stock in coverage.stocks.filter(each => each.conversion?.edition == edition) {
+      expect stock.licenses + stock.kept == licenses.count(each => each.lot == stock.lot)
+      expect stock.licenses == surrendered.count(each => each.lot == stock.lot)
+    }
+
+    for each in placements {
+      if each.shares is some(shares) { expect shares == draw(edit surrendered, each.need.cores) }
+    }
+  }
+}
+
+test "with no lapse, no fewer licenses would cover as much, and no gap could be filled" (
+  lots: [(Few, Small); 3],
+  needs: List<Small>,
+) {
+  // Each lot has a number of licenses, and what one is worth in quarters of a core.
+  stocks = List.filled_by(3, at => {
+    conversion = Conversion { edition: "basic", cores: Cores.units(250 * lots[at].1) }
+    Stock { lot: "L{at}", licenses: lots[at].0, conversion }
+  })
+
+  coverage =
+    assign(stocks, needs.map(cores => Need { installation: "db", edition: "basic", cores }))
+  var covered = 0, gaps = List<Int>()
+  for each in coverage.placements {
+    if each.shares is none { gaps.push(each.need.cores) } else { covered += each.need.cores }
+  }
+
+  quarters = lots.sum(((licenses, worth)) => licenses * worth)
+  expect gaps.all(cores => 4 * (covered + cores) > quarters)
+
+  var enough = List<Int>()
+  for a in 0..=lots[0].0 {
+    for b in 0..=lots[1].0 {
+      for c in 0..=lots[2].0 {
+        if a * lots[0].1 + b * lots[1].1 + c * lots[2].1 >= 4 * covered { enough.push(a + b + c) }
+      }
+    }
+  }
+
+  expect enough.min() == coverage.stocks.sum(stock => stock.licenses)
+}
