@@ -2,6 +2,8 @@
 import time { DayNumber }
 import ./period { Period }
 
+part proofs/alignment
+
 pub data Alignment {
   unpaid: List<Period> = [],  // Days that are needed, and that no contract paid for.
   unused: List<Unused> = [],
@@ -49,7 +51,10 @@ pub fn align(prepaid: [Period], start: DayNumber, end: DayNumber) -> Alignment {
     invariant has_every_overlap(unused, prepaid[..contract], start, end)
 
     spare = spend(edit paid, period, start, end)
-    unused.append(spare.map(days => Unused { contract, period: days }))
+    more = spare.map(days => Unused { contract, period: days })
+    prove every day: Int { times_credited(more, day) == times_in(spare, day) }
+    proof credits_one_more(unused, more, prepaid, contract, start, end)
+    unused.append(more)
   }
 
   Alignment { unpaid: unpaid_days(paid, start, end), unused }
@@ -110,6 +115,7 @@ fn merge(edit runs: List<Period>, start: DayNumber, end: DayNumber) -> List<Peri
 
   runs.remove_range(first, after)
   runs.insert(first, joined)
+  proof joins_the_touched(runs, old runs, first, after, joined, start, end)
   overlaps
 }
 

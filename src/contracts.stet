@@ -31,11 +31,13 @@ pub spec fn History.is_of(self, customer: Customer, all: [Contract], lot: Str) -
     and every at, contract in all {
       @contracts.count_of(at) == Int(is_covered(customer, lot, contract))
     }
-    and every b in 0..@contracts.size {
-      every a in 0..b {
-        comes_before(customer, all, lot, @contracts[a], @contracts[b])
-      }
-    }
+    and are_in_order(@contracts, customer, all, lot)
+}
+
+spec fn are_in_order(positions: [Size], customer: Customer, all: [Contract], lot: Str) -> Bool {
+  every b in 0..positions.size {
+    every a in 0..b { comes_before(customer, all, lot, positions[a], positions[b]) }
+  }
 }
 
 // Whether the contract at `a` stays in preference to the one at `b`, if both paid for a day of this
@@ -160,6 +162,7 @@ pub fn Contracts.history(self, ledger: Ledger, lot: Size) -> History {
   claim result.is_of(records, @all, ledger.lots[lot].id)
 
   var found = by_first_day(@by_lot[lot], @all), at = lot
+  spec id = ledger.lots[lot].id
   spec var steps = ledger.lots.size
   while ledger.lots[at].source is some(source) {
     invariant at < ledger.lots.size and ledger.rank(at) <= steps
@@ -179,7 +182,24 @@ pub fn Contracts.history(self, ledger: Ledger, lot: Size) -> History {
       }
     }
 
+    // What's been found is no further back than `at`, and what's left to find is.
+    invariant every other, earlier in ledger.lots {
+      if ledger.rank(other) <= ledger.rank(at) {
+        distance(records, id, earlier.id)
+          == ledger.lots.size
+            - steps
+            + distance_within(records, ledger.lots[at].id, earlier.id, steps)
+      }
+    }
+
+    invariant every each in found {
+      each < @all.size and distance(records, id, @all[each].lot) <= ledger.lots.size - steps
+    }
+
+    invariant are_in_order(found, records, @all, id)
+
     proof ledger.source_is_as_recorded(at)
+    prove distance(records, id, ledger.lots[source].id) == ledger.lots.size - steps + 1
     inherited = @by_lot[source].filter(contract => @all[contract].quantity > @left_behind[at])
     found.append(by_first_day(inherited, @all))
     at = source

@@ -6,6 +6,8 @@ import ./pool {
 import ./surrender { are_chosen_in_turn, are_split_from, hold_back, kept_cores, kept_lapsed_cores }
 import ./units { Cores }
 
+part proofs/coverage
+
 pub data Placement { need: Need, shares: List<Share>? }  // A gap's shares are none.
 
 // There's a placement for each need, and the stocks say what was drawn for all of them. The
@@ -39,15 +41,26 @@ pub fn assign(stocks: [Stock], needs: [Need]) -> Coverage {
   // Only spare cores are held back, so the same needs still fit.
   spare = spare_cores(stocks, needs)
   surrendered = hold_back(stocks, spare)
-  draw(surrendered, needs)
+  coverage = draw(surrendered, needs)
+  proof splits_the_cores(surrendered, stocks)
+  proof keeps_the_same(coverage.stocks, surrendered)
+  proof serves_the_same(coverage.placements, needs, surrendered, stocks)
+  coverage
 }
 
 // The cores that each edition would have left, if all its licenses were surrendered.
 fn spare_cores(stocks: [Stock], needs: [Need]) -> Map<Text, Cores> {
   proved require stocks.all(stock => stock.drawn == 0)
+  claim if succeeds {
+    every edition: Text { is_spare(units_of(result, edition), needs, stocks, edition) }
+  }
 
   var spare = cores_by_edition(stocks)
-  for need in needs {
+  for at, need in needs {
+    invariant every edition: Text {
+      is_spare(units_of(spare, edition), needs[..at], stocks, edition)
+    }
+
     if need.fits_in(spare) { spare[need.edition] -= Cores(need.cores) }
   }
 

@@ -58,15 +58,3 @@ proof fn count_without(positions: [Size], one: Int, counts: fn(Size) -> Bool) {
     == positions.filter(at => at != one).count(counts)
       + positions.count(at => at == one and counts(at))
 }
-
-// If at most one amount isn't 0, a limit on each is a limit on their sum.
-pub proof fn sum_of_one<T: Exact>(items: [T], amount_of: fn(T) -> Int, limit: Int) {
-  require limit > 0, every item in items { amount_of(item) < limit }
-  require every b in 0..items.size {
-    every a in 0..b { amount_of(items[a]) == 0 or amount_of(items[b]) == 0 }
-  }
-
-  claim items.sum(amount_of) < limit
-
-  if items.size > 0 { sum_of_one(items[..items.size - 1], amount_of, limit) }
-}

@@ -1,6 +1,8 @@
 // Settles the support of old licenses, so that it all comes up for renewal on one date.
 import time { DayNumber }
-import ./alignment { Unused, align, are_own_days, are_spare_days, times_credited, times_in }
+import ./alignment {
+  Unused, align, are_own_days, are_spare_days, has_every_overlap, times_credited, times_in,
+}
 import ./contracts { History, comes_before, have_distinct_ids }
 import ./customer { Contract, Customer }
 import ./lineage { distance, has_lapsed_for, has_support, is_covered, is_lapsed, times_prepaid }

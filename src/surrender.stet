@@ -3,6 +3,8 @@ import ./pool { Stock, goes_first, priority, units_of }
 import ./terms { Conversion }
 import ./units { Cores }
 
+part proofs/surrender
+
 // Keeps as many licenses as the spare cores allow: the lapsed ones first, and each kind from the
 // last in the order of drawing.
 //
@@ -17,12 +19,41 @@ pub fn hold_back(take stocks: List<Stock>, take spare: Map<Text, Cores>) -> List
 
   var order: List<Size> = List.filled_by(stocks.size, at => at)
   order.sort_by(at => (stocks[at].lapsed_days == 0, priority(stocks, at)))
-  for at in order { keep_from(edit stocks[at], edit spare) }
+  prove is_order_of_keeping(order, stocks)
+  for done, at in order {
+    invariant are_split_from(stocks, old stocks), every stock in stocks { stock.drawn == 0 }
+    invariant every edition: Text {
+      units_of(spare, edition) >= 0
+        and units_of(spare, edition) + kept_cores(stocks, edition) == units_of(old spare, edition)
+    }
+
+    invariant every later in done..order.size { stocks[order[later]].kept == 0 }
+    invariant every earlier in 0..done { is_needed(stocks[order[earlier]], stocks, old spare) }
+    invariant every earlier in 0..done { is_chosen_in_turn(stocks, order[earlier]) }
+
+    spec before = stocks
+    keep_from(edit stocks[at], edit spare)
+    proof keeps_one_more(stocks, before, at)
+    proof stays_needed(stocks, before, order, done, old spare)
+    proof stays_in_turn(stocks, before, order, done, old spare)
+  }
+
   stocks
 }
 
 // A stock that can't be traded in is kept whole.
 fn keep_from(edit stock: Stock, edit spare: Map<Text, Cores>) {
+  proved require every edition: Text { units_of(spare, edition) >= 0 }
+  claim is_split_from(stock, old stock) and stock.drawn == old stock.drawn
+  claim every edition: Text {
+    units_of(spare, edition) >= 0
+      and units_of(spare, edition) + kept_from(stock, edition) == units_of(old spare, edition)
+  }
+
+  claim if stock.licenses > 0 {
+    stock.conversion is some(conversion) and units_of(spare, conversion.edition) < stock.worth(1)
+  }
+
   stock.kept = stock.licenses
   if stock.conversion is some(Conversion { edition, cores }) {
     stock.kept = min(stock.licenses, spare[edition].units / cores.units)
@@ -34,21 +65,25 @@ fn keep_from(edit stock: Stock, edit spare: Map<Text, Cores>) {
 
 // Whether the two lists differ only in which licenses are kept, and in what's been drawn.
 pub spec fn are_split_from(now: [Stock], before: [Stock]) -> Bool {
-  now.size == before.size and every at, stock in now {
-    stock == Stock { ..before[at], licenses: stock.licenses, kept: stock.kept, drawn: stock.drawn }
-      and stock.licenses + stock.kept == before[at].licenses
-  }
+  now.size == before.size and every at, stock in now { is_split_from(stock, before[at]) }
+}
+
+spec fn is_split_from(now: Stock, before: Stock) -> Bool {
+  now == Stock { ..before, licenses: now.licenses, kept: now.kept, drawn: now.drawn }
+    and now.licenses + now.kept == before.licenses
 }
 
 // What an edition's kept licenses are worth, in thousandths of a core.
 pub spec fn kept_cores(stocks: [Stock], edition: Str) -> Int {
-  stocks.sum(stock => if stock.converts_to(edition) { stock.worth(stock.kept) } else { 0 })
+  stocks.sum(stock => kept_from(stock, edition))
 }
 
 pub spec fn kept_lapsed_cores(stocks: [Stock], edition: Str) -> Int {
-  stocks.sum(stock => {
-    if stock.converts_to(edition) and stock.lapsed_days > 0 { stock.worth(stock.kept) } else { 0 }
-  })
+  stocks.sum(stock => if stock.lapsed_days > 0 { kept_from(stock, edition) } else { 0 })
+}
+
+spec fn kept_from(stock: Stock, edition: Str) -> Int {
+  if stock.converts_to(edition) { stock.worth(stock.kept) } else { 0 }
 }
 
 // The spare cores wouldn't stretch to keeping one more license. Nor would they to a lapsed one,

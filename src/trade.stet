@@ -1,10 +1,13 @@
 // The trade itself: which licenses are given up, and which installations they cover.
-import ./coverage { Placement, are_served_in_order, assign, assigned_from, served }
+import ./coverage {
+  Placement, are_served_in_order, assign, assigned_from, have_none_to_spare, served,
+}
 import ./customer { Installation }
 import ./directory { Directory }
 import ./ledger { Lot }
-import ./pool { Need, Share, Stock, are_drawn_in_turn, goes_first, left, taken_from }
-import ./sums { sum_in_step, sum_of_one }
+import ./pool { Need, Share, Stock, are_drawn_in_turn, left, taken_from }
+import ./sums { sum_in_step }
+import ./surrender { are_chosen_in_turn, kept_cores, kept_lapsed_cores }
 import ./terms { Catalog, Conversion, Obstacle, Terms }
 import ./units { Cores, Count, Name, Quantity }
 
@@ -62,6 +65,7 @@ internal fn Trade.new(
       stock.lot == lots[i].id
         and stock.licenses == lots[i].live
         and stock.lapsed_days == lapsed_days[i]
+        and stock.kept == 0
         and stock.drawn == 0
     }
 
@@ -77,7 +81,10 @@ internal fn Trade.new(
   rights = List.filled_by(lots.size, at => right_to(lots[at], assigned.stocks[at], obstacles[at]))
   trade = Trade { rights, covered, gaps }
   proof supply_is_left(trade, stocks)
-  proof wastes_none(trade, assigned.stocks)
+  proof wastes_none(trade, assigned.stocks, lapsed_days)
+  proof spares_each_lapsed(trade, assigned.stocks, lapsed_days)
+  proof chooses_in_turn(trade, assigned.stocks, lapsed_days)
+  proof uses_each_in_turn(trade, assigned.stocks, lapsed_days)
   proof keeps_the_order(trade, assigned.placements, stocks, installations, catalog.terms)
   trade
 }
@@ -220,18 +227,22 @@ internal spec fn Trade.chooses_by(self, lapsed_days: [Count]) -> Bool {
     and @draws_in_turn(lapsed_days)
 }
 
-// A lapsed license is surrendered only if all its edition's paid-up licenses couldn't cover the
-// covered cores, by themselves or with the other lapsed ones that are surrendered.
 spec fn Trade.spares_the_lapsed(self, lapsed_days: [Count]) -> Bool {
   lapsed_days.size == @rights.size and every at, right in @rights {
     if right.surrendered > 0 and lapsed_days[at] > 0 and right.conversion is some(conversion) {
-      covered = 1000 * cores_of(@covered, conversion.edition)
-      lots = range_list(0, @rights.size)
-      paid_up = lots.sum(lot => paid_up_supply(@rights, lapsed_days, lot, conversion.edition))
-      lapsed = lots.sum(lot => lapsed_surrendered(@rights, lapsed_days, lot, conversion.edition))
-      paid_up < covered and paid_up + lapsed - right.worth(1) < covered
+      @needs_lapsed(right, conversion.edition, lapsed_days)
     }
   }
+}
+
+// A lapsed license is needed only if all its edition's paid-up licenses couldn't cover the covered
+// cores, by themselves or with the other lapsed ones that are surrendered.
+spec fn Trade.needs_lapsed(self, right: Right, edition: Str, lapsed_days: [Count]) -> Bool {
+  covered = 1000 * cores_of(@covered, edition)
+  lots = range_list(0, @rights.size)
+  paid_up = lots.sum(lot => paid_up_supply(@rights, lapsed_days, lot, edition))
+  lapsed = lots.sum(lot => lapsed_surrendered(@rights, lapsed_days, lot, edition))
+  paid_up < covered and paid_up + lapsed - right.worth(1) < covered
 }
 
 spec fn paid_up_supply(rights: [Right], lapsed_days: [Count], at: Int, edition: Str) -> Int {

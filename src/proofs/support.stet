@@ -79,7 +79,8 @@ proof fn credits_as_recorded(
   require prepaid == history.contracts.map(at => customer.contracts[at].period)
   require are_own_days(unused, prepaid, start), are_spare_days(unused, prepaid, end)
   require are_credits_for(settlement.credits, unused, history, customer.contracts)
-  require settlement.fate is :surrendered or end == term.end()
+  require settlement.fate is :surrendered or (start == term.start() and end == term.end())
+  require has_every_overlap(unused, prepaid, start, end)
   claim settlement.credits_the_right_contracts(customer, term)
 
   prove every i, at in history.contracts {
@@ -90,5 +91,39 @@ proof fn credits_as_recorded(
 
   prove every i, credit in settlement.credits {
     settlement.is_due_to(credit, customer, history.contracts[unused[i].contract], term)
+  }
+
+  if settlement.fate is :kept {
+    prove every at, older in customer.contracts {
+      every day in start..end {
+        if is_superseded(customer, settlement.lot, older, day) {
+          any credit in settlement.credits {
+            credit.contract == older.id and credit.period.has(day)
+          }
+        }
+      }
+    } by {
+      if is_superseded(customer, settlement.lot, older, day) {
+        comes_after_another(history, prepaid, customer, settlement.lot, at, day)
+      }
+    }
+  }
+}
+
+// A superseded contract is further on in the history than another that paid for the day.
+proof fn comes_after_another(
+  history: History,
+  prepaid: [Period],
+  customer: Customer,
+  lot: Str,
+  at: Int,
+  day: Int,
+) {
+  require history.is_of(customer, customer.contracts, lot)
+  require prepaid == history.contracts.map(each => customer.contracts[each].period)
+  require 0 <= at < customer.contracts.size,
+    is_superseded(customer, lot, customer.contracts[at], day)
+  claim any i, each in history.contracts {
+    each == at and prepaid[i].has(day) and times_in(prepaid[..i], day) > 0
   }
 }

@@ -43,44 +43,99 @@ proof fn keeps_the_order(
   }
 }
 
-// Only the last stock that an edition draws on can be partly used, and it's worth the least.
-proof fn wastes_none(trade: Trade, stocks: [Stock]) {
-  spec rights = trade.rights
-
-  require are_drawn_in_turn(stocks), rights.size == stocks.size
-  require every at, right in rights {
+// Each right says what became of the stock at its position.
+spec fn are_rights_to(rights: [Right], stocks: [Stock], lapsed_days: [Count]) -> Bool {
+  rights.size == stocks.size and lapsed_days.size == stocks.size and every at, right in rights {
     right.conversion == stocks[at].conversion
-      and right.surrendered + right.kept == stocks[at].licenses
+      and right.surrendered == stocks[at].licenses
+      and right.kept == stocks[at].kept
       and right.cores_assigned == stocks[at].drawn
       and 0 <= right.cores_assigned.units <= right.worth(right.surrendered)
-      and (right.surrendered == 0
-        or right.worth(right.surrendered - 1) < right.cores_assigned.units)
+      and lapsed_days[at] == stocks[at].lapsed_days
+  }
+}
+
+proof fn wastes_none(trade: Trade, stocks: [Stock], lapsed_days: [Count]) {
+  require are_rights_to(trade.rights, stocks, lapsed_days), have_none_to_spare(stocks)
+  claim trade.wastes_no_license()
+  claim every right in trade.rights {
+    right.surrendered == 0 or right.worth(right.surrendered - 1) < right.cores_assigned.units
   }
 
-  claim trade.wastes_no_license()
+  prove every edition: Text {
+    trade.rights.sum(each => each.unused(edition)) == left(stocks, edition)
+  } by {
+    sum_in_step(trade.rights, stocks, each => each.unused(edition), stock => stock.left(edition))
+  }
 
-  prove every b, right in rights {
-    if right.surrendered > 0 and right.conversion is some(conversion) {
-      rights.sum(each => each.unused(conversion.edition)) < right.worth(1)
+  prove every stock in stocks {
+    if stock.conversion is some(conversion) {
+      stock.left(conversion.edition) <= left(stocks, conversion.edition)
+    }
+  }
+}
+
+proof fn chooses_in_turn(trade: Trade, stocks: [Stock], lapsed_days: [Count]) {
+  require are_rights_to(trade.rights, stocks, lapsed_days)
+  require every stock in stocks { stock.licenses == 0 or stock.conversion is not none }
+  require are_chosen_in_turn(stocks)
+  claim trade.surrenders_the_best_first(lapsed_days), trade.breaks_ties_by(lapsed_days)
+}
+
+proof fn uses_each_in_turn(trade: Trade, stocks: [Stock], lapsed_days: [Count]) {
+  require are_rights_to(trade.rights, stocks, lapsed_days), are_drawn_in_turn(stocks)
+  require every right in trade.rights {
+    right.surrendered == 0 or right.worth(right.surrendered - 1) < right.cores_assigned.units
+  }
+
+  claim trade.draws_in_turn(lapsed_days)
+
+  prove every stock in stocks { stock.licenses == 0 or stock.drawn > 0 }
+}
+
+proof fn spares_each_lapsed(trade: Trade, stocks: [Stock], lapsed_days: [Count]) {
+  require are_rights_to(trade.rights, stocks, lapsed_days), have_none_to_spare(stocks)
+  require every edition: Text {
+    left(stocks, edition) + kept_cores(stocks, edition)
+      == trade.supply(edition) - 1000 * cores_of(trade.covered, edition)
+  }
+
+  claim trade.spares_the_lapsed(lapsed_days)
+
+  prove every at, right in trade.rights {
+    if right.surrendered > 0 and lapsed_days[at] > 0 and right.conversion is some(conversion) {
+      trade.needs_lapsed(right, conversion.edition, lapsed_days)
     }
   } by {
-    if right.surrendered > 0 and right.conversion is some(conversion) {
-      prove every a, each in rights { each.unused(conversion.edition) < right.worth(1) } by {
-        cases goes_first(stocks, a, b)
-      }
-
-      // Of any two lots, the one that went first was used up before the other was touched.
-      prove every y in 0..rights.size {
-        every x in 0..y {
-          rights[x].unused(conversion.edition) == 0 or rights[y].unused(conversion.edition) == 0
-        }
-      } by {
-        // Either of the two may have gone first.
-        cases goes_first(stocks, x, y)
-      }
-
-      // So the edition's unused cores are all in one lot.
-      sum_of_one(rights, each => each.unused(conversion.edition), right.worth(1))
+    if right.conversion is some(conversion) {
+      splits_the_supply(trade.rights, stocks, lapsed_days, conversion.edition, stocks.size)
     }
+  }
+}
+
+// Each license in the first `count` lots is paid up, or else is either surrendered or kept.
+proof fn splits_the_supply(
+  rights: [Right],
+  stocks: [Stock],
+  lapsed_days: [Count],
+  edition: Str,
+  count: Int,
+) {
+  spec paid_up = range_list(0, count).sum(lot => paid_up_supply(rights, lapsed_days, lot, edition))
+  spec lapsed =
+    range_list(0, count).sum(lot => lapsed_surrendered(rights, lapsed_days, lot, edition))
+
+  require are_rights_to(rights, stocks, lapsed_days), 0 <= count <= rights.size
+
+  claim paid_up + lapsed + kept_lapsed_cores(stocks[..count], edition)
+    == rights[..count].sum(right => right.supply(edition))
+  claim lapsed >= 0 and every at in 0..count {
+    lapsed_surrendered(rights, lapsed_days, at, edition) <= lapsed
+  }
+
+  decreases count
+
+  if count > 0 {
+    splits_the_supply(rights, stocks, lapsed_days, edition, count - 1)
   }
 }

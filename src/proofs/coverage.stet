@@ -1,0 +1,60 @@
+part of coverage
+
+// The whole cores of an edition that these stocks can give the needs, in order.
+spec fn demand(needs: [Need], stocks: [Stock], edition: Str) -> Int {
+  last = needs.last() else return 0
+  before = demand(needs[..needs.size - 1], stocks, edition)
+  fits = last.edition == edition and 1000 * (before + last.cores) <= left(stocks, edition)
+  if fits { before + last.cores } else { before }
+}
+
+spec fn is_spare(units: Int, needs: [Need], stocks: [Stock], edition: Str) -> Bool {
+  units >= 0 and units == left(stocks, edition) - 1000 * demand(needs, stocks, edition)
+}
+
+proof fn splits_the_cores(surrendered: [Stock], stocks: [Stock]) {
+  require are_split_from(surrendered, stocks)
+  require every stock in surrendered { stock.drawn == 0 },
+    every stock in stocks { stock.drawn == 0 }
+  claim every edition: Text {
+    kept_cores(surrendered, edition) >= 0
+      and left(surrendered, edition) + kept_cores(surrendered, edition) == left(stocks, edition)
+  }
+
+  if stocks.size > 0 {
+    splits_the_cores(surrendered[..stocks.size - 1], stocks[..stocks.size - 1])
+  }
+}
+
+proof fn keeps_the_same(now: [Stock], before: [Stock]) {
+  require are_same_licenses(now, before)
+  claim every edition: Text {
+    kept_cores(now, edition) == kept_cores(before, edition)
+      and kept_lapsed_cores(now, edition) == kept_lapsed_cores(before, edition)
+  }
+
+  if now.size > 0 { keeps_the_same(now[..now.size - 1], before[..now.size - 1]) }
+}
+
+// Fewer cores leave the same gaps, so long as they're enough for the needs that did fit.
+proof fn serves_the_same(placements: [Placement], needs: [Need], fewer: [Stock], stocks: [Stock]) {
+  require placements.size == needs.size, every at, each in placements { each.need == needs[at] }
+  require are_served_in_order(placements, fewer)
+  require every edition: Text {
+    1000 * demand(needs, stocks, edition) <= left(fewer, edition) <= left(stocks, edition)
+  }
+
+  claim every edition: Text {
+    served(placements, edition) == demand(needs, stocks, edition)
+  }
+
+  claim are_served_in_order(placements, stocks)
+  claim every each in placements {
+    wanted = served(placements, each.need.edition) + each.need.cores
+    each.shares is not none or 1000 * wanted > left(stocks, each.need.edition)
+  }
+
+  if needs.size > 0 {
+    serves_the_same(placements[..needs.size - 1], needs[..needs.size - 1], fewer, stocks)
+  }
+}

@@ -1,0 +1,99 @@
+part of surrender
+
+spec fn is_kept_first(stocks: [Stock], a: Int, b: Int) -> Bool {
+  one = stocks.get(a) else return false
+  other = stocks.get(b) else return false
+  if (one.lapsed_days > 0) == (other.lapsed_days > 0) { return goes_first(stocks, b, a) }
+  one.lapsed_days > 0
+}
+
+spec fn is_order_of_keeping(order: [Size], stocks: [Stock]) -> Bool {
+  every at in order { at < stocks.size }
+    and every at in 0..stocks.size {
+      any each in order { each == at }
+    }
+    and every b in 0..order.size {
+      every a in 0..b { is_kept_first(stocks, order[a], order[b]) }
+    }
+}
+
+// The two lists differ only in that the stock at `at` has had its turn to keep some licenses.
+spec fn has_kept_from(now: [Stock], before: [Stock], at: Int) -> Bool {
+  0 <= at < before.size
+    and now.size == before.size
+    and now == before.with_item_at(at, now[at])
+    and before[at].kept == 0
+    and is_split_from(now[at], before[at])
+}
+
+proof fn keeps_one_more(now: [Stock], before: [Stock], at: Int) {
+  require has_kept_from(now, before, at)
+  claim every edition: Text {
+    more = kept_from(now[at], edition)
+    more >= 0
+      and kept_cores(now, edition) == kept_cores(before, edition) + more
+      and kept_lapsed_cores(now, edition) >= kept_lapsed_cores(before, edition)
+  }
+}
+
+proof fn stays_needed(
+  now: [Stock],
+  before: [Stock],
+  order: [Size],
+  done: Int,
+  spare: Map<Text, Cores>,
+) {
+  require 0 <= done < order.size, is_order_of_keeping(order, before)
+  require has_kept_from(now, before, order[done])
+  require every later in done..order.size { before[order[later]].kept == 0 }
+  require every earlier in 0..done { is_needed(before[order[earlier]], before, spare) }
+  require if now[order[done]].licenses > 0 {
+    now[order[done]].conversion is some(conversion)
+      and kept_cores(now, conversion.edition) + now[order[done]].worth(1)
+        > units_of(spare, conversion.edition)
+  }
+
+  claim every earlier in 0..done + 1 { is_needed(now[order[earlier]], now, spare) }
+
+  keeps_one_more(now, before, order[done])
+
+  // No paid-up license is kept until the lapsed ones have all had their turn.
+  if now[order[done]].lapsed_days > 0 {
+    prove every stock in now { stock.lapsed_days > 0 or stock.kept == 0 }
+    prove every edition: Text { kept_lapsed_cores(now, edition) == kept_cores(now, edition) }
+  }
+}
+
+proof fn stays_in_turn(
+  now: [Stock],
+  before: [Stock],
+  order: [Size],
+  done: Int,
+  spare: Map<Text, Cores>,
+) {
+  require 0 <= done < order.size, is_order_of_keeping(order, before)
+  require has_kept_from(now, before, order[done])
+  require every later in done..order.size { before[order[later]].kept == 0 }
+  require every earlier in 0..done { is_needed(before[order[earlier]], before, spare) }
+  require every earlier in 0..done { is_chosen_in_turn(before, order[earlier]) }
+  require every edition: Text { kept_cores(now, edition) <= units_of(spare, edition) }
+  claim every earlier in 0..done + 1 { is_chosen_in_turn(now, order[earlier]) }
+
+  stock = now[order[done]]
+  keeps_one_more(now, before, order[done])
+
+  // A license that's kept now is worth less than any that the spare cores didn't stretch to.
+  if stock.kept > 0 and stock.conversion is some(conversion) {
+    prove stock.worth(1) <= kept_from(stock, conversion.edition)
+    prove every earlier in 0..done {
+      other = before[order[earlier]]
+      if other.licenses > 0 and other.converts_to(conversion.edition) {
+        stock.worth(1) < other.worth(1)
+      }
+    }
+  }
+
+  prove every earlier in 0..done { is_chosen_in_turn(now, order[earlier]) }
+  prove every a, other in before { other.kept == 0 or is_kept_first(before, a, order[done]) }
+  prove is_chosen_in_turn(now, order[done])
+}
