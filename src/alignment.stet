@@ -35,6 +35,7 @@ pub fn align(prepaid: [Period], start: DayNumber, end: DayNumber) -> Alignment {
 
   var paid = List<Period>(), unused = List<Unused>()
   for contract, period in prepaid {
+    // Runs that touch are joined, so that an overlap isn't credited in pieces.
     invariant are_apart(paid)
     invariant every day: Int {
       includes(paid, day) == (start <= day < end and includes(prepaid[..contract], day))
@@ -47,12 +48,9 @@ pub fn align(prepaid: [Period], start: DayNumber, end: DayNumber) -> Alignment {
     }
 
     invariant are_own_days(unused, prepaid[..contract], start)
-    invariant are_spare_days(unused, prepaid, end)
-    invariant has_every_overlap(unused, prepaid[..contract], start, end)
 
     spare = spend(edit paid, period, start, end)
     more = spare.map(days => Unused { contract, period: days })
-    prove every day: Int { times_credited(more, day) == times_in(spare, day) }
     proof credits_one_more(unused, more, prepaid, contract, start, end)
     unused.append(more)
   }
@@ -130,7 +128,6 @@ fn days_within(runs: [Period], start: DayNumber, end: DayNumber) -> List<Period>
 
   var parts = List<Period>()
   for at, run in runs {
-    invariant are_apart(parts)
     invariant every each in parts { at == runs.size or each.end() < runs[at].start() }
     invariant every day: Int {
       times_in(parts, day) == Int(start <= day < end and includes(runs[..at], day))

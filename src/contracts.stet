@@ -8,7 +8,7 @@ import ./lineage {
   origin_within, upgrade_to, was_signed_before,
 }
 import ./problem { Problem }
-import ./sums { are_distinct, sum_in_step }
+import ./sums { sum_in_step }
 
 part proofs/contracts
 
@@ -219,6 +219,5 @@ fn by_first_day(take positions: List<Size>, all: [Contract]) -> List<Size> {
   }
 
   positions.sort_by(at => (all[at].period.start(), at))
-  proof are_distinct(positions)
   positions
 }

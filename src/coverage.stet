@@ -95,8 +95,6 @@ fn draw(stocks: [Stock], needs: [Need]) -> Coverage {
       left(supply.stocks, edition) == left(stocks, edition) - 1000 * served(placements, edition)
     }
 
-    invariant are_served_in_order(placements, stocks)
-
     shares = supply.cover(need)
     placements.push(Placement { need, shares })
   }

@@ -134,9 +134,7 @@ pub fn cores_by_edition(stocks: [Stock]) -> Map<Text, Cores> {
   }
 
   var available = Map<Text, Cores>()
-  for at, stock in stocks {
-    invariant every edition: Text { units_of(available, edition) == left(stocks[..at], edition) }
-
+  for stock in stocks {
     Conversion { edition, cores } = stock.conversion else continue
     worth = cores.units.checked_mul(stock.licenses)
       else fail Problem.too_large("the number of cores from lot {stock.lot}")

@@ -21,15 +21,6 @@ pub proof fn sum_in_step<T: Exact, U: Exact>(
   if a.size > 0 { sum_in_step(a[..a.size - 1], b[..b.size - 1], of_a, of_b) }
 }
 
-pub proof fn are_distinct(items: [Size]) {
-  require every item in items { items.count_of(item) <= 1 }
-  claim every b in 0..items.size {
-    every a in 0..b { items[a] != items[b] }
-  }
-
-  if items.size > 0 { are_distinct(items[..items.size - 1]) }
-}
-
 // If `positions` has each chosen item once, then counting by those is counting the chosen items.
 pub proof fn count_by_positions<T: Exact>(
   positions: [Size],

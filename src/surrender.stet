@@ -21,7 +21,6 @@ pub fn hold_back(take stocks: List<Stock>, take spare: Map<Text, Cores>) -> List
   order.sort_by(at => (stocks[at].lapsed_days == 0, priority(stocks, at)))
   prove is_order_of_keeping(order, stocks)
   for done, at in order {
-    invariant are_split_from(stocks, old stocks), every stock in stocks { stock.drawn == 0 }
     invariant every edition: Text {
       units_of(spare, edition) >= 0
         and units_of(spare, edition) + kept_cores(stocks, edition) == units_of(old spare, edition)

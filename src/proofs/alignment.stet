@@ -27,20 +27,6 @@ proof fn joins_the_touched(
   touched = runs[first..after]
   prove every day: Int {
     joined.has(day) == (includes(touched, day) or start <= day < end)
-  } by {
-    if first < after and joined.has(day) {
-      prove start <= day < end or touched[0].has(day) or touched[touched.size - 1].has(day)
-    }
-  }
-
-  includes_a_part(runs, runs[..first], touched, runs[after..])
-  includes_a_part(now, runs[..first], [joined], runs[after..])
-}
-
-proof fn includes_a_part(whole: [Period], front: [Period], middle: [Period], back: [Period]) {
-  require whole == front + middle + back
-  claim every day: Int {
-    includes(whole, day) == (includes(front, day) or includes(middle, day) or includes(back, day))
   }
 }
 

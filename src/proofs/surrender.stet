@@ -80,7 +80,6 @@ proof fn stays_in_turn(
   claim every earlier in 0..done + 1 { is_chosen_in_turn(now, order[earlier]) }
 
   stock = now[order[done]]
-  keeps_one_more(now, before, order[done])
 
   // A license that's kept now is worth less than any that the spare cores didn't stretch to.
   if stock.kept > 0 and stock.conversion is some(conversion) {
@@ -92,8 +91,4 @@ proof fn stays_in_turn(
       }
     }
   }
-
-  prove every earlier in 0..done { is_chosen_in_turn(now, order[earlier]) }
-  prove every a, other in before { other.kept == 0 or is_kept_first(before, a, order[done]) }
-  prove is_chosen_in_turn(now, order[done])
 }

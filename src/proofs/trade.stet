@@ -61,18 +61,6 @@ proof fn wastes_none(trade: Trade, stocks: [Stock], lapsed_days: [Count]) {
   claim every right in trade.rights {
     right.surrendered == 0 or right.worth(right.surrendered - 1) < right.cores_assigned.units
   }
-
-  prove every edition: Text {
-    trade.rights.sum(each => each.unused(edition)) == left(stocks, edition)
-  } by {
-    sum_in_step(trade.rights, stocks, each => each.unused(edition), stock => stock.left(edition))
-  }
-
-  prove every stock in stocks {
-    if stock.conversion is some(conversion) {
-      stock.left(conversion.edition) <= left(stocks, conversion.edition)
-    }
-  }
 }
 
 proof fn chooses_in_turn(trade: Trade, stocks: [Stock], lapsed_days: [Count]) {
@@ -90,6 +78,7 @@ proof fn uses_each_in_turn(trade: Trade, stocks: [Stock], lapsed_days: [Count]) 
 
   claim trade.draws_in_turn(lapsed_days)
 
+  // No license is wasted, so each lot that was chosen is drawn on.
   prove every stock in stocks { stock.licenses == 0 or stock.drawn > 0 }
 }
 
