@@ -59,7 +59,7 @@ This needn't be the cheapest quote possible. Licenses are chosen by those rules,
 
 ## What's proved, and what isn't
 
-These are proved of every `Quote` that's returned. The claims are on `Quote.new`, and [src/lineage.stet](src/lineage.stet) defines, from the records alone, which contracts paid for a lot and when it had lapsed.
+These are proved of every `Quote` that's returned. The claims are on `Quote.new`, and [src/lineage.stet](src/lineage.stet) defines, from the records alone, which contracts paid for a lot, how far back in its upgrades they are, and when it had lapsed.
 
 **Licenses**
 
@@ -71,17 +71,23 @@ These are proved of every `Quote` that's returned. The claims are on `Quote.new`
 
 - Each is listed exactly once, as covered or as a gap, with the fewest whole cores that are both what it runs on and its edition's minimum.
 - It's a gap exactly when its cores, with those of the ones that are covered before it, are more than its edition's live licenses convert to. No gap could be filled with what's left at the end.
-- Every covered core comes from a surrendered license of the right edition. No license is surrendered while one of that edition that's worth more is kept, and none could have been held back without uncovering a core.
+- Every covered core comes from a surrendered license of the right edition. No license could have been held back without uncovering a core.
+- A lapsed license is surrendered only if all its edition's paid-up licenses couldn't cover the covered cores, by themselves or with the other lapsed ones that are surrendered.
+- No license is surrendered while one of that edition that's worth more is kept, unless the surrendered one is paid up and the kept one has lapsed.
 - Of licenses with the same ratio and edition, those with the shortest lapse are surrendered first, and then those that come first in the quote.
+- Of an edition's surrendered lots, only the last in the order of drawing has cores left unused.
 
 **Support**
 
 - A lot's surrendered licenses are settled exactly once, and so are its kept ones if they still have support. Nothing else is settled.
 - For those licenses, each day of the term, and of a surrendered license's lapse, ends up paid for exactly once. No later day stays paid for, no earlier day is touched, and no prepaid day is billed.
-- Each credit goes to a contract that paid for those licenses on those days. An overlap on a kept license is credited to the contract that begins later, or else is listed later.
+- Each credit goes to a contract that paid for those licenses on those days.
+- On a kept license, no day of the term stays paid for by an older lot's contract when a later lot's paid for it too. An overlap within a lot is credited to the contract that begins later, or else is listed later.
+- The credits for a lot's kept licenses, and those for its surrendered ones, are listed by contract in the order of step 6, and then by date.
 
 **Amounts**
 
+- No contract gives a `signed` that's after the conversion.
 - The cores that are subscribed in each edition are those of its covered installations.
 - Each subscription and each support charge is what `prorate` makes of the price in the terms, and each discount is the terms' percentage, to the nearest cent. `prorate` itself is only tested.
 - The totals add up the lines. The customer, the currency and both dates are the ones given, and the term is no shorter than the terms allow.
@@ -92,10 +98,10 @@ These are proved of every `Quote` that's returned. The claims are on `Quote.new`
 
 - That good records get a quote without a panic, and bad ones the right refusal. The proofs say nothing about a call that fails.
 - The price of part of a year, or of several, which is compared with a day-by-day model.
-- That a run of unpaid days is one charge, and so is rounded once, and that each credit is within a cent of its own share of the contract's price.
+- That a run of unpaid days is one charge, and so is rounded once, that a contract's run of credited days is split only at the renewal date, and that each credit is within a cent of its own share of the contract's price.
 - How an installation's cores are split among the surrendered lots.
 - The command: reading its JSON and options, and printing the quote.
 
 [src/audit.tests](src/audit.tests) plays out generated histories one license at a time, and checks their quotes for each license and each day, so it would notice a mistake in the definitions that the proofs rest on. [test/large.sh](test/large.sh) quotes 200,000 records, which takes under a second, and [test/library.sh](test/library.sh) calls the library from another project.
 
-Each live lot is traced back through all its upgrades and their lots' contracts, so the time grows with the number of lots times the length of their histories. 50,000 upgrades from a lot with 240 contracts take about half a second, but 20,000 from one with 20,000 contracts take about 25 seconds.
+Each live lot is traced back through all its upgrades and their lots' contracts, so the time grows with the number of lots times the length of their histories. 50,000 upgrades from a lot with 240 contracts take about half a second, but 20,000 from one with 20,000 contracts take about 25 seconds. Tens of thousands of separate runs of paid days in one term are slow too: a chain of 50,000 upgrades, each with a one-day contract in a term of 373 years, takes about 2 seconds.

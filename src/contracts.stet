@@ -182,7 +182,7 @@ pub fn Contracts.history(self, ledger: Ledger, lot: Size) -> History {
       }
     }
 
-    // What's been found is no further back than `at`, and what's left to find is.
+    // Each step goes one upgrade further back, so what it finds comes after all that's been found.
     invariant every other, earlier in ledger.lots {
       if ledger.rank(other) <= ledger.rank(at) {
         distance(records, id, earlier.id)
