@@ -1,26 +1,31 @@
 # Notes
 
 ## Open questions
-- **Is a license lapsed if its product's support costs nothing?** Yes. A lapse is counted in days, so it goes after the paid-up licenses though its charge would be 0.00. The alternative is to count it as paid up.
+None.
 
 ## Rules that always hold
 1. A license that an upgrade has consumed can't be traded in again.
 2. Every installation is either covered in full, in whole cores, or listed as a gap.
-3. Every covered core comes from a surrendered license, and nobody gives up a license that could have been held back without uncovering a core.
+3. Each covered core is either traded, from a surrendered license, or bought, never both, and is billed once. Nobody gives up a license that could have been held back without uncovering or buying a core.
 4. Moving to one renewal date leaves no day of support unpaid, and none paid for twice.
 5. A support contract is never credited for more than was paid for it.
 6. No lapsed license is surrendered when the paid-up licenses of its edition could cover all of that edition's covered cores.
 7. No day of a kept license's term is paid for by an older lot's contract when a later lot's contract paid for it too.
+8. A core is bought only with `--buy`, in an edition that isn't `trade_in_only`, and never gets the trade-in discount.
+9. No core is bought that the paid-up licenses being kept could have covered.
+10. Where cores may be bought, there's no gap, and no lapsed license is surrendered unless its lapse costs less than the discount it earns.
 
 ## Other rules
 - Only the licenses that installations need are surrendered. The rest stay perpetual, and if they still have support, it moves to the same renewal date.
 - Each old product converts to one edition, and an edition's cores form one pool. So one license may be spread over several installations, but covers none of another edition.
 - An upgrade is one for one, since a license is for one server.
-- Installations are served in the order that the customer lists them, from all the licenses that may be traded. One that doesn't fit is a gap and takes nothing, so a later, smaller one may still be covered.
+- Where cores may not be bought, installations are served in the order that the customer lists them, from all the licenses that may be traded. One that doesn't fit is a gap and takes nothing, so a later, smaller one may still be covered.
 - A gap needn't keep an old license to run on, since the records don't say which server a license is for.
-- A license is *paid up* if it would owe for no day of lapse when surrendered, and otherwise *lapsed*. The *order of licenses* is the most cores first, then the shortest lapse, then purchases before upgrades, and then the order listed.
-- An edition's lapsed licenses are surrendered, in that order, only for the covered cores that all its paid-up licenses together couldn't cover. Its paid-up ones are surrendered, in that order, for whatever the full worth of those lapsed licenses leaves uncovered.
-- Installations draw on all the surrendered licenses in that order, paid up or not.
+- A license is *paid up* if it would owe for no day of lapse when surrendered, and otherwise *lapsed*, even if its support costs nothing. The *order of licenses* is the most cores first, then the shortest lapse, then purchases before upgrades, and then the order listed.
+- Where cores may be bought, all the paid-up licenses are *counted*. The cores *short* are the installations' cores less the counted licenses' worth, rounded up, and never below zero. Each lapsed license, in that order, is counted too if what it alone would be charged is less than the discount on a subscription of just the cores by which it lowers the cores short. Both are rounded to the cent first, and one that ties is passed over and kept. The cores that are still short are bought.
+- An edition's lapsed licenses, other than those passed over, are surrendered in that order, only for the traded cores that all its paid-up licenses together couldn't cover. Its paid-up ones are surrendered, in that order, for whatever traded cores the full worth of those lapsed licenses leaves.
+- Installations draw on all the surrendered licenses in that order, paid up or not. The ones that are listed first get the traded cores, and the rest are bought.
+- An edition has one subscription, priced on all its cores. Its discount is what a subscription of only its traded cores would get.
 - A lapse that runs up to the conversion date is charged if the license is surrendered. Older holes and overlaps count as settled. So any support on the eve of the conversion clears earlier lapses, also for `max_lapse_days`, since the company took the customer back when it granted that support.
 - Cores of a surrendered license that no installation uses aren't subscribed or billed. They come to less than one license's worth for each edition.
 - A license that never had support has lapsed since its original purchase.
@@ -35,4 +40,4 @@
 - One day's upgrades happened in the order listed. If a contract was signed that day too, its quantity says which of them came first.
 - A contract may be signed before its lot's date, when the lot counts as having all its licenses. One that gives no `signed` is accepted whenever it begins.
 - Records are refused if an id repeats, a name is unknown, a lot is dated or a contract's `signed` is after the conversion, an upgrade is dated or a contract ends before its lot, upgrades form a cycle or consume more than a lot has, or a contract's quantity isn't what its lot had at signing.
-- An amount that doesn't fit in 64 bits is refused, and so is a billing year whose next anniversary is after 9999.
+- An amount that doesn't fit in 64 bits is refused, and so is a billing year whose next anniversary is after 9999. But where cores may be bought, a lapse that costs too much to fit is passed over like any other that doesn't pay.
