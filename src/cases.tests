@@ -2,16 +2,17 @@
 import json
 import ./customer { Contract, Customer, Purchase, Upgrade }
 import ./pool { Share }
-import ./quote { Quote }
+import ./quote { Quote, Subscription }
 import ./samples { contract, date, days, installation, purchase, upgrade }
 import ./support { Credit }
 import ./terms { Catalog, Conversion, Product, Terms }
 import ./units { Money, Quantity, SomeCores }
 
 const example_terms: Str = embed "../example/terms.json"
+const example_customer: Str = embed "../example/customer.json"
 
 // The example's terms, with no limit on a lapse, and with one more product.
-fn quote_for(customer: Customer) -> Quote {
+fn case_terms() -> Terms {
   var terms = json.decode<Terms>(example_terms)
   terms.trade_in.max_lapse_days = none
   terms.products.push(Product {
@@ -20,7 +21,11 @@ fn quote_for(customer: Customer) -> Quote {
     conversion: Conversion { edition: "Advanced", cores: 6 },
   })
 
-  Quote(Catalog(terms), customer, date("2027-04-01"))
+  terms
+}
+
+fn quote_for(customer: Customer) -> Quote {
+  Quote(Catalog(case_terms()), customer, date("2027-04-01"))
 }
 
 fn old_license() -> Purchase { purchase("OLD", "Enterprise", 1, "2017-04-01") }
@@ -118,4 +123,75 @@ test "a contract may be signed on the day of the conversion, and no later" {
 test "a contract that doesn't say when it was signed may begin after the conversion" {
   totals = quote_with(contract("L", "OLD", 1, days("2027-04-02", "2027-12-31"), 6000)).totals
   expect totals.support_charges == 60_000 and totals.support_credits == 6000
+}
+
+// Adds a lot that was bought on 2017-04-01, and is named after its product.
+fn Customer.hold(edit self, quantity: Quantity, product: Str, supported_through: Str? = none) {
+  @purchases.push(purchase(product, product, quantity, "2017-04-01"))
+  if supported_through is some(last_day) {
+    @contracts.push(contract(product, product, quantity, days("2017-04-01", last_day)))
+  }
+}
+
+fn running(edition: Str, sizes: [SomeCores]) -> Customer {
+  installations = List.filled_by(sizes.size, at => installation("db{at}", edition, sizes[at]))
+  Customer { name: "Acme", installations }
+}
+
+fn buy_for(customer: Customer, terms: Terms) -> Quote {
+  Quote(Catalog(terms), customer, date("2027-04-01"), buy: true)
+}
+
+fn bought(quote: Quote) -> List<Int> { quote.trade.covered.map(each => each.bought_cores) }
+
+test "the example's gap is covered by what its licenses have left, and by bought cores" {
+  terms = json.decode<Terms>(example_terms)
+  customer = json.decode<Customer>(example_customer)
+  without = Quote(Catalog(terms), customer, date("2027-04-01"))
+  quote = buy_for(customer, terms)
+  expect fates(quote) == fates(without) and quote.support == without.support
+  expect quote.trade.gaps == [] and bought(quote) == [0, 8, 0, 0]
+  expect quote.trade.covered[1].shares == [Share { lot: "P-2", cores: 4 }]
+  expect quote.subscriptions[1] == Subscription {
+    edition: "Advanced",
+    cores: 32,
+    bought_cores: 8,
+    price: 35_200,
+    discount: 3960,
+  }
+
+  expect quote.totals.due == 33_804.18
+}
+
+test "a customer who is one core short buys it, with no discount" {
+  var customer = running("Advanced", [33])
+  customer.hold(4, "Enterprise", "2027-03-31")
+  quote = buy_for(customer, case_terms())
+  expect fates(quote) == [(4, 0)] and bought(quote) == [1]
+  expect quote.totals.subscriptions == 36_300 and quote.totals.discount == 5280
+  expect quote.totals.due == 31_020
+}
+
+test "installations get the whole traded cores in the order listed, and buy the rest" {
+  var customer = running("Team", [4, 5.5, 0.5])
+  customer.hold(3, "Standard", "2027-03-31")
+  quote = buy_for(customer, case_terms())
+  expect fates(quote) == [(3, 0)] and bought(quote) == [0, 3, 2]
+  expect quote.trade.covered.map(each => each.shares)
+    == [[Share { lot: "Standard", cores: 4 }], [Share { lot: "Standard", cores: 3 }], []]
+  expect quote.totals.subscriptions == 4800 and quote.totals.discount == 420
+  expect quote.totals.due == 4380
+}
+
+test "an edition that's for trade-ins only has its gaps, while another's cores are bought" {
+  var terms = case_terms(), customer = running("Advanced", [7, 4])
+  terms.editions[1].trade_in_only = true
+  customer.installations.push(installation("wiki", "Team", 3))
+  customer.hold(1, "Enterprise")
+  quote = buy_for(customer, terms)
+  expect charges(quote) == ["Enterprise 60000.00"] and bought(quote) == [0, 3]
+  expect quote.trade.gaps.map(gap => "{gap.installation}") == ["db1"]
+  expect quote.subscriptions[0]
+    == Subscription { edition: "Team", cores: 3, bought_cores: 3, price: 1200, discount: 0 }
+  expect quote.totals.due == 67_745
 }

@@ -1,28 +1,29 @@
-// Decides which installations the old licenses cover.
+// Decides which installations the old licenses cover, and which cores are bought.
 import ./pool {
   Need, Pool, Share, Stock, are_drawn_in_turn, are_same_licenses, cores_by_edition,
-  have_distinct_lots, left, taken_from, units_of,
+  have_distinct_lots, left, taken_from, units_of, whole_cores,
 }
 import ./surrender { are_chosen_in_turn, are_split_from, hold_back, kept_cores, kept_lapsed_cores }
-import ./units { Cores }
+import ./units { Cores, Count }
 
 part proofs/coverage
 
-pub data Placement { need: Need, shares: List<Share>? }  // A gap's shares are none.
+pub data Placement { need: Need, bought: Count, shares: List<Share>? }  // A gap's shares are none.
 
 // There's a placement for each need, and the stocks say what was drawn for all of them. The
 // licenses that they haven't kept are surrendered.
 pub data Coverage { placements: List<Placement>, stocks: List<Stock> }
 
-// Serves the needs in order. One that doesn't fit takes nothing, so later ones may still be met.
-pub fn assign(stocks: [Stock], needs: [Need]) -> Coverage {
+// Serves the needs in order. One that doesn't fit buys what it lacks, if its edition is for sale.
+// Otherwise it takes nothing, so later ones may still be met.
+pub fn assign(stocks: [Stock], needs: [Need], for_sale: Set<Text>) -> Coverage {
   proved require have_distinct_lots(stocks),
     stocks.all(stock => stock.kept == 0 and stock.drawn == 0)
   claim if succeeds {
     are_split_from(result.stocks, stocks) and result.is_drawn_for(needs)
   }
 
-  claim if succeeds { are_served_in_order(result.placements, stocks) }
+  claim if succeeds { are_served_in_order(result.placements, stocks, for_sale) }
   claim if succeeds {
     every placement in result.placements { placement.is_covered_or_too_big(result.stocks) }
   }
@@ -39,41 +40,49 @@ pub fn assign(stocks: [Stock], needs: [Need]) -> Coverage {
   }
 
   // Only spare cores are held back, so the same needs still fit.
-  spare = spare_cores(stocks, needs)
+  spare = spare_cores(stocks, needs, for_sale)
   surrendered = hold_back(stocks, spare)
-  coverage = draw(surrendered, needs)
+  coverage = draw(surrendered, needs, for_sale)
   proof splits_the_cores(surrendered, stocks)
   proof keeps_the_same(coverage.stocks, surrendered)
-  proof serves_the_same(coverage.placements, needs, surrendered, stocks)
+  proof serves_the_same(coverage.placements, needs, surrendered, stocks, for_sale)
   coverage
 }
 
+fn cores_to_buy(need: Need, available: Map<Text, Cores>, for_sale: Set<Text>) -> Count {
+  if not for_sale.has(need.edition) { return 0 }
+  max(need.cores - whole_cores(available, need.edition), 0)
+}
+
 // The cores that each edition would have left, if all its licenses were surrendered.
-fn spare_cores(stocks: [Stock], needs: [Need]) -> Map<Text, Cores> {
+fn spare_cores(stocks: [Stock], needs: [Need], for_sale: Set<Text>) -> Map<Text, Cores> {
   proved require stocks.all(stock => stock.drawn == 0)
   claim if succeeds {
-    every edition: Text { is_spare(units_of(result, edition), needs, stocks, edition) }
+    every edition: Text {
+      is_spare(units_of(result, edition), needs, stocks, for_sale, edition)
+    }
   }
 
   var spare = cores_by_edition(stocks)
   for at, need in needs {
     invariant every edition: Text {
-      is_spare(units_of(spare, edition), needs[..at], stocks, edition)
+      is_spare(units_of(spare, edition), needs[..at], stocks, for_sale, edition)
     }
 
-    if need.fits_in(spare) { spare[need.edition] -= Cores(need.cores) }
+    traded = need.cores - cores_to_buy(need, spare, for_sale)
+    if 0 < traded <= whole_cores(spare, need.edition) { spare[need.edition] -= Cores(traded) }
   }
 
   spare
 }
 
-fn draw(stocks: [Stock], needs: [Need]) -> Coverage {
+fn draw(stocks: [Stock], needs: [Need], for_sale: Set<Text>) -> Coverage {
   proved require have_distinct_lots(stocks), stocks.all(stock => stock.drawn == 0)
   claim if succeeds {
     are_same_licenses(result.stocks, stocks) and result.is_drawn_for(needs)
   }
 
-  claim if succeeds { are_served_in_order(result.placements, stocks) }
+  claim if succeeds { are_served_in_order(result.placements, stocks, for_sale) }
   claim if succeeds {
     every edition: Text {
       left(result.stocks, edition)
@@ -95,8 +104,9 @@ fn draw(stocks: [Stock], needs: [Need]) -> Coverage {
       left(supply.stocks, edition) == left(stocks, edition) - 1000 * served(placements, edition)
     }
 
-    shares = supply.cover(need)
-    placements.push(Placement { need, shares })
+    bought = cores_to_buy(need, supply.available, for_sale)
+    shares = supply.cover(need.edition, need.cores - bought)
+    placements.push(Placement { need, bought, shares })
   }
 
   Coverage { placements, stocks: supply.stocks }
@@ -131,13 +141,15 @@ pub spec fn left_with_paid_up(stocks: [Stock], edition: Str) -> Int {
   left(stocks, edition) + kept_cores(stocks, edition) - kept_lapsed_cores(stocks, edition)
 }
 
-// If it's covered, it has exactly the cores that it needs, from lots that convert to its edition.
+// If it's covered, it has exactly the cores that it needs. Those that aren't bought are from lots
+// that convert to its edition.
 pub spec fn Placement.is_whole(self, stocks: [Stock]) -> Bool {
   if @shares is some(shares) {
-    shares.sum(share => share.cores.units) == @need.cores * 1000 and every share in shares {
-      share.cores >= 0
-        and any stock in stocks { stock.lot == share.lot and stock.converts_to(@need.edition) }
-    }
+    shares.sum(share => share.cores.units) == (@need.cores - @bought) * 1000
+      and every share in shares {
+        share.cores >= 0
+          and any stock in stocks { stock.lot == share.lot and stock.converts_to(@need.edition) }
+      }
   }
 }
 
@@ -148,21 +160,31 @@ pub spec fn Placement.is_covered_or_too_big(self, stocks: [Stock]) -> Bool {
   }
 }
 
-// Each is a gap just if its cores and those served before it are more than its edition has.
-pub spec fn are_served_in_order(placements: [Placement], stocks: [Stock]) -> Bool {
+// Each is a gap just if its cores and those served before it are more than its edition has. In an
+// edition that's for sale, it buys the difference instead.
+pub spec fn are_served_in_order(
+  placements: [Placement],
+  stocks: [Stock],
+  for_sale: Set<Text>,
+) -> Bool {
   every at, each in placements {
     wanted = served(placements[..at], each.need.edition) + each.need.cores
-    (each.shares is none) == (1000 * wanted > left(stocks, each.need.edition))
+    supply = left(stocks, each.need.edition)
+    if for_sale.has(each.need.edition) {
+      each.shares is not none and each.bought == max(wanted - supply / 1000, 0)
+    } else {
+      each.bought == 0 and (each.shares is none) == (1000 * wanted > supply)
+    }
   }
 }
 
-// The whole cores of an edition that these placements cover.
+// The whole cores of an edition that these placements get from licenses.
 pub spec fn served(placements: [Placement], edition: Str) -> Int {
   placements.sum(placement => placement.served(edition))
 }
 
 pub spec fn Placement.served(self, edition: Str) -> Int {
-  if @shares is not none and @need.edition == edition { @need.cores } else { 0 }
+  if @shares is not none and @need.edition == edition { @need.cores - @bought } else { 0 }
 }
 
 // The thousandths of a core that all the placements take from a lot.

@@ -1,11 +1,15 @@
 import ./terms { Conversion }
 import ./units { Quantity }
 
-// Says which of these needs eight cores cover.
-fn covered(sizes: [Quantity]) -> List<Bool> {
+// Serves these needs from eight cores.
+fn place(sizes: [Quantity], for_sale: List<Text> = []) -> List<Placement> {
   stock = Stock { lot: "P", licenses: 2, conversion: Conversion { edition: "basic", cores: 4 } }
   needs = sizes.map(cores => Need { installation: "db", edition: "basic", cores })
-  assign([stock], needs).placements.map(placement => placement.shares is not none)
+  assign([stock], needs, Set.of(for_sale)).placements
+}
+
+fn covered(sizes: [Quantity]) -> List<Bool> {
+  place(sizes).map(placement => placement.shares is not none)
 }
 
 test "earlier installations are served first" {
@@ -17,4 +21,10 @@ test "earlier installations are served first" {
 test "a gap takes nothing from the installations after it" {
   expect covered([6, 3, 2, 1]) == [true, false, true, false]
   expect covered([Int.max_value(), 8]) == [false, true]
+}
+
+test "where cores are for sale, an installation takes what's left and buys the rest" {
+  expect place([6, 3, 2], ["basic"]).map(each => Int(each.bought)) == [0, 1, 2]
+  expect place([Int.max_value()], ["basic"])[0].bought == Int.max_value() - 8
+  expect place([6, 3, 2], ["pro"]) == place([6, 3, 2])
 }

@@ -22,7 +22,7 @@ pub data Share { lot: Name, cores: Cores }
 pub type Pool {
   pub readonly stocks: List<Stock>,
   // For each edition, the cores that are left, and the stocks that have them, with the next last.
-  available: Map<Text, Cores>,
+  pub readonly available: Map<Text, Cores>,
   queues: Map<Text, List<Size>>,
 }
   claim every stock in @stocks { 0 <= stock.drawn.units <= stock.worth(stock.licenses) }
@@ -145,8 +145,8 @@ pub fn cores_by_edition(stocks: [Stock]) -> Map<Text, Cores> {
   available
 }
 
-internal fn Need.fits_in(self, available: Map<Text, Cores>) -> Bool {
-  @cores <= (available.get(@edition) else 0).to_int(:floor)
+pub fn whole_cores(available: Map<Text, Cores>, edition: Str) -> Int {
+  (available.get(edition) else 0).to_int(:floor)
 }
 
 // The stock with the highest priority goes first. That's the one whose licenses are worth most,
@@ -178,27 +178,27 @@ fn queues_for(stocks: [Stock]) -> Map<Text, List<Size>> {
   queues
 }
 
-// Draws all the cores that an installation needs. If too few are left, it draws nothing.
-pub fn Pool.cover(edit self, need: Need) -> List<Share>? {
+// Draws this many whole cores of an edition. If too few are left, it draws nothing.
+pub fn Pool.cover(edit self, edition: Str, cores: Count) -> List<Share>? {
   claim are_same_licenses(@stocks, old @stocks)
-  claim (result is none) == (left(old @stocks, need.edition) < need.cores * 1000)
+  claim (result is none) == (left(old @stocks, edition) < cores * 1000)
   claim if result is none { @stocks == old @stocks }
   claim if result is some(shares) {
-    shares.sum(share => share.cores.units) == need.cores * 1000
-      and were_drawn(shares, need.edition, old @stocks, @stocks)
-      and have_less_left(@stocks, old @stocks, need.edition, need.cores * 1000)
+    shares.sum(share => share.cores.units) == cores * 1000
+      and were_drawn(shares, edition, old @stocks, @stocks)
+      and have_less_left(@stocks, old @stocks, edition, cores * 1000)
   }
 
-  if not need.fits_in(@available) { return none }
+  if cores > whole_cores(@available, edition) { return none }
 
-  var shares = List<Share>(), wanted = Cores(need.cores)
+  var shares = List<Share>(), wanted = Cores(cores)
   while wanted > 0 {
     invariant are_same_licenses(@stocks, old @stocks)
-    invariant have_less_left(@stocks, old @stocks, need.edition, need.cores * 1000 - wanted.units)
-    invariant shares.sum(share => share.cores.units) + wanted.units == need.cores * 1000
-    invariant were_drawn(shares, need.edition, old @stocks, @stocks)
+    invariant have_less_left(@stocks, old @stocks, edition, cores * 1000 - wanted.units)
+    invariant shares.sum(share => share.cores.units) + wanted.units == cores * 1000
+    invariant were_drawn(shares, edition, old @stocks, @stocks)
 
-    share = @draw(need.edition, wanted)
+    share = @draw(edition, wanted)
     wanted -= share.cores
     shares.push(share)
   }

@@ -5,7 +5,7 @@ fn stock(lot: Str, licenses: Count, cores: SomeCores, edition: Str = "basic") ->
 }
 
 fn Pool.ask(edit self, cores: Quantity, edition: Str = "basic") -> Text {
-  shares = @cover(Need { installation: "db", edition, cores }) else return "gap"
+  shares = @cover(edition, cores) else return "gap"
   shares.map(share => "{share.lot} {share.cores.text().without_trailing_zeros()}").join(", ")
 }
 

@@ -28,6 +28,16 @@ pub fn percent_of(price: Price, percent: Percent) -> Price {
   price.mul_div(percent.units, 100 * 100, :half_up) else panic("a part is no more than the whole")
 }
 
+// The trade-in discount that a subscription of just these cores gets.
+pub fn discount_on(
+  cores: Count,
+  annual_core_price: Price,
+  percent: Percent,
+  term: Period,
+) -> Price {
+  percent_of(prorate(annual_core_price, cores, term), percent)
+}
+
 pub fn total<T>(items: [T], amount_of: fn(T) -> Price) -> Price {
   claim if succeeds { result.units == items.sum(item => amount_of(item).units) }
 

@@ -6,12 +6,12 @@ import ./customer { Customer, consumed }
 import ./ledger { Ledger }
 import ./lineage { has_lapsed_for, has_support, origin }
 import ./period { Period }
-import ./pricing { percent_of, prorate, total }
+import ./pricing { discount_on, prorate, total }
 import ./problem { Problem }
 import ./sums { sum_in_step, sum_of_lists }
 import ./support { Fate, Holding, Settlement, Support, is_credited_fairly }
 import ./terms { Catalog, Terms }
-import ./trade { Covered, Right, Trade, cores_of }
+import ./trade { Covered, Right, Trade, cores_of, traded_cores }
 import ./units { Count, Money, Name, Price, Quantity }
 
 part rules, proofs/quote
@@ -30,7 +30,13 @@ pub data Quote {
 pub Quote is Json
 
 // One edition's cores for the first term. The price is before the discount.
-pub data Subscription { edition: Name, cores: Quantity, price: Price, discount: Price }
+pub data Subscription {
+  edition: Name,
+  cores: Quantity,
+  bought_cores: Count = 0,  // These are among its cores, and get no discount.
+  price: Price,
+  discount: Price,
+}
 
 pub data Totals {
   subscriptions: Price,
@@ -40,14 +46,17 @@ pub data Totals {
   due: Money,  // This is negative if the customer is owed money.
 }
 
-// With no renewal date, the first term is the shortest that the terms allow.
+// With no renewal date, the first term is the shortest that the terms allow. With `buy`, the cores
+// that old licenses don't cover are bought, except in an edition that's `trade_in_only`.
 pub fn Quote.new(
   catalog: Catalog,
   customer: Customer,
   conversion_date: Date,
   renewal_date: Date? = none,
+  buy: Bool = false,
 ) -> Quote fails Problem {
   spec terms = catalog.terms
+  spec for_sale = terms.editions_for_sale(buy)
 
   // The heading.
   claim if succeeds {
@@ -76,7 +85,11 @@ pub fn Quote.new(
   // Each installation is covered in whole cores or is a gap, and no license is given up for
   // nothing.
   claim if succeeds { result.trade.places_each(customer.installations, terms) }
-  claim if succeeds { result.trade.serves_in_order(customer.installations, terms) }
+  claim if succeeds {
+    result.trade.serves_in_order(customer.installations, terms, for_sale)
+  }
+
+  claim if succeeds { result.trade.buys_only_in(for_sale) }
   claim if succeeds { result.trade.leaves_no_gap_that_fits() }
   claim if succeeds { result.trade.is_backed_by_licenses() }
   claim if succeeds { result.trade.wastes_no_license() }
@@ -137,7 +150,13 @@ pub fn Quote.new(
     if ledger.lots[at].live == 0 { 0 } else { support.lapsed_days(contracts.history(ledger, at)) }
   })
 
-  trade = Trade(catalog, ledger.lots, lapsed_days, customer.installations)
+  trade = Trade(
+    catalog,
+    ledger.lots,
+    lapsed_days,
+    customer.installations,
+    catalog.terms.editions_for_sale(buy),
+  )
   proof sum_in_step(
     trade.rights,
     ledger.lots,
@@ -237,15 +256,20 @@ fn subscribe(catalog: Catalog, covered: [Covered], term: Period) -> List<Subscri
     every line in result { line.is_priced_by(catalog.terms, term) }
   }
 
-  var by_edition = Map<Text, Int>()
+  var by_edition = Map<Text, Int>(), bought = Map<Text, Int>()
   for at, each in covered {
     invariant every name: Text {
       (by_edition.get(name) else 0) == cores_of(covered[..at], name)
+        and (bought.get(name) else 0)
+          == cores_of(covered[..at], name) - traded_cores(covered[..at], name)
     }
 
-    by_edition.get_or_insert(each.edition, 0) += each.cores
+    by_edition[each.edition] = each.cores.checked_add(by_edition.get(each.edition) else 0)
+      else fail Problem.too_large("the number of cores of {each.edition}")
+    bought.get_or_insert(each.edition, 0) += each.bought_cores
   }
 
+  percent = catalog.terms.trade_in.discount_percent
   var lines = List<Subscription>()
   for at, edition in catalog.terms.editions {
     invariant every line in lines { line.is_priced_by(catalog.terms, term) }
@@ -255,9 +279,10 @@ fn subscribe(catalog: Catalog, covered: [Covered], term: Period) -> List<Subscri
     }
 
     cores = by_edition.get(edition.name) else continue
+    bought_cores = bought[edition.name]
     price = prorate(edition.annual_core_price, cores, term)
-    discount = percent_of(price, catalog.terms.trade_in.discount_percent)
-    lines.push(Subscription { edition: edition.name, cores, price, discount })
+    discount = discount_on(cores - bought_cores, edition.annual_core_price, percent, term)
+    lines.push(Subscription { edition: edition.name, cores, bought_cores, price, discount })
   }
 
   lines

@@ -152,6 +152,22 @@ test "an amount due that's too large is refused, even if each line fits" {
   expect Quote(Catalog(terms), records, date("2027-01-01")) fails :too_large("a total")
 }
 
+test "as many cores may be bought as can be counted, and more are refused" {
+  var terms = sample_terms()
+  terms.editions[0] = Edition {
+    name: "basic",
+    annual_core_price: 0,
+    minimum_cores: Int.max_value(),
+  }
+
+  var records = Customer { name: "Acme", installations: [installation("a", "basic", 1)] }
+  quote = Quote(Catalog(terms), records, date("2027-01-01"), buy: true)
+  expect quote.subscriptions[0].bought_cores == Int.max_value()
+
+  records.installations.push(installation("b", "basic", 1))
+  expect Quote(Catalog(terms), records, date("2027-01-01"), buy: true) fails :too_large(_)
+}
+
 test "numbers and dates of any size give a quote or a reason, and never a panic" (
   quantity: Quantity,
   prices: [Price; 3],
@@ -179,7 +195,7 @@ test "numbers and dates of any size give a quote or a reason, and never a panic"
     installations: [installation("a", "basic", cores[1]), installation("b", "basic", cores[1])],
   }
 
-  quote = Quote(catalog, records, conversion_date) catch problem {
+  quote = Quote(catalog, records, conversion_date, buy: each(false, true)) catch problem {
     expect problem is :too_large(_)
     return
   }

@@ -97,19 +97,30 @@ spec fn to_settle(right: Right, fate: Fate, customer: Customer, term: Period) ->
 }
 
 // The cores that are subscribed in each edition are just those of the covered installations.
+// They're all in one line, and the same number are bought.
 spec fn are_subscribed(covered: [Covered], lines: [Subscription]) -> Bool {
   every edition: Text { subscribed(lines, edition) == cores_of(covered, edition) }
+    and every line in lines { line.has_the_cores_of(covered) }
+}
+
+spec fn Subscription.has_the_cores_of(self, covered: [Covered]) -> Bool {
+  @cores == cores_of(covered, @edition)
+    and @cores - @bought_cores == traded_cores(covered, @edition)
 }
 
 spec fn subscribed(lines: [Subscription], edition: Str) -> Int {
   lines.sum(line => if line.edition == edition { line.cores } else { 0 })
 }
 
+// The price is for all the cores, and the discount is on the price of the traded ones alone.
 spec fn Subscription.is_priced_by(self, terms: Terms, term: Period) -> Bool {
   terms.edition(@edition) is some(edition)
     and prorate(edition.annual_core_price, @cores, term) returns price
     and @price == price
-    and @discount.units == (price.units * terms.trade_in.discount_percent.units + 5000) / 10_000
+    and @bought_cores <= @cores
+    and prorate(edition.annual_core_price, @cores - @bought_cores, term) returns traded
+    and @discount.units == (traded.units * terms.trade_in.discount_percent.units + 5000) / 10_000
+    and (@bought_cores < @cores or @discount == 0)
 }
 
 spec fn Totals.are_sums_of(self, lines: [Subscription], support: [Settlement]) -> Bool {

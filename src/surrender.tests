@@ -72,7 +72,7 @@ test "the gaps, the licenses that are surrendered and each share are those of th
     Need { installation: "db", edition: edition_name(is_pro), cores }
   })
 
-  coverage = assign(stocks, needs)
+  coverage = assign(stocks, needs, Set())
   for edition in ["basic", "pro"] {
     licenses = licenses_in_order(stocks, edition)
     placements = coverage.placements.filter(each => each.need.edition == edition)
@@ -106,7 +106,7 @@ test "with no lapse, no fewer licenses would cover as much, and no gap could be 
   })
 
   coverage =
-    assign(stocks, needs.map(cores => Need { installation: "db", edition: "basic", cores }))
+    assign(stocks, needs.map(cores => Need { installation: "db", edition: "basic", cores }), Set())
   var covered = 0, gaps = List<Int>()
   for each in coverage.placements {
     if each.shares is none { gaps.push(each.need.cores) } else { covered += each.need.cores }

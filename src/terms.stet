@@ -23,8 +23,28 @@ internal spec fn Terms.product(self, name: Str) -> Product? {
   @products.first_where(product => product.name == name)
 }
 
+// The editions whose cores may be bought, in a quote that's asked to buy or not.
+internal fn Terms.editions_for_sale(self, buy: Bool) -> Set<Text> {
+  claim every name: Text {
+    result.has(name)
+      == (buy and @editions.any(each => each.name == name and not each.trade_in_only))
+  }
+
+  var names = Set<Text>()
+  for edition in @editions {
+    if buy and not edition.trade_in_only { names.add(edition.name) }
+  }
+
+  names
+}
+
 // A subscription. An installation counts as having at least `minimum_cores`.
-pub data Edition { name: Name, annual_core_price: Price, minimum_cores: Quantity = 1 }
+pub data Edition {
+  name: Name,
+  annual_core_price: Price,
+  minimum_cores: Quantity = 1,
+  trade_in_only: Bool = false,  // If this is true, its cores are never bought.
+}
 
 // An old product, licensed by the server. One that has no conversion can't be traded in.
 pub data Product { name: Name, annual_support: Price, conversion: Conversion? = none }

@@ -28,7 +28,13 @@ pub data Right {
   cores_assigned: Cores,
 }
 
-pub data Covered { installation: Name, edition: Name, cores: Quantity, shares: List<Share> }
+pub data Covered {
+  installation: Name,
+  edition: Name,
+  cores: Quantity,
+  bought_cores: Count = 0,  // These are among its cores, and the shares make up the rest.
+  shares: List<Share>,
+}
 
 // `lapsed_days` says, for each lot, how long it has gone without support.
 internal fn Trade.new(
@@ -36,6 +42,7 @@ internal fn Trade.new(
   lots: [Lot],
   lapsed_days: [Count],
   installations: [Installation],
+  for_sale: Set<Text>,
 ) -> Trade {
   require lapsed_days.size == lots.size
   proved require every a in 0..lots.size {
@@ -49,7 +56,11 @@ internal fn Trade.new(
   }
 
   claim if succeeds { result.is_backed_by_licenses() }
-  claim if succeeds { result.serves_in_order(installations, catalog.terms) }
+  claim if succeeds {
+    result.serves_in_order(installations, catalog.terms, for_sale)
+  }
+
+  claim if succeeds { result.buys_only_in(for_sale) }
   claim if succeeds { result.leaves_no_gap_that_fits() }
   claim if succeeds { result.wastes_no_license() }
   claim if succeeds { result.chooses_by(lapsed_days) }
@@ -76,7 +87,7 @@ internal fn Trade.new(
     obstacles.push(obstacle)
   }
 
-  assigned = assign(stocks, needs_of(catalog, installations))
+  assigned = assign(stocks, needs_of(catalog, installations), for_sale)
   (covered, gaps) = separate(assigned.placements)
   rights = List.filled_by(lots.size, at => right_to(lots[at], assigned.stocks[at], obstacles[at]))
   trade = Trade { rights, covered, gaps }
@@ -85,7 +96,7 @@ internal fn Trade.new(
   proof spares_each_lapsed(trade, assigned.stocks, lapsed_days)
   proof chooses_in_turn(trade, assigned.stocks, lapsed_days)
   proof uses_each_in_turn(trade, assigned.stocks, lapsed_days)
-  proof keeps_the_order(trade, assigned.placements, stocks, installations, catalog.terms)
+  proof keeps_the_order(trade, assigned.placements, stocks, installations, catalog.terms, for_sale)
   trade
 }
 
@@ -117,8 +128,9 @@ fn separate(placements: [Placement]) -> (List<Covered>, List<Need>) {
     invariant are_separated(placements[..at], covered, gaps)
 
     Need { installation, edition, cores } = placement.need
+    bought_cores = placement.bought
     match placement.shares {
-      some(shares) => covered.push(Covered { installation, edition, cores, shares })
+      some(shares) => covered.push(Covered { installation, edition, cores, bought_cores, shares })
       none => gaps.push(placement.need)
     }
   }
@@ -152,13 +164,14 @@ internal spec fn Trade.accounts_for(self, lots: [Lot]) -> Bool {
 }
 
 // Each installation is listed once, as covered or as a gap, with just the whole cores that it
-// needs. One that's covered gets all of those.
+// needs. One that's covered gets each of those once, from a share or by buying it.
 internal spec fn Trade.places_each(self, installations: [Installation], terms: Terms) -> Bool {
   every id: Text {
     times_listed(@covered, @gaps, id) == installations.count(each => each.id == id)
   }
     and every covered in @covered {
-      covered.shares.sum(share => share.cores.units) == covered.cores * 1000
+      covered.shares.sum(share => share.cores.units)
+          == (covered.cores - covered.bought_cores) * 1000
         and any installation in installations { is_need_of(covered.need(), installation, terms) }
     }
     and every gap in @gaps {
@@ -166,13 +179,25 @@ internal spec fn Trade.places_each(self, installations: [Installation], terms: T
     }
 }
 
-// An installation is a gap just if its cores, with those of the ones that are covered before it,
-// are more than all the live licenses of its edition convert to.
-internal spec fn Trade.serves_in_order(self, installations: [Installation], terms: Terms) -> Bool {
+// An installation is a gap just if its edition isn't for sale, and its cores, with those of the
+// ones that are covered before it, are more than all the live licenses of that edition convert to.
+internal spec fn Trade.serves_in_order(
+  self,
+  installations: [Installation],
+  terms: Terms,
+  for_sale: Set<Text>,
+) -> Bool {
   every at, each in installations {
     taken = installations[..at].sum(earlier => @served(earlier, each.edition, terms))
-    @is_gap(each.id) == (1000 * (taken + cores_needed(each, terms)) > @supply(each.edition))
+    fits = 1000 * (taken + cores_needed(each, terms)) <= @supply(each.edition)
+    @is_gap(each.id) == not (fits or for_sale.has(each.edition))
   }
+}
+
+// An edition that's for sale has no gap, and no other has a bought core.
+internal spec fn Trade.buys_only_in(self, for_sale: Set<Text>) -> Bool {
+  every each in @covered { each.bought_cores == 0 or for_sale.has(each.edition) }
+    and every gap in @gaps { not for_sale.has(gap.edition) }
 }
 
 // Nobody is left with a gap that their other licenses could have filled.
@@ -185,6 +210,11 @@ internal spec fn Trade.leaves_no_gap_that_fits(self) -> Bool {
 // The whole cores of an edition that these installations have.
 pub spec fn cores_of(covered: [Covered], edition: Str) -> Int {
   covered.sum(each => if each.edition == edition { each.cores } else { 0 })
+}
+
+// Those of them that come from licenses.
+pub spec fn traded_cores(covered: [Covered], edition: Str) -> Int {
+  covered.sum(each => if each.edition == edition { each.cores - each.bought_cores } else { 0 })
 }
 
 // What all the live licenses convert to in an edition, in thousandths of a core.
@@ -235,14 +265,14 @@ spec fn Trade.spares_the_lapsed(self, lapsed_days: [Count]) -> Bool {
   }
 }
 
-// A lapsed license is needed only if all its edition's paid-up licenses couldn't cover the covered
+// A lapsed license is needed only if all its edition's paid-up licenses couldn't cover the traded
 // cores, by themselves or with the other lapsed ones that are surrendered.
 spec fn Trade.needs_lapsed(self, right: Right, edition: Str, lapsed_days: [Count]) -> Bool {
-  covered = 1000 * cores_of(@covered, edition)
+  traded = 1000 * traded_cores(@covered, edition)
   lots = range_list(0, @rights.size)
   paid_up = lots.sum(lot => paid_up_supply(@rights, lapsed_days, lot, edition))
   lapsed = lots.sum(lot => lapsed_surrendered(@rights, lapsed_days, lot, edition))
-  paid_up < covered and paid_up + lapsed - right.worth(1) < covered
+  paid_up < traded and paid_up + lapsed - right.worth(1) < traded
 }
 
 spec fn paid_up_supply(rights: [Right], lapsed_days: [Count], at: Int, edition: Str) -> Int {
@@ -371,12 +401,16 @@ spec fn are_separated(placements: [Placement], covered: [Covered], gaps: [Need])
     }
     and every each in covered {
       any placement in placements {
-        placement.need == each.need() and placement.shares == each.shares
+        placement.need == each.need()
+          and placement.bought == each.bought_cores
+          and placement.shares == each.shares
       }
     }
     and every gap in gaps {
       any placement in placements { placement.need == gap and placement.shares is none }
     }
     and every placement in placements { placement.shares is not none or gaps.has(placement.need) }
-    and every edition: Text { cores_of(covered, edition) == served(placements, edition) }
+    and every edition: Text {
+      traded_cores(covered, edition) == served(placements, edition)
+    }
 }

@@ -11,7 +11,7 @@ fn trade_for(installations: [Installation], lapsed_days: Count = 0) -> Trade {
     upgrades: [upgrade("U", "P", "large", 1)],
   })
 
-  Trade(Catalog(sample_terms()), ledger.lots, [lapsed_days, 0], installations)
+  Trade(Catalog(sample_terms()), ledger.lots, [lapsed_days, 0], installations, Set())
 }
 
 fn Trade.fates(self) -> List<(Int, Int, Int)> {

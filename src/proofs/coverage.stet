@@ -1,15 +1,22 @@
 part of coverage
 
 // The whole cores of an edition that these stocks can give the needs, in order.
-spec fn demand(needs: [Need], stocks: [Stock], edition: Str) -> Int {
+spec fn demand(needs: [Need], stocks: [Stock], for_sale: Set<Text>, edition: Str) -> Int {
   last = needs.last() else return 0
-  before = demand(needs[..needs.size - 1], stocks, edition)
-  fits = last.edition == edition and 1000 * (before + last.cores) <= left(stocks, edition)
-  if fits { before + last.cores } else { before }
+  before = demand(needs[..needs.size - 1], stocks, for_sale, edition)
+  if last.edition != edition { return before }
+  if 1000 * (before + last.cores) <= left(stocks, edition) { return before + last.cores }
+  if for_sale.has(edition) { max(before, left(stocks, edition) / 1000) } else { before }
 }
 
-spec fn is_spare(units: Int, needs: [Need], stocks: [Stock], edition: Str) -> Bool {
-  units >= 0 and units == left(stocks, edition) - 1000 * demand(needs, stocks, edition)
+spec fn is_spare(
+  units: Int,
+  needs: [Need],
+  stocks: [Stock],
+  for_sale: Set<Text>,
+  edition: Str,
+) -> Bool {
+  units >= 0 and units == left(stocks, edition) - 1000 * demand(needs, stocks, for_sale, edition)
 }
 
 proof fn splits_the_cores(surrendered: [Stock], stocks: [Stock]) {
@@ -37,24 +44,30 @@ proof fn keeps_the_same(now: [Stock], before: [Stock]) {
 }
 
 // Fewer cores leave the same gaps, so long as they're enough for the needs that did fit.
-proof fn serves_the_same(placements: [Placement], needs: [Need], fewer: [Stock], stocks: [Stock]) {
+proof fn serves_the_same(
+  placements: [Placement],
+  needs: [Need],
+  fewer: [Stock],
+  stocks: [Stock],
+  for_sale: Set<Text>,
+) {
   require placements.size == needs.size, every at, each in placements { each.need == needs[at] }
-  require are_served_in_order(placements, fewer)
+  require are_served_in_order(placements, fewer, for_sale)
   require every edition: Text {
-    1000 * demand(needs, stocks, edition) <= left(fewer, edition) <= left(stocks, edition)
+    1000 * demand(needs, stocks, for_sale, edition) <= left(fewer, edition) <= left(stocks, edition)
   }
 
   claim every edition: Text {
-    served(placements, edition) == demand(needs, stocks, edition)
+    served(placements, edition) == demand(needs, stocks, for_sale, edition)
   }
 
-  claim are_served_in_order(placements, stocks)
+  claim are_served_in_order(placements, stocks, for_sale)
   claim every each in placements {
     wanted = served(placements, each.need.edition) + each.need.cores
     each.shares is not none or 1000 * wanted > left(stocks, each.need.edition)
   }
 
   if needs.size > 0 {
-    serves_the_same(placements[..needs.size - 1], needs[..needs.size - 1], fewer, stocks)
+    serves_the_same(placements[..needs.size - 1], needs[..needs.size - 1], fewer, stocks, for_sale)
   }
 }

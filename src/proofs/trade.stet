@@ -18,9 +18,10 @@ proof fn keeps_the_order(
   stocks: [Stock],
   installations: [Installation],
   terms: Terms,
+  for_sale: Set<Text>,
 ) {
   require are_separated(placements, trade.covered, trade.gaps)
-  require are_served_in_order(placements, stocks)
+  require are_served_in_order(placements, stocks, for_sale)
   require every edition: Text { trade.supply(edition) == left(stocks, edition) }
   require placements.size == installations.size
   require every at, each in placements { is_need_of(each.need, installations[at], terms) }
@@ -28,7 +29,7 @@ proof fn keeps_the_order(
     every b in 0..a { installations[a].id != installations[b].id }
   }
 
-  claim trade.serves_in_order(installations, terms)
+  claim trade.serves_in_order(installations, terms, for_sale)
 
   prove every at, each in installations {
     installations[..at].sum(earlier => trade.served(earlier, each.edition, terms))
@@ -86,7 +87,7 @@ proof fn spares_each_lapsed(trade: Trade, stocks: [Stock], lapsed_days: [Count])
   require are_rights_to(trade.rights, stocks, lapsed_days), have_none_to_spare(stocks)
   require every edition: Text {
     left(stocks, edition) + kept_cores(stocks, edition)
-      == trade.supply(edition) - 1000 * cores_of(trade.covered, edition)
+      == trade.supply(edition) - 1000 * traded_cores(trade.covered, edition)
   }
 
   claim trade.spares_the_lapsed(lapsed_days)
