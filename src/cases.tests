@@ -6,7 +6,7 @@ import ./quote { Quote, Subscription }
 import ./samples { contract, date, days, installation, purchase, upgrade }
 import ./support { Credit }
 import ./terms { Catalog, Conversion, Product, Terms }
-import ./units { Money, Quantity, SomeCores }
+import ./units { Money, Percent, Quantity, SomeCores }
 
 const example_terms: Str = embed "../example/terms.json"
 const example_customer: Str = embed "../example/customer.json"
@@ -170,6 +170,47 @@ test "a customer who is one core short buys it, with no discount" {
   expect fates(quote) == [(4, 0)] and bought(quote) == [1]
   expect quote.totals.subscriptions == 36_300 and quote.totals.discount == 5280
   expect quote.totals.due == 31_020
+}
+
+test "a core is bought in place of a license whose lapse costs more than it earns" {
+  var customer = running("Advanced", [7])
+  customer.hold(1, "Enterprise")
+  customer.hold(1, "Business", "2027-03-31")
+  quote = buy_for(customer, case_terms())
+  expect fates(quote) == [(0, 1), (1, 0)] and bought(quote) == [1]
+  expect quote.totals.due == 6710 and quote_for(customer).totals.due == 69_545
+}
+
+test "a lot's lapsed licenses are weighed one at a time, and charged together" {
+  var customer = running("Advanced", [20])
+  customer.hold(3, "Enterprise", "2027-01-31")
+  quote = buy_for(customer, case_terms())
+  expect fates(quote) == [(2, 1)] and bought(quote) == [4]
+  expect charges(quote) == ["Enterprise 1939.73"] and quote.totals.due == 21_299.73
+}
+
+test "after a license is passed over, a later one may still be surrendered" {
+  var customer = running("Advanced", [10])
+  customer.hold(1, "Enterprise")
+  customer.hold(1, "Business", "2027-01-31")
+  quote = buy_for(customer, case_terms())
+  expect fates(quote) == [(0, 1), (1, 0)] and bought(quote) == [4]
+  expect charges(quote) == ["Business 484.93"] and quote.totals.due == 10_494.93
+}
+
+fn three_years_at(discount_percent: Percent) -> Quote {
+  var terms = case_terms(), customer = running("Team", [4])
+  terms.trade_in.discount_percent = discount_percent
+  customer.hold(1, "Standard", "2026-03-31")
+  Quote(Catalog(terms), customer, date("2027-04-01"), date("2030-04-01"), buy: true)
+}
+
+test "a license whose lapse costs just what it earns over the term is kept" {
+  tied = three_years_at(37.5)
+  expect fates(tied) == [(0, 1)] and bought(tied) == [4] and tied.totals.due == 4800
+
+  ahead = three_years_at(37.51)
+  expect fates(ahead) == [(1, 0)] and bought(ahead) == [2] and ahead.totals.due == 4799.76
 }
 
 test "installations get the whole traded cores in the order listed, and buy the rest" {

@@ -94,7 +94,7 @@ pub fn Quote.new(
   claim if succeeds { result.trade.is_backed_by_licenses() }
   claim if succeeds { result.trade.wastes_no_license() }
   claim if succeeds {
-    surrenders_the_right_licenses(result.trade, customer, conversion_date.day_number())
+    surrenders_the_right_licenses(result.trade, customer, conversion_date.day_number(), for_sale)
   }
 
   // No day of support is unpaid or paid for twice.
@@ -156,6 +156,7 @@ pub fn Quote.new(
     lapsed_days,
     customer.installations,
     catalog.terms.editions_for_sale(buy),
+    term,
   )
   proof sum_in_step(
     trade.rights,

@@ -46,10 +46,15 @@ spec fn is_offered_by(terms: Terms, right: Right, customer: Customer, conversion
 }
 
 // Licenses are paid up or not, and ties are broken, by the lapses that the records show.
-spec fn surrenders_the_right_licenses(trade: Trade, customer: Customer, conversion: Int) -> Bool {
+spec fn surrenders_the_right_licenses(
+  trade: Trade,
+  customer: Customer,
+  conversion: Int,
+  for_sale: Set<Text>,
+) -> Bool {
   any lapses: List<Count> {
     lapses.size == trade.rights.size
-      and trade.chooses_by(lapses)
+      and trade.chooses_by(lapses, for_sale)
       and every at, right in trade.rights {
         right.surrendered + right.kept == 0
           or has_lapsed_for(customer, right.lot, conversion, lapses[at])

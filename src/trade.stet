@@ -4,7 +4,9 @@ import ./coverage {
 }
 import ./customer { Installation }
 import ./directory { Directory }
+import ./lapses { weigh_lapses }
 import ./ledger { Lot }
+import ./period { Period }
 import ./pool { Need, Share, Stock, are_drawn_in_turn, left, taken_from }
 import ./sums { sum_in_step }
 import ./surrender { are_chosen_in_turn, kept_cores, kept_lapsed_cores }
@@ -43,6 +45,7 @@ internal fn Trade.new(
   lapsed_days: [Count],
   installations: [Installation],
   for_sale: Set<Text>,
+  term: Period,
 ) -> Trade {
   require lapsed_days.size == lots.size
   proved require every a in 0..lots.size {
@@ -63,7 +66,7 @@ internal fn Trade.new(
   claim if succeeds { result.buys_only_in(for_sale) }
   claim if succeeds { result.leaves_no_gap_that_fits() }
   claim if succeeds { result.wastes_no_license() }
-  claim if succeeds { result.chooses_by(lapsed_days) }
+  claim if succeeds { result.chooses_by(lapsed_days, for_sale) }
 
   var stocks = List<Stock>(), obstacles = List<Obstacle?>()
   for at, lot in lots {
@@ -87,14 +90,18 @@ internal fn Trade.new(
     obstacles.push(obstacle)
   }
 
-  assigned = assign(stocks, needs_of(catalog, installations), for_sale)
+  needs = needs_of(catalog, installations)
+  passed_over = weigh_lapses(catalog, lots, stocks, needs, for_sale, term)
+  for at, count in passed_over { stocks[at].licenses -= count }
+
+  assigned = assign(stocks, needs, for_sale)
   (covered, gaps) = separate(assigned.placements)
   rights = List.filled_by(lots.size, at => right_to(lots[at], assigned.stocks[at], obstacles[at]))
   trade = Trade { rights, covered, gaps }
   proof supply_is_left(trade, stocks)
   proof wastes_none(trade, assigned.stocks, lapsed_days)
   proof spares_each_lapsed(trade, assigned.stocks, lapsed_days)
-  proof chooses_in_turn(trade, assigned.stocks, lapsed_days)
+  proof chooses_in_turn(trade, assigned.stocks, lapsed_days, for_sale)
   proof uses_each_in_turn(trade, assigned.stocks, lapsed_days)
   proof keeps_the_order(trade, assigned.placements, stocks, installations, catalog.terms, for_sale)
   trade
@@ -145,7 +152,7 @@ fn right_to(lot: Lot, stock: Stock, obstacle: Obstacle?) -> Right {
     quantity: lot.quantity,
     upgraded: lot.quantity - lot.live,
     surrendered: stock.licenses,
-    kept: stock.kept,
+    kept: lot.live - stock.licenses,
     conversion: stock.conversion,
     obstacle,
     cores_assigned: stock.drawn,
@@ -250,10 +257,10 @@ internal spec fn Trade.is_backed_by_licenses(self) -> Bool {
 }
 
 // The rules for choosing and drawing on licenses that depend on each lot's lapse.
-internal spec fn Trade.chooses_by(self, lapsed_days: [Count]) -> Bool {
+internal spec fn Trade.chooses_by(self, lapsed_days: [Count], for_sale: Set<Text>) -> Bool {
   @spares_the_lapsed(lapsed_days)
-    and @surrenders_the_best_first(lapsed_days)
-    and @breaks_ties_by(lapsed_days)
+    and @surrenders_the_best_first(lapsed_days, for_sale)
+    and @breaks_ties_by(lapsed_days, for_sale)
     and @draws_in_turn(lapsed_days)
 }
 
@@ -287,15 +294,15 @@ spec fn lapsed_surrendered(rights: [Right], lapsed_days: [Count], at: Int, editi
 }
 
 // No license is surrendered while one of the same edition that's worth more is kept, unless the
-// surrendered one is paid up and the kept one has lapsed.
-spec fn Trade.surrenders_the_best_first(self, lapsed_days: [Count]) -> Bool {
+// kept one has lapsed, and either the surrendered one is paid up or the edition is for sale.
+spec fn Trade.surrenders_the_best_first(self, lapsed_days: [Count], for_sale: Set<Text>) -> Bool {
   lapsed_days.size == @rights.size and every a, right in @rights {
     if right.surrendered > 0 and right.conversion is some(conversion) {
       every b, other in @rights {
         other.kept == 0
           or other.conversion?.edition != conversion.edition
           or other.worth(1) <= right.worth(1)
-          or (lapsed_days[a] == 0 and lapsed_days[b] > 0)
+          or (lapsed_days[b] > 0 and (lapsed_days[a] == 0 or for_sale.has(conversion.edition)))
       }
     }
   }
@@ -317,14 +324,21 @@ spec fn Trade.draws_in_turn(self, lapsed_days: [Count]) -> Bool {
 }
 
 // Of equally valuable licenses, the least lapsed go first, and then those that are listed first.
-spec fn Trade.breaks_ties_by(self, lapsed_days: [Count]) -> Bool {
+// But one whose lapse is weighed may have been passed over.
+spec fn Trade.breaks_ties_by(self, lapsed_days: [Count], for_sale: Set<Text>) -> Bool {
   lapsed_days.size == @rights.size and every a, right in @rights {
     every b, other in @rights {
       if right.surrendered > 0 and other.kept > 0 and right.conversion == other.conversion {
-        lapsed_days[a] < lapsed_days[b] or (lapsed_days[a] == lapsed_days[b] and a <= b)
+        lapsed_days[a] < lapsed_days[b]
+          or (lapsed_days[a] == lapsed_days[b] and a <= b)
+          or (lapsed_days[b] > 0 and other.is_in(for_sale))
       }
     }
   }
+}
+
+spec fn Right.is_in(self, editions: Set<Text>) -> Bool {
+  @conversion is some(conversion) and editions.has(conversion.edition)
 }
 
 // An edition's unused cores come to less than any license that's surrendered for it, so the

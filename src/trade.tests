@@ -1,6 +1,6 @@
 import ./customer { Customer }
 import ./ledger { Ledger }
-import ./samples { installation, purchase, sample_terms, upgrade }
+import ./samples { installation, purchase, sample_terms, upgrade, year }
 
 // Of three small licenses, which are worth 2.5 basic cores each, one became a large one, worth 8
 // pro.
@@ -11,7 +11,7 @@ fn trade_for(installations: [Installation], lapsed_days: Count = 0) -> Trade {
     upgrades: [upgrade("U", "P", "large", 1)],
   })
 
-  Trade(Catalog(sample_terms()), ledger.lots, [lapsed_days, 0], installations, Set())
+  Trade(Catalog(sample_terms()), ledger.lots, [lapsed_days, 0], installations, Set(), year(2027))
 }
 
 fn Trade.fates(self) -> List<(Int, Int, Int)> {

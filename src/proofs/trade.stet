@@ -64,11 +64,12 @@ proof fn wastes_none(trade: Trade, stocks: [Stock], lapsed_days: [Count]) {
   }
 }
 
-proof fn chooses_in_turn(trade: Trade, stocks: [Stock], lapsed_days: [Count]) {
+proof fn chooses_in_turn(trade: Trade, stocks: [Stock], lapsed_days: [Count], for_sale: Set<Text>) {
   require are_rights_to(trade.rights, stocks, lapsed_days)
   require every stock in stocks { stock.licenses == 0 or stock.conversion is not none }
   require are_chosen_in_turn(stocks)
-  claim trade.surrenders_the_best_first(lapsed_days), trade.breaks_ties_by(lapsed_days)
+  claim trade.surrenders_the_best_first(lapsed_days, for_sale),
+    trade.breaks_ties_by(lapsed_days, for_sale)
 }
 
 proof fn uses_each_in_turn(trade: Trade, stocks: [Stock], lapsed_days: [Count]) {
