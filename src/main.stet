@@ -1,4 +1,4 @@
-// trade-in TERMS CUSTOMER --on DATE [--renew DATE] [--json]
+// trade-in TERMS CUSTOMER --on DATE [--renew DATE] [--buy] [--json]
 import cli
 import io
 import json { Json }
@@ -15,6 +15,7 @@ data Options {
   customer: cli.File,  // the customer's records, as JSON
   on: Date,            // the conversion date
   renew: Date?,        // the renewal date, for a first term that's longer than the shortest
+  buy: Bool,           // buy the cores that old licenses don't cover
   as_json: Bool,       // print the quote as JSON
 }
 
@@ -37,7 +38,7 @@ fn load<T: Json + Owned>(file: cli.File, what: Str) -> T {
 fn run(options: Options) {
   terms = load<Terms>(options.terms, "the terms")
   customer = load<Customer>(options.customer, "the customer's records")
-  quote = Quote(Catalog(terms), customer, options.on, options.renew) catch problem {
+  quote = Quote(Catalog(terms), customer, options.on, options.renew, options.buy) catch problem {
     fail Failure.refused("{problem}")
   }
 

@@ -4,6 +4,7 @@ import server/scenarios { CommandResult, run_command, write_file }
 const example_terms: Str = embed "../example/terms.json"
 const example_customer: Str = embed "../example/customer.json"
 const example_quote: Str = embed "../example/quote.txt"
+const example_quote_buy: Str = embed "../example/quote-buy.txt"
 const usual = "terms customer --on 2027-04-01"
 
 fn with_tool(scene: fn()) {
@@ -69,6 +70,48 @@ test "the quote is printed as JSON" with scenarios {
     expect "{quote.renewal_date}" == "2029-04-01"
     expect quote.totals.subscriptions == 48_800
     expect quote.trade.gaps.map(gap => "{gap.installation}") == ["warehouse"]
+  })
+}
+
+test "a quote that buys cores has a column for them" with scenarios {
+  with_tool(() => {
+    expect run_command("{usual} --buy") == CommandResult { stdout: example_quote_buy }
+  })
+}
+
+fn run_with_trade_in_only(value: Str) -> CommandResult {
+  write_file("terms", example_terms.replace("1100", `1100, "trade_in_only": ` + value))
+  run_command("{usual} --buy")
+}
+
+test "an edition may be for trade-ins only, and with nothing bought there's no column"
+    with scenarios {
+  with_tool(() => {
+    expect run_with_trade_in_only("true") == CommandResult { stdout: example_quote }
+    expect run_with_trade_in_only("false") == CommandResult { stdout: example_quote_buy }
+    expect run_with_trade_in_only(`"yes"`).exit_code == 1
+  })
+}
+
+test "an installation whose cores are all bought is from no lot" with scenarios {
+  with_tool(() => {
+    write_file(
+      "customer",
+      `{"name": "A", "installations": [{"id": "db", "edition": "Team", "cores": 3}]}`,
+    )
+    lines = run_command("{usual} --buy").stdout
+    expect lines.contains("\n  db            Team         3       3\n")
+    expect lines.contains("\n  Team         3       3  1,200.00      0.00\n")
+    expect run_command("{usual} --buy --json").stdout.contains(`"shares": []`)
+  })
+}
+
+test "JSON gives the bought cores of each covered installation and subscription, even 0"
+    with scenarios {
+  with_tool(() => {
+    expect run_command("{usual} --json").stdout.count(`"bought_cores": 0,`) == 5
+    buying = run_command("{usual} --buy --json").stdout
+    expect buying.count(`"bought_cores": 0,`) == 4 and buying.count(`"bought_cores": 8,`) == 2
   })
 }
 

@@ -2,13 +2,14 @@
 import printf
 import unicode { Align }
 import ./period { Period }
-import ./quote { Quote, Totals }
+import ./quote { Quote, Subscription, Totals }
 import ./support { Settlement }
 import ./trade { Covered, Right }
 import ./units { Cores, Money }
 
 pub fn render(quote: Quote) -> Text {
   Quote { trade, subscriptions, support, totals, .. } = quote
+  buys = subscriptions.any(line => line.bought_cores > 0)
   [
     heading(quote),
     section(
@@ -17,29 +18,14 @@ pub fn render(quote: Quote) -> Text {
       [:left, :left, :right, :right, :right, :right, :right],
       trade.rights.map(right_row),
     ),
-    section(
-      "Covered installations",
-      ["Installation", "Edition", "Cores", "From"],
-      [:left, :left, :right],
-      trade.covered.map(covered_row),
-    ),
+    covered_section(trade.covered, buys),
     section(
       "Gaps, which this quote doesn't cover",
       ["Installation", "Edition", "Cores"],
       [:left, :left, :right],
       trade.gaps.map(gap => [gap.installation, gap.edition, "{gap.cores}"]),
     ),
-    section(
-      "Subscriptions",
-      ["Edition", "Cores", "Price", "Discount"],
-      [:left, :right, :right, :right],
-      subscriptions.map(line => [
-        line.edition,
-        "{line.cores}",
-        money(line.price),
-        money(-line.discount),
-      ]),
-    ),
+    subscriptions_section(subscriptions, buys),
     section(
       "Support adjustments",
       ["Lot", "Licenses", "For", "Days", "Amount"],
@@ -89,9 +75,44 @@ fn right_row(right: Right) -> List<Text> {
   ]
 }
 
-fn covered_row(covered: Covered) -> List<Text> {
-  sources = covered.shares.map(share => "{share.lot} ({cores(share.cores)})")
-  [covered.installation, covered.edition, "{covered.cores}", sources.join(", ")]
+fn covered_section(covered: [Covered], buys: Bool) -> Text {
+  var columns: List<Text> = ["Installation", "Edition", "Cores", "From"]
+  var alignments: List<Align> = [:left, :left, :right]
+  if buys {
+    columns.insert(3, "Bought")
+    alignments.push(:right)
+  }
+
+  section(
+    "Covered installations",
+    columns,
+    alignments,
+    covered.map(each => covered_row(each, buys)),
+  )
+}
+
+fn covered_row(covered: Covered, buys: Bool) -> List<Text> {
+  sources = covered.shares.map(share => "{share.lot} ({cores(share.cores)})").join(", ")
+  var row: List<Text> = [covered.installation, covered.edition, "{covered.cores}", sources]
+  if buys { row.insert(3, "{covered.bought_cores}") }
+  row
+}
+
+fn subscriptions_section(lines: [Subscription], buys: Bool) -> Text {
+  var columns: List<Text> = ["Edition", "Cores", "Price", "Discount"]
+  var alignments: List<Align> = [:left, :right, :right, :right]
+  if buys {
+    columns.insert(2, "Bought")
+    alignments.push(:right)
+  }
+
+  section("Subscriptions", columns, alignments, lines.map(line => subscription_row(line, buys)))
+}
+
+fn subscription_row(line: Subscription, buys: Bool) -> List<Text> {
+  var row: List<Text> = [line.edition, "{line.cores}", money(line.price), money(-line.discount)]
+  if buys { row.insert(2, "{line.bought_cores}") }
+  row
 }
 
 fn support_rows(settlement: Settlement) -> List<List<Text>> {

@@ -60,6 +60,9 @@ fn main() {
   Console.print("{share.lot} covers {covered.installation}, but not {gap.installation}")
   Console.print("charged {charge.amount}, credited {credit.amount}, due {quote.totals.due}")
 
+  buying = Quote(Catalog(terms), customer, on, buy: true)
+  Console.print("bought {buying.subscriptions[0].bought_cores}, due {buying.totals.due}")
+
   _ = Quote(Catalog(terms), customer, date("2026-12-31")) catch Problem(problem) {
     Console.print("{problem}")
   }
@@ -71,5 +74,6 @@ diff - printed.txt <<'END'
 b needs 2 cores
 U covers a, but not b
 charged 355.00, credited 10.00, due 645.00
+bought 1, due 845.00
 lot U is dated after the conversion
 END
