@@ -215,7 +215,7 @@ fn World.lapse_of(self, lot: Str) -> Int {
 }
 
 // Covers the installations in order, counting in half cores.
-fn audit_gaps(quote: Quote, world: World) {
+fn audit_gaps(quote: Quote, world: World, for_sale: [Text]) {
   eligible = world.licenses.filter(license => license.unpaid_since() >= -30)
   for (edition, minimum) in [("basic", 1), ("pro", 4)] {
     supply = eligible.sum(license => half_cores(license, edition))
@@ -223,7 +223,7 @@ fn audit_gaps(quote: Quote, world: World) {
     for each in world.records.installations {
       if each.edition != edition { continue }
       cores = max(minimum, (each.cores.units + 999) / 1000)
-      fits = 2 * (used + cores) <= supply
+      fits = for_sale.has(edition) or 2 * (used + cores) <= supply
       expect quote.trade.gaps.any(gap => gap.installation == each.id) == not fits
       if fits { used += cores }
     }
@@ -236,7 +236,8 @@ fn audit_gaps(quote: Quote, world: World) {
 // No surrendered license could have been held back, and no lapsed one goes if the paid-up ones
 // would have done.
 fn audit_surrenders(quote: Quote, world: World, edition: Str) {
-  covered = 2 * quote.subscriptions.filter(line => line.edition == edition).sum(line => line.cores)
+  lines = quote.subscriptions.filter(line => line.edition == edition)
+  traded = 2 * lines.sum(line => line.cores - line.bought_cores)
   licenses = world.licenses.filter(each => half_cores(each, edition) > 0)
   paid_up = licenses.filter(each => each.unpaid_since() == 0).sum(each => half_cores(each, edition))
   surrendered = quote.trade.rights.flat_map(right => {
@@ -245,9 +246,25 @@ fn audit_surrenders(quote: Quote, world: World, edition: Str) {
 
   worth = surrendered.sum(each => half_cores(each, edition))
   for license in surrendered {
-    expect worth - half_cores(license, edition) < covered
-    expect license.unpaid_since() == 0 or paid_up < covered
+    expect worth - half_cores(license, edition) < traded
+    expect license.unpaid_since() == 0 or paid_up < traded
   }
+
+  // Each traded core is paid for, and the paid-up licenses that are kept wouldn't make one more.
+  lapsed =
+    surrendered.filter(each => each.unpaid_since() < 0).sum(each => half_cores(each, edition))
+  expect traded <= worth
+  expect lines.all(line => line.bought_cores == 0) or paid_up + lapsed < traded + 2
+}
+
+// An edition that isn't for sale is quoted just as it is without buying.
+fn audit_unchanged(quote: Quote, without: Quote, edition: Str) {
+  expect quote.subscriptions.filter(line => line.edition == edition)
+    == without.subscriptions.filter(line => line.edition == edition and line.bought_cores == 0)
+  expect quote.trade.covered.filter(each => each.edition == edition)
+    == without.trade.covered.filter(each => each.edition == edition and each.bought_cores == 0)
+  expect quote.trade.rights.filter(right => right.conversion?.edition == edition)
+    == without.trade.rights.filter(right => right.conversion?.edition == edition)
 }
 
 fn audit_credits(quote: Quote, contract: Contract) {
@@ -281,13 +298,23 @@ test "a quote passes an audit of every license and every day" (
   terms.trade_in.minimum_months = 1
   conversion = Conversion { edition: "basic", cores: 4 }
   terms.products.push(Product { name: "medium", annual_support: 365, conversion })
-  quote = Quote(Catalog(terms), world.records, day(0))
+
+  // With a discount this large, some lapses are worth paying for and some aren't.
+  terms.trade_in.discount_percent = 50
+  for_sale: List<Text> = ["basic", "pro"][..each(0..=2)].map(name => "{name}")
+  for edit edition in terms.editions { edition.trade_in_only = not for_sale.has(edition.name) }
+  without = Quote(Catalog(terms), world.records, day(0))
+  quote = Quote(Catalog(terms), world.records, day(0), buy: not for_sale.is_empty())
 
   expect quote.renewal_date == day(renewal)
   audit_lots(quote, world)
   audit_ties(quote, world)
-  audit_gaps(quote, world)
-  for edition in ["basic", "pro"] { audit_surrenders(quote, world, edition) }
+  audit_gaps(quote, world, for_sale)
+  for edition in ["basic", "pro"] {
+    audit_surrenders(quote, world, edition)
+    if not for_sale.has(edition) { audit_unchanged(quote, without, edition) }
+  }
+
   for contract in world.records.contracts { audit_credits(quote, contract) }
 }
 

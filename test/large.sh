@@ -39,6 +39,17 @@ END
 grep -Eq '^Amount due \(USD\) +405,250,500.00$' quote.txt
 test "$(sed -n '/^Gaps/,/^$/p' quote.txt | grep -c ' db')" = 12500
 
+# With --buy, no license earns the cost of its lapse, so all 400,000 cores are bought.
+"$PROGRAM" terms.json customer.json --on 2027-01-01 --buy > quote.txt
+grep -Eq '^Amount due \(USD\) +40,000,000.00$' quote.txt
+
+# At 20,000 a core, a Large license earns 8,000 or more, and its lapse costs 5,110. A Small one earns
+# 2,000, and costs 2,555. So 225,000 cores are traded, for 450,000,000 off 8,000,000,000. Their
+# lapses add 255,500,000, and their half of each contract takes off 49.99.
+sed 's/"annual_core_price": 100/"annual_core_price": 20000/' terms.json > dearer.json
+"$PROGRAM" dearer.json customer.json --on 2027-01-01 --buy > quote.txt
+grep -Eq '^Amount due \(USD\) +7,803,000,500.00$' quote.txt
+
 # A quote that couldn't be written isn't reported as a success.
 if [ -w /dev/full ]; then
   code=0
