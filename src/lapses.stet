@@ -16,7 +16,14 @@ fn Tradeoff.pays_on(self, cores: Count) -> Bool {
   @cost < discount_on(cores, @annual_core_price, @percent, @term)
 }
 
-// Returns how many of each stock's licenses are passed over. There's a stock for each lot.
+pub fn is_weighed(stock: Stock, for_sale: Set<Text>) -> Bool {
+  stock.lapsed_days > 0
+    and stock.conversion is some(conversion)
+    and for_sale.has(conversion.edition)
+}
+
+// Returns how many of each stock's licenses are counted. The rest are passed over, and so are
+// kept. There's a stock for each lot.
 pub fn weigh_lapses(
   catalog: Catalog,
   lots: [Lot],
@@ -25,8 +32,15 @@ pub fn weigh_lapses(
   for_sale: Set<Text>,
   term: Period,
 ) -> List<Count> {
-  var passed_over: List<Count> = List.filled(stocks.size, 0)
-  if for_sale.is_empty() { return passed_over }
+  claim if succeeds {
+    result.size == stocks.size and every at, stock in stocks {
+      result[at] <= stock.licenses and (is_weighed(stock, for_sale) or result[at] == stock.licenses)
+    }
+  }
+
+  var counted: List<Count> =
+    stocks.map(stock => if is_weighed(stock, for_sale) { 0 } else { stock.licenses })
+  if for_sale.is_empty() { return counted }
 
   var missing = missing_after_paid_up(stocks, needs)
   var order: List<Size> = List.filled_by(stocks.size, at => at)
@@ -34,18 +48,17 @@ pub fn weigh_lapses(
   for at in reverse order {
     stock = stocks[at]
     Conversion { edition, cores } = stock.conversion else continue
-    if stock.lapsed_days == 0 or not for_sale.has(edition) { continue }
+    if not is_weighed(stock, for_sale) { continue }
 
-    counted = match tradeoff_for(catalog, lots[at], edition, stock.lapsed_days, term) {
+    counted[at] = match tradeoff_for(catalog, lots[at], edition, stock.lapsed_days, term) {
       some(tradeoff) => tradeoff.count(stock.licenses, cores.units, missing.get(edition) else 0)
       none => 0
     }
 
-    passed_over[at] = stock.licenses - counted
-    deduct(edit missing, edition, i128(counted) * cores.units)
+    deduct(edit missing, edition, i128(counted[at]) * cores.units)
   }
 
-  passed_over
+  counted
 }
 
 fn missing_after_paid_up(stocks: [Stock], needs: [Need]) -> Map<Text, i128> {

@@ -9,7 +9,7 @@ import ./ledger { Lot }
 import ./period { Period }
 import ./pool { Need, Share, Stock, are_drawn_in_turn, left, taken_from }
 import ./sums { sum_in_step }
-import ./surrender { are_chosen_in_turn, kept_cores, kept_lapsed_cores }
+import ./surrender { are_chosen_in_turn, are_split_from, kept_cores, kept_lapsed_cores }
 import ./terms { Catalog, Conversion, Obstacle, Terms }
 import ./units { Cores, Count, Name, Quantity }
 
@@ -91,18 +91,26 @@ internal fn Trade.new(
   }
 
   needs = needs_of(catalog, installations)
-  passed_over = weigh_lapses(catalog, lots, stocks, needs, for_sale, term)
-  for at, count in passed_over { stocks[at].licenses -= count }
+  counted = weigh_lapses(catalog, lots, stocks, needs, for_sale, term)
+  spec live = stocks
+  for at, licenses in counted {
+    invariant stocks.size == live.size and every i, stock in stocks {
+      stock == if i < at { Stock { ..live[i], licenses: counted[i] } } else { live[i] }
+    }
+
+    stocks[at].licenses = licenses
+  }
 
   assigned = assign(stocks, needs, for_sale)
   (covered, gaps) = separate(assigned.placements)
   rights = List.filled_by(lots.size, at => right_to(lots[at], assigned.stocks[at], obstacles[at]))
   trade = Trade { rights, covered, gaps }
-  proof supply_is_left(trade, stocks)
-  proof wastes_none(trade, assigned.stocks, lapsed_days)
-  proof spares_each_lapsed(trade, assigned.stocks, lapsed_days)
+  proof supply_is_left(trade, stocks, for_sale)
+  proof trades_the_rest(trade, for_sale)
+  proof wastes_none(trade, assigned.stocks, lapsed_days, for_sale)
+  proof spares_each_lapsed(trade, stocks, assigned.stocks, lapsed_days, for_sale)
   proof chooses_in_turn(trade, assigned.stocks, lapsed_days, for_sale)
-  proof uses_each_in_turn(trade, assigned.stocks, lapsed_days)
+  proof uses_each_in_turn(trade, assigned.stocks, lapsed_days, for_sale)
   proof keeps_the_order(trade, assigned.placements, stocks, installations, catalog.terms, for_sale)
   trade
 }

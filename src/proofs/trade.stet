@@ -1,14 +1,42 @@
 part of trade
 
-proof fn supply_is_left(trade: Trade, stocks: [Stock]) {
+// Nothing is passed over in an edition that isn't for sale.
+proof fn supply_is_left(trade: Trade, stocks: [Stock], for_sale: Set<Text>) {
   require trade.rights.size == stocks.size
   require every at, right in trade.rights {
     right.conversion == stocks[at].conversion
-      and right.surrendered + right.kept == stocks[at].licenses
+      and (right.is_in(for_sale) or right.surrendered + right.kept == stocks[at].licenses)
       and stocks[at].drawn == 0
   }
 
-  claim every edition: Text { trade.supply(edition) == left(stocks, edition) }
+  claim has_whole_supply(trade, stocks, for_sale)
+
+  prove every edition: Text {
+    if not for_sale.has(edition) { trade.supply(edition) == left(stocks, edition) }
+  } by {
+    if not for_sale.has(edition) {
+      sum_in_step(
+        trade.rights,
+        stocks,
+        right => right.supply(edition),
+        stock => stock.left(edition),
+      )
+    }
+  }
+}
+
+spec fn has_whole_supply(trade: Trade, stocks: [Stock], for_sale: Set<Text>) -> Bool {
+  every edition: Text {
+    for_sale.has(edition) or trade.supply(edition) == left(stocks, edition)
+  }
+}
+
+proof fn trades_the_rest(trade: Trade, for_sale: Set<Text>) {
+  require trade.buys_only_in(for_sale)
+  claim every edition: Text {
+    for_sale.has(edition)
+      or traded_cores(trade.covered, edition) == cores_of(trade.covered, edition)
+  }
 }
 
 // The ids are distinct, so the gaps say which placement each installation had.
@@ -22,7 +50,7 @@ proof fn keeps_the_order(
 ) {
   require are_separated(placements, trade.covered, trade.gaps)
   require are_served_in_order(placements, stocks, for_sale)
-  require every edition: Text { trade.supply(edition) == left(stocks, edition) }
+  require has_whole_supply(trade, stocks, for_sale)
   require placements.size == installations.size
   require every at, each in placements { is_need_of(each.need, installations[at], terms) }
   require every a in 0..installations.size {
@@ -32,32 +60,41 @@ proof fn keeps_the_order(
   claim trade.serves_in_order(installations, terms, for_sale)
 
   prove every at, each in installations {
-    installations[..at].sum(earlier => trade.served(earlier, each.edition, terms))
-      == served(placements[..at], each.edition)
+    for_sale.has(each.edition)
+      or installations[..at].sum(earlier => trade.served(earlier, each.edition, terms))
+        == served(placements[..at], each.edition)
   } by {
-    sum_in_step(
-      installations[..at],
-      placements[..at],
-      earlier => trade.served(earlier, each.edition, terms),
-      placement => placement.served(each.edition),
-    )
+    if not for_sale.has(each.edition) {
+      sum_in_step(
+        installations[..at],
+        placements[..at],
+        earlier => trade.served(earlier, each.edition, terms),
+        placement => placement.served(each.edition),
+      )
+    }
   }
 }
 
-// Each right says what became of the stock at its position.
-spec fn are_rights_to(rights: [Right], stocks: [Stock], lapsed_days: [Count]) -> Bool {
+// Each right says what became of the stock at its position. It also keeps any licenses that were
+// passed over, which the stock no longer has.
+spec fn are_rights_to(
+  rights: [Right],
+  stocks: [Stock],
+  lapsed_days: [Count],
+  for_sale: Set<Text>,
+) -> Bool {
   rights.size == stocks.size and lapsed_days.size == stocks.size and every at, right in rights {
     right.conversion == stocks[at].conversion
       and right.surrendered == stocks[at].licenses
-      and right.kept == stocks[at].kept
+      and (right.kept == stocks[at].kept or (lapsed_days[at] > 0 and right.is_in(for_sale)))
       and right.cores_assigned == stocks[at].drawn
       and 0 <= right.cores_assigned.units <= right.worth(right.surrendered)
       and lapsed_days[at] == stocks[at].lapsed_days
   }
 }
 
-proof fn wastes_none(trade: Trade, stocks: [Stock], lapsed_days: [Count]) {
-  require are_rights_to(trade.rights, stocks, lapsed_days), have_none_to_spare(stocks)
+proof fn wastes_none(trade: Trade, stocks: [Stock], lapsed_days: [Count], for_sale: Set<Text>) {
+  require are_rights_to(trade.rights, stocks, lapsed_days, for_sale), have_none_to_spare(stocks)
   claim trade.wastes_no_license()
   claim every right in trade.rights {
     right.surrendered == 0 or right.worth(right.surrendered - 1) < right.cores_assigned.units
@@ -65,15 +102,20 @@ proof fn wastes_none(trade: Trade, stocks: [Stock], lapsed_days: [Count]) {
 }
 
 proof fn chooses_in_turn(trade: Trade, stocks: [Stock], lapsed_days: [Count], for_sale: Set<Text>) {
-  require are_rights_to(trade.rights, stocks, lapsed_days)
+  require are_rights_to(trade.rights, stocks, lapsed_days, for_sale)
   require every stock in stocks { stock.licenses == 0 or stock.conversion is not none }
   require are_chosen_in_turn(stocks)
   claim trade.surrenders_the_best_first(lapsed_days, for_sale),
     trade.breaks_ties_by(lapsed_days, for_sale)
 }
 
-proof fn uses_each_in_turn(trade: Trade, stocks: [Stock], lapsed_days: [Count]) {
-  require are_rights_to(trade.rights, stocks, lapsed_days), are_drawn_in_turn(stocks)
+proof fn uses_each_in_turn(
+  trade: Trade,
+  stocks: [Stock],
+  lapsed_days: [Count],
+  for_sale: Set<Text>,
+) {
+  require are_rights_to(trade.rights, stocks, lapsed_days, for_sale), are_drawn_in_turn(stocks)
   require every right in trade.rights {
     right.surrendered == 0 or right.worth(right.surrendered - 1) < right.cores_assigned.units
   }
@@ -84,11 +126,18 @@ proof fn uses_each_in_turn(trade: Trade, stocks: [Stock], lapsed_days: [Count]) 
   prove every stock in stocks { stock.licenses == 0 or stock.drawn > 0 }
 }
 
-proof fn spares_each_lapsed(trade: Trade, stocks: [Stock], lapsed_days: [Count]) {
-  require are_rights_to(trade.rights, stocks, lapsed_days), have_none_to_spare(stocks)
+proof fn spares_each_lapsed(
+  trade: Trade,
+  counted: [Stock],
+  stocks: [Stock],
+  lapsed_days: [Count],
+  for_sale: Set<Text>,
+) {
+  require are_rights_to(trade.rights, stocks, lapsed_days, for_sale), have_none_to_spare(stocks)
+  require are_split_from(stocks, counted), every stock in counted { stock.drawn == 0 }
   require every edition: Text {
     left(stocks, edition) + kept_cores(stocks, edition)
-      == trade.supply(edition) - 1000 * traded_cores(trade.covered, edition)
+      == left(counted, edition) - 1000 * traded_cores(trade.covered, edition)
   }
 
   claim trade.spares_the_lapsed(lapsed_days)
@@ -99,16 +148,20 @@ proof fn spares_each_lapsed(trade: Trade, stocks: [Stock], lapsed_days: [Count])
     }
   } by {
     if right.conversion is some(conversion) {
-      splits_the_supply(trade.rights, stocks, lapsed_days, conversion.edition, stocks.size)
+      splits_the_supply(
+        trade.rights, counted, stocks, lapsed_days, for_sale, conversion.edition, stocks.size,
+      )
     }
   }
 }
 
-// Each license in the first `count` lots is paid up, or else is either surrendered or kept.
+// Each counted license in the first `count` lots is paid up, or else is either surrendered or kept.
 proof fn splits_the_supply(
   rights: [Right],
+  counted: [Stock],
   stocks: [Stock],
   lapsed_days: [Count],
+  for_sale: Set<Text>,
   edition: Str,
   count: Int,
 ) {
@@ -116,10 +169,11 @@ proof fn splits_the_supply(
   spec lapsed =
     range_list(0, count).sum(lot => lapsed_surrendered(rights, lapsed_days, lot, edition))
 
-  require are_rights_to(rights, stocks, lapsed_days), 0 <= count <= rights.size
+  require are_rights_to(rights, stocks, lapsed_days, for_sale), 0 <= count <= rights.size
+  require are_split_from(stocks, counted), every stock in counted { stock.drawn == 0 }
 
   claim paid_up + lapsed + kept_lapsed_cores(stocks[..count], edition)
-    == rights[..count].sum(right => right.supply(edition))
+    == left(counted[..count], edition)
   claim lapsed >= 0 and every at in 0..count {
     lapsed_surrendered(rights, lapsed_days, at, edition) <= lapsed
   }
@@ -127,6 +181,6 @@ proof fn splits_the_supply(
   decreases count
 
   if count > 0 {
-    splits_the_supply(rights, stocks, lapsed_days, edition, count - 1)
+    splits_the_supply(rights, counted, stocks, lapsed_days, for_sale, edition, count - 1)
   }
 }
