@@ -2,17 +2,23 @@
 //
 // What an edition is *missing* is its installations' cores less the worth of the licenses that have
 // been counted, in thousandths of a core. That needn't fit in 64 bits, even if the whole cores do.
+import time { DayNumber }
 import ./ledger { Lot }
 import ./period { Period }
-import ./pool { Need, Stock, priority }
+import ./pool { Need, Stock, goes_first, needed, priority }
 import ./pricing { discount_on, prorate }
-import ./terms { Catalog, Conversion }
+import ./sums { sum_in_step }
+import ./terms { Catalog, Conversion, Terms }
 import ./units { Count, Percent, Price, Quantity }
+
+part proofs/lapses
 
 // What one license's lapse costs, and the terms of the discount that it could earn.
 data Tradeoff { cost: Price, annual_core_price: Price, percent: Percent, term: Period }
 
 fn Tradeoff.pays_on(self, cores: Count) -> Bool {
+  claim if succeeds { result == @earns_on(cores) }
+
   @cost < discount_on(cores, @annual_core_price, @percent, @term)
 }
 
@@ -32,10 +38,21 @@ pub fn weigh_lapses(
   for_sale: Set<Text>,
   term: Period,
 ) -> List<Count> {
+  proved require lots.size == stocks.size
   claim if succeeds {
     result.size == stocks.size and every at, stock in stocks {
       result[at] <= stock.licenses and (is_weighed(stock, for_sale) or result[at] == stock.licenses)
     }
+  }
+
+  claim if succeeds {
+    every at in 0..stocks.size {
+      is_counted_in_turn(catalog.terms, lots, stocks, result, at, needs, for_sale, term)
+    }
+  }
+
+  claim if succeeds {
+    every at in 0..stocks.size { is_needed(stocks, result, at, needs, for_sale) }
   }
 
   var counted: List<Count> =
@@ -45,29 +62,61 @@ pub fn weigh_lapses(
   var missing = missing_after_paid_up(stocks, needs)
   var order: List<Size> = List.filled_by(stocks.size, at => at)
   order.sort_by(at => priority(stocks, at))
-  for at in reverse order {
+  prove is_order_of(order, stocks)
+  proof starts_with_paid_up(stocks, counted, for_sale)
+  for turn, at in reverse order {
+    invariant are_waiting(stocks, counted, order, turn, for_sale)
+    invariant every i, each in stocks {
+      counted[i] <= each.licenses and (is_weighed(each, for_sale) or counted[i] == each.licenses)
+    }
+
+    invariant every name: Text {
+      not for_sale.has(name)
+        or is_missing(missing, name, needs, counted_worth(stocks, counted, name))
+    }
+
+    invariant every done in turn..order.size {
+      is_counted_in_turn(catalog.terms, lots, stocks, counted, order[done], needs, for_sale, term)
+    }
+
+    invariant every done in turn..order.size {
+      is_needed(stocks, counted, order[done], needs, for_sale)
+    }
+
     stock = stocks[at]
     Conversion { edition, cores } = stock.conversion else continue
     if not is_weighed(stock, for_sale) { continue }
 
+    spec before = counted
     counted[at] = match tradeoff_for(catalog, lots[at], edition, stock.lapsed_days, term) {
       some(tradeoff) => tradeoff.count(stock.licenses, cores.units, missing.get(edition) else 0)
       none => 0
     }
 
     deduct(edit missing, edition, i128(counted[at]) * cores.units)
+    proof counts_one_more(stocks, counted, before, order, turn, for_sale)
   }
 
   counted
 }
 
 fn missing_after_paid_up(stocks: [Stock], needs: [Need]) -> Map<Text, i128> {
+  claim every edition: Text {
+    is_missing(result, edition, needs, paid_up_worth(stocks, edition))
+  }
+
   var missing = Map<Text, i128>()
-  for need in needs {
+  for at, need in needs {
+    invariant every name: Text { is_missing(missing, name, needs[..at], 0) }
+
     missing.get_or_insert(need.edition, 0) += 1000 * i128(need.cores)
   }
 
-  for stock in stocks {
+  for at, stock in stocks {
+    invariant every name: Text {
+      is_missing(missing, name, needs, paid_up_worth(stocks[..at], name))
+    }
+
     if stock.lapsed_days == 0 and stock.conversion is some(Conversion { edition, cores }) {
       deduct(edit missing, edition, i128(stock.licenses) * cores.units)
     }
@@ -88,6 +137,10 @@ fn tradeoff_for(
   lapsed_days: Quantity,
   term: Period,
 ) -> Tradeoff? {
+  claim if succeeds {
+    result == tradeoff_in(catalog.terms, lot.product, edition, lapsed_days, term)
+  }
+
   annual_support = catalog.product(lot.product, lot.id).annual_support
   annual_core_price = catalog.edition(edition, lot.product).annual_core_price
   lapse = Period.between(term.start() - lapsed_days, term.start())
@@ -98,12 +151,27 @@ fn tradeoff_for(
 // How many of a lot's licenses are counted, if each is worth this many thousandths of a core. Once
 // one is passed over, the rest would earn just the same, so they are too.
 fn Tradeoff.count(self, licenses: Count, worth: Quantity, missing: i128) -> Count {
-  // A lot may be too large to go through. But a license that's needed in full saves at least its
-  // whole cores, so if those pay, all such licenses do. Otherwise only one whose fraction completes
-  // another core can pay, and fewer than 1,000 in a row do that.
+  proved require missing >= 0
+  claim if succeeds {
+    result <= licenses and @counts(result, licenses - result, worth, missing)
+  }
+
+  claim if succeeds and result > 0 { saved_by(missing - (result - 1) * worth, worth) > 0 }
+
+  // A lot may be too large to go through. But a license that's needed in full saves its worth,
+  // rounded down or up, so if both of those pay, all such licenses do. Otherwise only one that's
+  // rounded up can pay, and fewer than 1,000 in a row are.
   needed_in_full = Int(min(i128(licenses), missing / worth))
-  var counted = if needed_in_full > 0 and @pays_on(worth / 1000) { needed_in_full } else { 0 }
+  all_pay = needed_in_full > 0 and @pays_on(worth / 1000) and @pays_on(worth.ceil_div(1000))
+  var counted = if all_pay { needed_in_full } else { 0 }
+  prove every earlier in 0..counted { @earns_on(saved_by(missing - earlier * worth, worth)) } by {
+    prove missing - earlier * worth >= worth
+    prove worth / 1000 <= saved_by(missing - earlier * worth, worth) <= worth.ceil_div(1000)
+  }
+
   while counted < licenses {
+    invariant every earlier in 0..counted { @earns_on(saved_by(missing - earlier * worth, worth)) }
+
     still_missing = missing - i128(counted) * worth
     saved = cores_short(still_missing) - cores_short(still_missing - worth)
     if not @pays_on(Int(saved)) { break }
@@ -114,3 +182,112 @@ fn Tradeoff.count(self, licenses: Count, worth: Quantity, missing: i128) -> Coun
 }
 
 fn cores_short(missing: i128) -> i128 { (max(missing, 0) + 999) / 1000 }
+
+// The cores by which a license of this worth lowers the cores short.
+spec fn saved_by(missing: Int, worth: Int) -> Int {
+  max(missing.ceil_div(1000), 0) - max((missing - worth).ceil_div(1000), 0)
+}
+
+// Whether the lapse costs less than the discount on a subscription of just this many cores.
+spec fn Tradeoff.earns_on(self, cores: Int) -> Bool {
+  Count.of(cores) is some(count)
+    and prorate(@annual_core_price, count, @term) returns price
+    and @cost.units < (price.units * @percent.units + 5000) / 10_000
+}
+
+// Each license that's counted earns more than it costs, in its turn, and the next one wouldn't.
+spec fn Tradeoff.counts(self, counted: Int, passed_over: Int, worth: Int, missing: Int) -> Bool {
+  every earlier in 0..counted { @earns_on(saved_by(missing - earlier * worth, worth)) }
+    and (passed_over == 0 or not @earns_on(saved_by(missing - counted * worth, worth)))
+}
+
+spec fn tradeoff_in(
+  terms: Terms,
+  product: Str,
+  edition: Str,
+  lapsed_days: Int,
+  term: Period,
+) -> Tradeoff? {
+  annual_support = try terms.product(product)?.annual_support
+  annual_core_price = try terms.edition(edition)?.annual_core_price
+  first_day = try DayNumber.of(term.start() - lapsed_days)
+  if lapsed_days > 0
+      and prorate(annual_support, 1, Period.between(first_day, term.start())) returns cost {
+    return Tradeoff { cost, annual_core_price, percent: terms.trade_in.discount_percent, term }
+  }
+
+  none
+}
+
+spec fn is_counted_in_turn(
+  terms: Terms,
+  lots: [Lot],
+  stocks: [Stock],
+  counted: [Count],
+  at: Int,
+  needs: [Need],
+  for_sale: Set<Text>,
+  term: Period,
+) -> Bool {
+  stock = stocks.get(at) else return false
+  lot = lots.get(at) else return false
+  count = counted.get(at) else return false
+  Conversion { edition, cores } = stock.conversion else return true
+  if not is_weighed(stock, for_sale) { return true }
+  tradeoff =
+    tradeoff_in(terms, lot.product, edition, stock.lapsed_days, term) else return count == 0
+  missing = 1000 * needed(needs, edition) - counted_before(stocks, counted, at, edition)
+  tradeoff.counts(count, stock.licenses - count, cores.units, missing)
+}
+
+// Without any one of the lapsed licenses that are counted, another core would be short.
+spec fn is_needed(
+  stocks: [Stock],
+  counted: [Count],
+  at: Int,
+  needs: [Need],
+  for_sale: Set<Text>,
+) -> Bool {
+  stock = stocks.get(at) else return false
+  Conversion { edition, cores } = stock.conversion else return true
+  if counted.get(at) == 0 or not is_weighed(stock, for_sale) { return true }
+  worth = counted_worth(stocks, counted, edition)
+  worth - cores.units < 1000 * min(needed(needs, edition), worth / 1000)
+}
+
+spec fn is_missing(missing: Map<Text, i128>, edition: Str, needs: [Need], counted: Int) -> Bool {
+  (missing.get(edition) else 0) == max(1000 * needed(needs, edition) - counted, 0)
+}
+
+spec fn paid_up_worth(stocks: [Stock], edition: Str) -> Int {
+  stocks.sum(stock => paid_up_from(stock, edition))
+}
+
+spec fn paid_up_from(stock: Stock, edition: Str) -> Int {
+  if stock.lapsed_days == 0 and stock.converts_to(edition) {
+    stock.worth(stock.licenses)
+  } else {
+    0
+  }
+}
+
+spec fn counted_worth(stocks: [Stock], counted: [Count], edition: Str) -> Int {
+  claim result >= 0
+
+  range_list(0, stocks.size).sum(lot => counted_from(stocks, counted, lot, edition))
+}
+
+// What had been counted when the turn of the stock at `at` came.
+spec fn counted_before(stocks: [Stock], counted: [Count], at: Int, edition: Str) -> Int {
+  range_list(0, stocks.size).sum(lot => counted_ahead(stocks, counted, lot, at, edition))
+}
+
+spec fn counted_ahead(stocks: [Stock], counted: [Count], lot: Int, at: Int, edition: Str) -> Int {
+  is_ahead = stocks.get(lot)?.lapsed_days == 0 or goes_first(stocks, lot, at)
+  if is_ahead { counted_from(stocks, counted, lot, edition) } else { 0 }
+}
+
+spec fn counted_from(stocks: [Stock], counted: [Count], lot: Int, edition: Str) -> Int {
+  stock = stocks.get(lot) else return 0
+  if stock.converts_to(edition) { stock.worth(counted.get(lot) else 0) } else { 0 }
+}

@@ -46,6 +46,13 @@ pub spec fn Stock.left(self, edition: Str) -> Int {
   if @converts_to(edition) { @worth(@licenses) - @drawn.units } else { 0 }
 }
 
+// The whole cores of an edition that these needs come to.
+pub spec fn needed(needs: [Need], edition: Str) -> Int {
+  claim result >= 0
+
+  needs.sum(need => if need.edition == edition { need.cores } else { 0 })
+}
+
 pub spec fn units_of(cores: Map<Text, Cores>, edition: Str) -> Int {
   (cores.get(edition) else 0).units
 }
