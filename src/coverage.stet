@@ -1,7 +1,7 @@
 // Decides which installations the old licenses cover, and which cores are bought.
 import ./pool {
   Need, Pool, Share, Stock, are_drawn_in_turn, are_same_licenses, cores_by_edition,
-  have_distinct_lots, left, taken_from, units_of, whole_cores,
+  have_distinct_lots, left, needed, taken_from, units_of, whole_cores,
 }
 import ./surrender { are_chosen_in_turn, are_split_from, hold_back, kept_cores, kept_lapsed_cores }
 import ./units { Cores, Count }
@@ -39,6 +39,13 @@ pub fn assign(stocks: [Stock], needs: [Need], for_sale: Set<Text>) -> Coverage {
     }
   }
 
+  claim if succeeds {
+    every edition: Text {
+      not for_sale.has(edition)
+        or served(result.placements, edition) == tradable(needs, stocks, edition)
+    }
+  }
+
   // Only spare cores are held back, so the same needs still fit.
   spare = spare_cores(stocks, needs, for_sale)
   surrendered = hold_back(stocks, spare)
@@ -46,6 +53,7 @@ pub fn assign(stocks: [Stock], needs: [Need], for_sale: Set<Text>) -> Coverage {
   proof splits_the_cores(surrendered, stocks)
   proof keeps_the_same(coverage.stocks, surrendered)
   proof serves_the_same(coverage.placements, needs, surrendered, stocks, for_sale)
+  proof takes_all_it_can(needs, stocks, for_sale)
   coverage
 }
 
@@ -176,6 +184,11 @@ pub spec fn are_served_in_order(
       each.bought == 0 and (each.shares is none) == (1000 * wanted > supply)
     }
   }
+}
+
+// The most whole cores of an edition that the needs could get from these stocks.
+pub spec fn tradable(needs: [Need], stocks: [Stock], edition: Str) -> Int {
+  min(needed(needs, edition), left(stocks, edition) / 1000)
 }
 
 // The whole cores of an edition that these placements get from licenses.

@@ -14,7 +14,7 @@ import ./units { Count, Percent, Price, Quantity }
 part proofs/lapses
 
 // What one license's lapse costs, and the terms of the discount that it could earn.
-data Tradeoff { cost: Price, annual_core_price: Price, percent: Percent, term: Period }
+pub data Tradeoff { cost: Price, annual_core_price: Price, percent: Percent, term: Period }
 
 fn Tradeoff.pays_on(self, cores: Count) -> Bool {
   claim if succeeds { result == @earns_on(cores) }
@@ -196,12 +196,19 @@ spec fn Tradeoff.earns_on(self, cores: Int) -> Bool {
 }
 
 // Each license that's counted earns more than it costs, in its turn, and the next one wouldn't.
-spec fn Tradeoff.counts(self, counted: Int, passed_over: Int, worth: Int, missing: Int) -> Bool {
+pub spec fn Tradeoff.counts(
+  self,
+  counted: Int,
+  passed_over: Int,
+  worth: Int,
+  missing: Int,
+) -> Bool {
   every earlier in 0..counted { @earns_on(saved_by(missing - earlier * worth, worth)) }
     and (passed_over == 0 or not @earns_on(saved_by(missing - counted * worth, worth)))
 }
 
-spec fn tradeoff_in(
+// The tradeoff that the terms give for one license of a product, lapsed for this long.
+pub spec fn tradeoff_in(
   terms: Terms,
   product: Str,
   edition: Str,
@@ -219,7 +226,8 @@ spec fn tradeoff_in(
   none
 }
 
-spec fn is_counted_in_turn(
+// Whether the stock at `at` was weighed against just what had been counted before it.
+pub spec fn is_counted_in_turn(
   terms: Terms,
   lots: [Lot],
   stocks: [Stock],
@@ -241,7 +249,7 @@ spec fn is_counted_in_turn(
 }
 
 // Without any one of the lapsed licenses that are counted, another core would be short.
-spec fn is_needed(
+pub spec fn is_needed(
   stocks: [Stock],
   counted: [Count],
   at: Int,
@@ -282,12 +290,18 @@ spec fn counted_before(stocks: [Stock], counted: [Count], at: Int, edition: Str)
   range_list(0, stocks.size).sum(lot => counted_ahead(stocks, counted, lot, at, edition))
 }
 
-spec fn counted_ahead(stocks: [Stock], counted: [Count], lot: Int, at: Int, edition: Str) -> Int {
+pub spec fn counted_ahead(
+  stocks: [Stock],
+  counted: [Count],
+  lot: Int,
+  at: Int,
+  edition: Str,
+) -> Int {
   is_ahead = stocks.get(lot)?.lapsed_days == 0 or goes_first(stocks, lot, at)
   if is_ahead { counted_from(stocks, counted, lot, edition) } else { 0 }
 }
 
-spec fn counted_from(stocks: [Stock], counted: [Count], lot: Int, edition: Str) -> Int {
+pub spec fn counted_from(stocks: [Stock], counted: [Count], lot: Int, edition: Str) -> Int {
   stock = stocks.get(lot) else return 0
   if stock.converts_to(edition) { stock.worth(counted.get(lot) else 0) } else { 0 }
 }

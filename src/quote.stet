@@ -94,7 +94,7 @@ pub fn Quote.new(
   claim if succeeds { result.trade.is_backed_by_licenses() }
   claim if succeeds { result.trade.wastes_no_license() }
   claim if succeeds {
-    surrenders_the_right_licenses(result.trade, customer, conversion_date.day_number(), for_sale)
+    surrenders_the_right_licenses(result.trade, customer, for_sale, terms, result.term())
   }
 
   // No day of support is unpaid or paid for twice.

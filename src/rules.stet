@@ -45,19 +45,22 @@ spec fn is_offered_by(terms: Terms, right: Right, customer: Customer, conversion
   }
 }
 
-// Licenses are paid up or not, and ties are broken, by the lapses that the records show.
+// Licenses are paid up or not, ties are broken and costs are weighed by the lapses that the records
+// show.
 spec fn surrenders_the_right_licenses(
   trade: Trade,
   customer: Customer,
-  conversion: Int,
   for_sale: Set<Text>,
+  terms: Terms,
+  term: Period,
 ) -> Bool {
   any lapses: List<Count> {
     lapses.size == trade.rights.size
       and trade.chooses_by(lapses, for_sale)
+      and trade.buys_by(lapses, for_sale, terms, term)
       and every at, right in trade.rights {
         right.surrendered + right.kept == 0
-          or has_lapsed_for(customer, right.lot, conversion, lapses[at])
+          or has_lapsed_for(customer, right.lot, term.start(), lapses[at])
       }
   }
 }

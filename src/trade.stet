@@ -1,19 +1,21 @@
 // The trade itself: which licenses are given up, and which installations they cover.
 import ./coverage {
-  Placement, are_served_in_order, assign, assigned_from, have_none_to_spare, served,
+  Placement, are_served_in_order, assign, assigned_from, have_none_to_spare, served, tradable,
 }
 import ./customer { Installation }
 import ./directory { Directory }
-import ./lapses { weigh_lapses }
+import ./lapses {
+  counted_ahead, counted_from, is_counted_in_turn, is_needed, is_weighed, tradeoff_in, weigh_lapses,
+}
 import ./ledger { Lot }
 import ./period { Period }
-import ./pool { Need, Share, Stock, are_drawn_in_turn, left, taken_from }
+import ./pool { Need, Share, Stock, are_drawn_in_turn, left, needed, taken_from }
 import ./sums { sum_in_step }
 import ./surrender { are_chosen_in_turn, are_split_from, kept_cores, kept_lapsed_cores }
 import ./terms { Catalog, Conversion, Obstacle, Terms }
 import ./units { Cores, Count, Name, Quantity }
 
-part proofs/trade
+part buying, proofs/buying, proofs/trade
 
 pub data Trade { rights: List<Right>, covered: List<Covered>, gaps: List<Need> }
 
@@ -67,6 +69,7 @@ internal fn Trade.new(
   claim if succeeds { result.leaves_no_gap_that_fits() }
   claim if succeeds { result.wastes_no_license() }
   claim if succeeds { result.chooses_by(lapsed_days, for_sale) }
+  claim if succeeds { result.buys_by(lapsed_days, for_sale, catalog.terms, term) }
 
   var stocks = List<Stock>(), obstacles = List<Obstacle?>()
   for at, lot in lots {
@@ -112,6 +115,13 @@ internal fn Trade.new(
   proof chooses_in_turn(trade, assigned.stocks, lapsed_days, for_sale)
   proof uses_each_in_turn(trade, assigned.stocks, lapsed_days, for_sale)
   proof keeps_the_order(trade, assigned.placements, stocks, installations, catalog.terms, for_sale)
+  proof covers_each_need(trade, assigned.placements, needs, for_sale)
+  prove every edition: Text { left(assigned.stocks, edition) >= 0 }
+  proof surrenders_the_counted(live, counted, stocks, assigned.stocks, needs, for_sale)
+  proof buys_no_more(trade, stocks, assigned.stocks, lapsed_days, for_sale)
+  proof weighs_each_lapse(
+    trade, lots, live, counted, lapsed_days, needs, for_sale, catalog.terms, term,
+  )
   trade
 }
 
@@ -434,5 +444,9 @@ spec fn are_separated(placements: [Placement], covered: [Covered], gaps: [Need])
     and every placement in placements { placement.shares is not none or gaps.has(placement.need) }
     and every edition: Text {
       traded_cores(covered, edition) == served(placements, edition)
+    }
+    and every edition: Text {
+      cores_of(covered, edition) + needed(gaps, edition)
+        == needed(placements.map(each => each.need), edition)
     }
 }

@@ -19,6 +19,16 @@ spec fn is_spare(
   units >= 0 and units == left(stocks, edition) - 1000 * demand(needs, stocks, for_sale, edition)
 }
 
+proof fn takes_all_it_can(needs: [Need], stocks: [Stock], for_sale: Set<Text>) {
+  require every edition: Text { left(stocks, edition) >= 0 }
+  claim every edition: Text {
+    not for_sale.has(edition)
+      or demand(needs, stocks, for_sale, edition) == tradable(needs, stocks, edition)
+  }
+
+  if needs.size > 0 { takes_all_it_can(needs[..needs.size - 1], stocks, for_sale) }
+}
+
 proof fn splits_the_cores(surrendered: [Stock], stocks: [Stock]) {
   require are_split_from(surrendered, stocks)
   require every stock in surrendered { stock.drawn == 0 },
