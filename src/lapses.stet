@@ -164,6 +164,8 @@ fn Tradeoff.count(self, licenses: Count, worth: Quantity, missing: i128) -> Coun
   needed_in_full = Int(min(i128(licenses), missing / worth))
   all_pay = needed_in_full > 0 and @pays_on(worth / 1000) and @pays_on(worth.ceil_div(1000))
   var counted = if all_pay { needed_in_full } else { 0 }
+
+  // Each license that was skipped would have saved one of the two amounts that were tried.
   prove every earlier in 0..counted { @earns_on(saved_by(missing - earlier * worth, worth)) } by {
     prove missing - earlier * worth >= worth
     prove worth / 1000 <= saved_by(missing - earlier * worth, worth) <= worth.ceil_div(1000)

@@ -169,8 +169,6 @@ pub fn Quote.new(
     is_offered_by(catalog.terms, right, customer, term.start())
   } by {
     prove right.follows(catalog.terms, lapsed_days[at])
-    prove ledger.lots[at].live == 0
-      or has_lapsed_for(customer, right.lot, term.start(), lapsed_days[at])
   }
 
   var settlements = List<Settlement>()
@@ -178,6 +176,8 @@ pub fn Quote.new(
     invariant support.term == term
       and support.records == customer
       and support.settled == settlements
+
+    // The lots before this one have been settled, and no other has.
     invariant settles_each_once(settlements, trade.rights[..at], customer, term)
     invariant every settlement in settlements {
       settlement.pays_each_day_once(customer, term)
@@ -273,6 +273,8 @@ fn subscribe(catalog: Catalog, covered: [Covered], term: Period) -> List<Subscri
   percent = catalog.terms.trade_in.discount_percent
   var lines = List<Subscription>()
   for at, edition in catalog.terms.editions {
+    // Without this, the proof takes a long search.
+    invariant every line in lines { line.has_the_cores_of(covered) }
     invariant every line in lines { line.is_priced_by(catalog.terms, term) }
     invariant every name: Text {
       is_done = catalog.terms.editions[..at].any(earlier => earlier.name == name)

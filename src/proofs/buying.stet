@@ -13,7 +13,6 @@ proof fn covers_each_need(
     not for_sale.has(edition) or cores_of(trade.covered, edition) == needed(needs, edition)
   } by {
     prove placements.map(each => each.need) == needs
-    if for_sale.has(edition) { prove needed(trade.gaps, edition) == 0 }
   }
 }
 

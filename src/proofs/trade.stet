@@ -10,19 +10,6 @@ proof fn supply_is_left(trade: Trade, stocks: [Stock], for_sale: Set<Text>) {
   }
 
   claim has_whole_supply(trade, stocks, for_sale)
-
-  prove every edition: Text {
-    if not for_sale.has(edition) { trade.supply(edition) == left(stocks, edition) }
-  } by {
-    if not for_sale.has(edition) {
-      sum_in_step(
-        trade.rights,
-        stocks,
-        right => right.supply(edition),
-        stock => stock.left(edition),
-      )
-    }
-  }
 }
 
 spec fn has_whole_supply(trade: Trade, stocks: [Stock], for_sale: Set<Text>) -> Bool {
