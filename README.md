@@ -1,13 +1,13 @@
 # Trading in old licenses
 
-A library that converts a customer's perpetual, per-server database licenses into subscriptions that are priced by the core. It works out which old licenses are still live, assigns them to installations, credits unused support, and returns a quote with one renewal date, the rights surrendered and any installations that aren't covered. A small command drives it.
+A library that converts a customer's perpetual, per-server database licenses into subscriptions that are priced by the core. It works out which old licenses are still live, assigns them to installations, credits unused support, and returns a quote with one renewal date, the rights surrendered and any installations that aren't covered. If asked, it buys the cores that the old licenses don't cover. A small command drives it.
 
 ## The command
 
     stet build
     tmp/main example/terms.json example/customer.json --on 2027-04-01
 
-That prints [example/quote.txt](example/quote.txt). `--on` is the conversion date. Add `--renew 2028-07-01` for a later renewal than the terms' shortest, or `--json` for the quote as JSON.
+That prints [example/quote.txt](example/quote.txt). `--on` is the conversion date. Add `--renew 2028-07-01` for a later renewal than the terms' shortest, or `--json` for the quote as JSON. With `--buy`, it [buys cores](#buying-cores), and prints [example/quote-buy.txt](example/quote-buy.txt).
 
 It exits with 0 for a quote, even one with gaps, 1 if the input is refused, 2 for a wrong command line or a file that can't be read, and 3 if the quote couldn't be written.
 
@@ -23,7 +23,7 @@ In your own project, run `stet add DIR company/trade_in`, where DIR is this fold
       for gap in quote.trade.gaps { Console.print("{gap.installation} needs {gap.cores} cores") }
     }
 
-`Catalog` checks the terms, and one serves any number of customers. Both calls fail with a `Problem`, and neither reads a file or the clock. Start reading at [src/quote.stet](src/quote.stet).
+To buy cores, add `buy: true` to the call of `Quote`. `Catalog` checks the terms, and one serves any number of customers. Both calls fail with a `Problem`, and neither reads a file or the clock. Start reading at [src/quote.stet](src/quote.stet).
 
 ## The input
 
@@ -32,7 +32,7 @@ In your own project, run `stet add DIR company/trade_in`, where DIR is this fold
 | In the terms | Fields |
 |-|-|
 | `currency` | A label for all amounts |
-| `editions`, the subscriptions | `name`, `annual_core_price`, [`minimum_cores`] for each installation |
+| `editions`, the subscriptions | `name`, `annual_core_price`, [`minimum_cores`] for each installation, [`trade_in_only`] as `true` if its cores can't be bought |
 | `products`, the old licenses | `name`, `annual_support` for one license, [`conversion`] of one license to `cores` of an `edition` |
 | `trade_in` | `minimum_months` of the first term, [`discount_percent`] off the subscriptions, [`max_lapse_days`] without support after which a license can't be traded |
 
@@ -48,6 +48,8 @@ Each purchase and each upgrade makes a *lot* of licenses, which is named by its 
 
 ## How a quote is made
 
+Without `--buy`, or in an edition that's `trade_in_only`:
+
 1. An upgrade consumes licenses, and grants as many of its own product. The others are live.
 2. Live licenses convert to cores, which are pooled by edition.
 3. Each installation is rounded up to whole cores and to its edition's minimum. In the order listed, it gets all of those or is a gap.
@@ -56,6 +58,22 @@ Each purchase and each upgrade makes a *lot* of licenses, which is named by its 
 6. A kept license that still has support is charged for the term's unpaid days, and credited for days that are paid twice or fall after the term. Of the contracts that paid for a day, the one that stays is that of the latest lot in the license's chain of upgrades, then the one that begins first, and then the one that's listed first.
 
 This needn't be the cheapest quote possible. Licenses are chosen by those rules, and the prices of other choices aren't compared.
+
+## Buying cores
+
+With `--buy`, every other edition has no gaps, and each of its whole cores is either *traded* or *bought*. Installations are rounded up and support is settled as above, but licenses are chosen like this:
+
+1. All the edition's paid-up licenses are counted. The cores *short* are the installations' cores less the counted licenses' worth, rounded up, and never below zero.
+2. Its lapsed licenses are weighed one at a time, in the order above. One is counted too if what it alone would be charged is less than the discount it earns. That's the discount on a subscription, for this term, of just the cores by which it lowers the cores short. Both are rounded to the cent. Otherwise, even on a tie, it's passed over and the next is weighed.
+3. The cores that are still short are bought.
+4. The counted lapsed licenses are surrendered, and then paid-up ones, in order, for whatever traded cores the full worth of those leaves. The rest are kept.
+5. Installations draw on the surrendered licenses in the order listed, until the traded cores run out.
+
+An edition still has one subscription, priced on all its cores. Its discount is what a subscription of only its traded cores would get.
+
+**Only a license's lapse is weighed against its discount.** Nothing else is, such as the support that a license is billed if it's kept, or the credit that it would get if it were surrendered. Nor are licenses weighed together: one that completes no whole core earns nothing, even if two would complete one. So this needn't be the cheapest quote either.
+
+In the library and in JSON, each covered installation and each subscription always has `bought_cores`, which may be 0. Its `cores` include those, and `shares` lists only lots, so it may be empty. A printed quote has "Bought" columns only if it buys a core.
 
 ## What's proved, and what isn't
 
@@ -70,11 +88,13 @@ These are proved of every `Quote` that's returned. The claims are on `Quote.new`
 **Installations**
 
 - Each is listed exactly once, as covered or as a gap, with the fewest whole cores that are both what it runs on and its edition's minimum.
-- It's a gap exactly when its cores, with those of the ones that are covered before it, are more than its edition's live licenses convert to. No gap could be filled with what's left at the end.
-- Every covered core comes from a surrendered license of the right edition. No license could have been held back without uncovering a core.
-- A lapsed license is surrendered only if all its edition's paid-up licenses couldn't cover the covered cores, by themselves or with the other lapsed ones that are surrendered.
-- No license is surrendered while one of that edition that's worth more is kept, unless the surrendered one is paid up and the kept one has lapsed.
-- Of licenses with the same ratio and edition, those with the shortest lapse are surrendered first, and then those that come first in the quote.
+- Cores are bought only with `--buy`, in an edition that isn't `trade_in_only`, and such an edition has no gap.
+- In any other, an installation is a gap exactly when its cores, with those of the ones that are covered before it, are more than its edition's live licenses convert to. No gap could be filled with what's left at the end.
+- Every covered core is either bought or comes from a surrendered license of the right edition, never both. No license could have been held back without uncovering or buying a core.
+- A lapsed license is surrendered only if all its edition's paid-up licenses couldn't cover the traded cores, by themselves or with the other lapsed ones that are surrendered.
+- Where cores may be bought, they're just those that are short after all the paid-up licenses, kept or not, and the surrendered lapsed ones. Each lapsed license that's surrendered there costs less than it earns in its turn, and one more from its lot wouldn't.
+- No license is surrendered while one of that edition that's worth more is kept, unless the kept one has lapsed, and either the surrendered one is paid up or cores may be bought.
+- Of licenses with the same ratio and edition, those with the shortest lapse are surrendered first, and then those that come first in the quote. Where cores may be bought, this leaves out a lapsed license that's kept.
 - Of an edition's surrendered lots, only the last in the order of drawing has cores left unused.
 
 **Support**
@@ -83,13 +103,13 @@ These are proved of every `Quote` that's returned. The claims are on `Quote.new`
 - For those licenses, each day of the term, and of a surrendered license's lapse, ends up paid for exactly once. No later day stays paid for, no earlier day is touched, and no prepaid day is billed.
 - Each credit goes to a contract that paid for those licenses on those days.
 - On a kept license, no day of the term stays paid for by an older lot's contract when a later lot's paid for it too. An overlap within a lot is credited to the contract that begins later, or else is listed later.
-- The credits for a lot's kept licenses, and those for its surrendered ones, are listed by contract in the order of step 6, and then by date.
+- The credits for a lot's kept licenses, and those for its surrendered ones, are listed by contract in the order that says which one stays, and then by date.
 
 **Amounts**
 
 - No contract gives a `signed` that's after the conversion.
-- The cores that are subscribed in each edition are those of its covered installations.
-- Each subscription and each support charge is what `prorate` makes of the price in the terms, and each discount is the terms' percentage, to the nearest cent. `prorate` itself is only tested.
+- An edition's covered cores are all in one subscription, which has no others, and has as many bought cores as its installations do.
+- Each subscription and each support charge is what `prorate` makes of the price in the terms, and each discount is the terms' percentage of the price of the traded cores alone, to the nearest cent. `prorate` itself is only tested.
 - The totals add up the lines. The customer, the currency and both dates are the ones given, and the term is no shorter than the terms allow.
 
 **Checked on every call:** a contract is never credited for more license days than it bought, or else the call panics. Given that, it's proved that its credits in the quote add up to those days' share of its price, rounded down, and so to no more than was paid.
@@ -99,9 +119,9 @@ These are proved of every `Quote` that's returned. The claims are on `Quote.new`
 - That good records get a quote without a panic, and bad ones the right refusal. The proofs say nothing about a call that fails.
 - The price of part of a year, or of several, which is compared with a day-by-day model.
 - That a run of unpaid days is one charge, and so is rounded once, that a contract's run of credited days is split only at the renewal date, and that each credit is within a cent of its own share of the contract's price.
-- How an installation's cores are split among the surrendered lots.
+- Which of an edition's installations get its bought cores, and how an installation's traded cores are split among the surrendered lots.
 - The command: reading its JSON and options, and printing the quote.
 
-[src/audit.tests](src/audit.tests) plays out generated histories one license at a time, and checks their quotes for each license and each day, so it would notice a mistake in the definitions that the proofs rest on. [test/large.sh](test/large.sh) quotes 200,000 records, which takes under a second, and [test/library.sh](test/library.sh) calls the library from another project.
+[src/audit.tests](src/audit.tests) plays out generated histories one license at a time, and checks their quotes for each license and each day, so it would notice a mistake in the definitions that the proofs rest on. [src/lapses.tests](src/lapses.tests) compares quotes that buy with a model that weighs one license at a time. [test/large.sh](test/large.sh) quotes 200,000 records, which takes under a second with or without `--buy`, and [test/library.sh](test/library.sh) calls the library from another project.
 
-Each live lot is traced back through all its upgrades and their lots' contracts, so the time grows with the number of lots times the length of their histories. 50,000 upgrades from a lot with 240 contracts take about half a second, but 20,000 from one with 20,000 contracts take about 25 seconds. Tens of thousands of separate runs of paid days in one term are slow too: a chain of 50,000 upgrades, each with a one-day contract in a term of 373 years, takes about 2 seconds.
+Each live lot is traced back through all its upgrades and their lots' contracts, so the time grows with the number of lots times the length of their histories. 50,000 upgrades from a lot with 240 contracts take about half a second, but 20,000 from one with 20,000 contracts take about 25 seconds. Tens of thousands of separate runs of paid days in one term are slow too: a chain of 50,000 upgrades, each with a one-day contract in a term of 373 years, takes about 2 seconds. Weighing a lot's lapses takes at most about 1,000 steps, however many licenses it has, and 50,000 lots that each need all of those take about 2 seconds.
