@@ -1,19 +1,21 @@
 # Notes
 
 ## Open questions
-None.
+- **May the bonus take a contract's credits above what was paid for it?** The ticket raises every surrendered license's credit, and doesn't mention rule 5. They clash when little or none of a contract has been used: a year that cost 6,000 and begins on the conversion date would get 6,600 back with a bonus of 10. Rule 5 is kept, so it gets 6,000, and that customer gains nothing from the bonus. To pay the bonus in full, rule 5 would have to leave it out.
 
 ## Rules that always hold
 1. A license that an upgrade has consumed can't be traded in again.
 2. Every installation is either covered in full, in whole cores, or listed as a gap.
 3. Each covered core is either traded, from a surrendered license, or bought, never both, and is billed once. Nobody gives up a license that could have been held back without uncovering or buying a core.
 4. Moving to one renewal date leaves no day of support unpaid, and none paid for twice.
-5. A support contract is never credited for more than was paid for it.
+5. A support contract is never credited for more than was paid for it, even with a bonus.
 6. No lapsed license is surrendered when the paid-up licenses of its edition could cover all of that edition's covered cores.
 7. No day of a kept license's term is paid for by an older lot's contract when a later lot's contract paid for it too.
 8. A core is bought only with `--buy`, in an edition that isn't `trade_in_only`, and never gets the trade-in discount.
 9. No core is bought that the paid-up licenses being kept could have covered.
 10. Where cores may be bought, there's no gap, and no lapsed license is surrendered unless its lapse costs less than the discount it earns.
+11. The bonus never lowers a credit, and never changes a kept license's. A bonus of 0, or none, changes nothing.
+12. The bonus changes nothing in a quote but the amounts of surrendered licenses' credits, the total credited and the amount due.
 
 ## Other rules
 - Only the licenses that installations need are surrendered. The rest stay perpetual, and if they still have support, it moves to the same renewal date.
@@ -34,7 +36,8 @@ None.
 - A contract that begins after the renewal date counts as support. A kept license that has only that contract gets it back, and is billed for the whole term.
 - Where several contracts pay for one day of the term on a kept license, the one that stays is the one whose lot is latest in that license's chain of upgrades, then the one that begins first, and then the one that's listed first. The others are credited for that day.
 - A lot's credits, kept or surrendered, are listed by contract in that same order, and by date within a contract. A run of days is one credit, except that a kept license's is split at the renewal date.
-- A whole year costs the annual price, leap year or not, and other days cost their share of the year from the last anniversary. Each charge and discount is rounded to the nearest cent, with halves up. The sum of a contract's credits is rounded down.
+- A whole year costs the annual price, leap year or not, and other days cost their share of the year from the last anniversary. Each charge and discount is rounded to the nearest cent, with halves up. The sum of a contract's credits is rounded down, before any bonus.
+- A surrendered license's credit is raised by `credit_bonus_percent` of itself, rounded down to the cent. A contract's bonuses come out of what's left of its price after all its credits, kept licenses' too. If that isn't enough, they're given in the order of the quote's lines until it runs out.
 - If the credits are more than the charges, the amount due is negative. Whether that's refunded or carried forward is left to the company.
 - The renewal date is the first day that the quote doesn't pay for. If its month is too short for the conversion's day, the earliest one is that month's last day.
 - One day's upgrades happened in the order listed. If a contract was signed that day too, its quantity says which of them came first.
