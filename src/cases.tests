@@ -6,7 +6,7 @@ import ./quote { Quote, Subscription }
 import ./samples { contract, date, days, installation, purchase, upgrade }
 import ./support { Credit }
 import ./terms { Catalog, Conversion, Product, Terms }
-import ./units { Money, Percent, Quantity, SomeCores }
+import ./units { Money, Percent, Price, Quantity, SomeCores }
 
 const example_terms: Str = embed "../example/terms.json"
 const example_customer: Str = embed "../example/customer.json"
@@ -235,4 +235,61 @@ test "an edition that's for trade-ins only has its gaps, while another's cores a
   expect quote.subscriptions[0]
     == Subscription { edition: "Team", cores: 3, bought_cores: 3, price: 1200, discount: 0 }
   expect quote.totals.due == 67_745
+}
+
+fn quote_with_bonus(customer: Customer, percent: Percent, buy: Bool = false) -> Quote {
+  var terms = json.decode<Terms>(example_terms)
+  terms.trade_in.credit_bonus_percent = percent
+  Quote(Catalog(terms), customer, date("2027-04-01"), buy: buy)
+}
+
+fn credits(quote: Quote) -> List<Text> {
+  quote.support.flat_map(line => {
+    line.credits.map(credit => "{line.lot} {line.fate.name} {credit.amount}")
+  })
+}
+
+test "a bonus raises each of the example's credits, whether or not it buys cores" {
+  buy = each(false, true)
+  quote = quote_with_bonus(json.decode<Customer>(example_customer), 10, buy)
+  expect credits(quote) == ["P-1 surrendered 740.46", "U-1 surrendered 493.63"]
+  expect quote.totals.support_credits == 1234.09 and quote.totals.support_charges == 1646.09
+  expect quote.totals.due == if buy { 33_692 } else { 21_152 }
+}
+
+test "a bonus of 0 is the same as none" {
+  customer = json.decode<Customer>(example_customer)
+  quote = quote_with_bonus(customer, 0)
+  expect quote == Quote(Catalog(json.decode<Terms>(example_terms)), customer, date("2027-04-01"))
+  expect quote.totals.due == 21_264.18
+}
+
+// One of these licenses is surrendered, and any others are kept.
+fn supported(licenses: Quantity, first_day: Str, last_day: Str, paid: Price) -> Customer {
+  Customer {
+    ..running("Advanced", [8]),
+    purchases: [purchase("P", "Enterprise", licenses, "2017-04-01")],
+    contracts: [contract("S", "P", licenses, days(first_day, last_day), paid)],
+  }
+}
+
+test "a kept license's credit gets no bonus" {
+  quote = quote_with_bonus(supported(2, "2026-04-01", "2029-03-31", 36_000), 12.5)
+  expect credits(quote) == ["P surrendered 13506.15", "P kept 5994.53"]
+  expect quote.totals.due == -12_020.68
+}
+
+test "a bonus of 100 doubles a credit" {
+  quote = quote_with_bonus(supported(1, "2026-05-01", "2027-04-30", 6000), 100)
+  expect credits(quote) == ["P surrendered 986.30"] and quote.totals.due == 6493.70
+}
+
+test "a bonus of less than a cent is rounded away" {
+  quote = quote_with_bonus(supported(1, "2026-04-02", "2027-04-01", 6000), 0.05)
+  expect credits(quote) == ["P surrendered 16.43"] and quote.totals.due == 7463.57
+}
+
+test "a bonus does nothing for a license whose support has lapsed" {
+  quote = quote_with_bonus(supported(1, "2026-02-01", "2027-01-31", 6000), 10)
+  expect credits(quote) == [] and charges(quote) == ["P 969.86"] and quote.totals.due == 8449.86
 }

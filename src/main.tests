@@ -158,6 +158,29 @@ test "a discount may be left out of the terms, and can't be over 100 percent" wi
   })
 }
 
+fn run_with_bonus(value: Str) -> CommandResult {
+  write_file("terms", example_terms.replace("180", `180, "credit_bonus_percent": ` + value))
+  run_command(usual)
+}
+
+test "the terms may give a bonus, from 0 to 100 percent and to two places" with scenarios {
+  with_tool(() => {
+    expect run_with_bonus("0") == CommandResult { stdout: example_quote }
+    expect run_with_bonus("10") == CommandResult {
+      stdout: example_quote
+        .replace("673.15", "740.46")
+        .replace("448.76", "493.63")
+        .replace("1,121.91", "1,234.09")
+        .replace("21,264.18", "21,152.00"),
+    }
+
+    field = `in the terms: "trade_in.credit_bonus_percent"`
+    expect run_with_bonus("100.01") == refusal("{field}: must be from 0 to 100")
+    expect run_with_bonus("-1") == refusal("{field}: must be from 0 to 100")
+    expect run_with_bonus("2.555") == refusal("{field}: must have at most 2 digits after the point")
+  })
+}
+
 test "a wrong command line is refused" with scenarios {
   with_tool(() => {
     expect run_command("{usual} --renew 2028-03-31")

@@ -38,6 +38,11 @@ pub fn discount_on(
   percent_of(prorate(annual_core_price, cores, term), percent)
 }
 
+// Unlike a discount, a bonus is rounded down.
+pub fn bonus_on(credit: Price, percent: Percent) -> Price {
+  credit.mul_div(percent.units, 100 * 100, :floor) else panic("a part is no more than the whole")
+}
+
 pub fn total<T>(items: [T], amount_of: fn(T) -> Price) -> Price {
   claim if succeeds { result.units == items.sum(item => amount_of(item).units) }
 

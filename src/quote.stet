@@ -1,6 +1,7 @@
 // The library's entry point. `Quote(catalog, customer, conversion_date)` makes a conversion quote.
 import json { Json }
 import time { Date }
+import ./bonus { add_bonuses }
 import ./contracts { Contracts, History }
 import ./customer { Customer, consumed }
 import ./ledger { Ledger }
@@ -197,6 +198,7 @@ pub fn Quote.new(
   }
 
   proof support.credits_fairly()
+  add_bonuses(edit settlements, support.uncredited(), catalog.terms.trade_in.credit_bonus_percent)
   subscriptions = subscribe(catalog, trade.covered, term)
   Quote {
     customer: customer.name,

@@ -160,6 +160,16 @@ pub fn Support.settle(edit self, holding: Holding, history: History) -> Settleme
   settlement
 }
 
+// What's left of each contract's price after the credits so far, by the contract's id.
+pub fn Support.uncredited(self) -> Map<Text, Price> {
+  var left = Map<Text, Price>()
+  for at, contract in @contracts {
+    left[contract.id] = contract.paid - @prepayments[at].credited
+  }
+
+  left
+}
+
 // Takes the unused days of this many licenses out of what was prepaid for each contract.
 fn credits_for(
   edit prepayments: List<Prepayment>,

@@ -53,9 +53,10 @@ pub data Product { name: Name, annual_support: Price, conversion: Conversion? = 
 pub data Conversion { edition: Name, cores: SomeCores }
 
 pub data TradeIn {
-  minimum_months: Quantity,       // The shortest first term.
-  discount_percent: Percent = 0,  // Comes off the subscription's first term.
-  max_lapse_days: Count? = none,  // If this is none, any lapse in support is accepted.
+  minimum_months: Quantity,           // The shortest first term.
+  discount_percent: Percent = 0,      // Comes off the subscription's first term.
+  max_lapse_days: Count? = none,      // If this is none, any lapse in support is accepted.
+  credit_bonus_percent: Percent = 0,  // Raises the support credits of surrendered licenses.
 }
 
 // Why a license can't be traded in.
