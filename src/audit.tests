@@ -7,7 +7,7 @@ import ./quote { Quote }
 import ./samples { date, sample_terms }
 import ./support { Fate }
 import ./terms { Catalog, Conversion, Product }
-import ./units { Cores, Money }
+import ./units { Cores, Money, Percent }
 
 type Few = Int where 1 <= it <= 4
 type Pick = Int where 0 <= it <= 11
@@ -285,9 +285,36 @@ fn audit_credits(quote: Quote, contract: Contract) {
   expect cents == contract.paid.units * license_days / bought
 }
 
+// Works the whole quote out from the one that has no bonus, so nothing else can have changed.
+fn audit_bonus(quote: Quote, plain: Quote, contracts: [Contract], percent: Percent) {
+  var expected = plain
+  for contract in contracts {
+    for at, line in plain.support {
+      for position, credit in line.credits {
+        if line.fate is :kept or credit.contract != contract.id { continue }
+        offered = credit.amount.units * percent.units / 10_000
+        bonus = Money.units(min(offered, contract.paid.units - cents_back(expected, contract)))
+        expected.support[at].credits[position].amount += bonus
+        expected.totals.support_credits += bonus
+        expected.totals.due -= bonus
+      }
+    }
+
+    expect cents_back(plain, contract) <= cents_back(quote, contract) <= contract.paid.units
+  }
+
+  expect quote == expected
+}
+
+fn cents_back(quote: Quote, contract: Contract) -> Int {
+  credits = quote.support.flat_map(line => line.credits)
+  credits.filter(each => each.contract == contract.id).sum(each => each.amount.units)
+}
+
 test "a quote passes an audit of every license and every day" (
   start: [Event; 12],
   rest: List<Event>,
+  bonus: Percent,
 ) {
   var world = World { records: Customer { name: "Acme" } }
   world.play("first", :buy(0, 4))
@@ -316,6 +343,10 @@ test "a quote passes an audit of every license and every day" (
   }
 
   for contract in world.records.contracts { audit_credits(quote, contract) }
+
+  terms.trade_in.credit_bonus_percent = bonus
+  raised = Quote(Catalog(terms), world.records, day(0), buy: not for_sale.is_empty())
+  audit_bonus(raised, quote, world.records.contracts, bonus)
 }
 
 type Step = Int where 0 <= it <= 2

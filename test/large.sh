@@ -50,6 +50,17 @@ sed 's/"annual_core_price": 100/"annual_core_price": 20000/' terms.json > dearer
 "$PROGRAM" dearer.json customer.json --on 2027-01-01 --buy > quote.txt
 grep -Eq '^Amount due \(USD\) +7,803,000,500.00$' quote.txt
 
+# A bonus of 10 adds 4.99 to each of those credits.
+with_bonus='s/"discount_percent": 10/&, "credit_bonus_percent": 10/'
+sed "$with_bonus" dearer.json > bonus.json
+"$PROGRAM" bonus.json customer.json --on 2027-01-01 --buy > quote.txt
+grep -Eq '^Amount due \(USD\) +7,802,751,000.00$' quote.txt
+
+# It adds nothing to the first quote, where each contract already gets its whole price back.
+sed "$with_bonus" terms.json > bonus.json
+"$PROGRAM" bonus.json customer.json --on 2027-01-01 > quote.txt
+grep -Eq '^Amount due \(USD\) +405,250,500.00$' quote.txt
+
 # A quote that couldn't be written isn't reported as a success.
 if [ -w /dev/full ]; then
   code=0

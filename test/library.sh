@@ -63,6 +63,10 @@ fn main() {
   buying = Quote(Catalog(terms), customer, on, buy: true)
   Console.print("bought {buying.subscriptions[0].bought_cores}, due {buying.totals.due}")
 
+  trade_in = TradeIn { minimum_months: 12, credit_bonus_percent: 12.5 }
+  raised = Quote(Catalog(Terms { ..terms, trade_in }), customer, on)
+  Console.print("credited {raised.totals.support_credits} with a bonus")
+
   _ = Quote(Catalog(terms), customer, date("2026-12-31")) catch Problem(problem) {
     Console.print("{problem}")
   }
@@ -75,5 +79,6 @@ b needs 2 cores
 U covers a, but not b
 charged 355.00, credited 10.00, due 645.00
 bought 1, due 845.00
+credited 11.25 with a bonus
 lot U is dated after the conversion
 END
