@@ -6,7 +6,7 @@ import ./period { Period }
 import ./quote { Quote }
 import ./samples { date, sample_terms }
 import ./support { Fate }
-import ./terms { Catalog, Conversion, Product }
+import ./terms { Catalog, Conversion, Product, Terms }
 import ./units { Cores, Money, Percent }
 
 type Few = Int where 1 <= it <= 4
@@ -311,6 +311,14 @@ fn cents_back(quote: Quote, contract: Contract) -> Int {
   credits.filter(each => each.contract == contract.id).sum(each => each.amount.units)
 }
 
+fn terms_for_audit() -> Terms {
+  var terms = sample_terms()
+  terms.trade_in.minimum_months = 1
+  conversion = Conversion { edition: "basic", cores: 4 }
+  terms.products.push(Product { name: "medium", annual_support: 365, conversion })
+  terms
+}
+
 test "a quote passes an audit of every license and every day" (
   start: [Event; 12],
   rest: List<Event>,
@@ -321,10 +329,7 @@ test "a quote passes an audit of every license and every day" (
   for at, event in start { world.play("a{at}", event) }
   for at, event in rest { world.play("b{at}", event) }
 
-  var terms = sample_terms()
-  terms.trade_in.minimum_months = 1
-  conversion = Conversion { edition: "basic", cores: 4 }
-  terms.products.push(Product { name: "medium", annual_support: 365, conversion })
+  var terms = terms_for_audit()
 
   // With a discount this large, some lapses are worth paying for and some aren't.
   terms.trade_in.discount_percent = 50
@@ -347,6 +352,26 @@ test "a quote passes an audit of every license and every day" (
   terms.trade_in.credit_bonus_percent = bonus
   raised = Quote(Catalog(terms), world.records, day(0), buy: not for_sale.is_empty())
   audit_bonus(raised, quote, world.records.contracts, bonus)
+}
+
+// Few of the histories above use up a contract's price. Here several lots share two contracts,
+// which begin close to the conversion.
+test "bonuses stop at the price of a contract that has hardly been used" (
+  upgrades: [(Pick, Pick, Few); 3],
+  contracts: [(Pick, Length, u16); 2],
+  half_cores: [Pick; 3],
+  bonus: Percent,
+) {
+  var world = World { today: -15, records: Customer { name: "Acme" } }
+  world.play("first", :buy(0, 4))
+  for at, (used, length, paid) in contracts { world.play("c{at}", :sign(0, -used, length, paid)) }
+  for at, (lot, product, most) in upgrades { world.play("u{at}", :upgrade(lot, product, most)) }
+  for at, size in half_cores { world.play("i{at}", :install(at == 0, size)) }
+
+  var terms = terms_for_audit()
+  plain = Quote(Catalog(terms), world.records, day(0))
+  terms.trade_in.credit_bonus_percent = bonus
+  audit_bonus(Quote(Catalog(terms), world.records, day(0)), plain, world.records.contracts, bonus)
 }
 
 type Step = Int where 0 <= it <= 2
