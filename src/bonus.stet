@@ -1,6 +1,6 @@
 // Adds a bonus to the credits for support that's handed back with a surrendered license.
 import ./pricing { bonus_on }
-import ./support { Credit, Settlement }
+import ./support { Credit, Settlement, cents_credited, cents_in }
 import ./units { Percent, Price }
 
 // No contract is credited for more than was paid, so its bonuses come out of what's `uncredited` of
@@ -10,15 +10,90 @@ pub fn add_bonuses(
   take uncredited: Map<Text, Price>,
   percent: Percent,
 ) {
-  for edit settlement in settlements {
+  spec plain = old settlements
+  claim are_raised(settlements, plain, percent)
+  claim every id: Text {
+    cents_credited(settlements, id)
+      == cents_credited(plain, id)
+        + min(cents_offered(plain, id, percent), cents_left(old uncredited, id))
+  }
+
+  for at, edit settlement in settlements {
+    invariant settlements[at..] == plain[at..]
+    invariant are_raised(settlements[..at], plain[..at], percent)
+    invariant every id: Text {
+      given = min(cents_offered(plain[..at], id, percent), cents_left(old uncredited, id))
+      cents_credited(settlements[..at], id) == cents_credited(plain[..at], id) + given
+        and cents_left(uncredited, id) == cents_left(old uncredited, id) - given
+    }
+
     if settlement.fate is :surrendered { raise(edit settlement.credits, edit uncredited, percent) }
   }
 }
 
 fn raise(edit credits: List<Credit>, edit uncredited: Map<Text, Price>, percent: Percent) {
-  for edit credit in credits {
+  spec plain = old credits
+  claim have_bonuses(credits, plain, percent)
+  claim every id: Text {
+    given = min(cents_offered_on(plain, id, percent), cents_left(old uncredited, id))
+    cents_in(credits, id) == cents_in(plain, id) + given
+      and cents_left(uncredited, id) == cents_left(old uncredited, id) - given
+  }
+
+  for at, edit credit in credits {
+    invariant have_bonuses(credits[..at], plain[..at], percent)
+    invariant every id: Text {
+      given = min(cents_offered_on(plain[..at], id, percent), cents_left(old uncredited, id))
+      cents_in(credits[..at], id) == cents_in(plain[..at], id) + given
+        and cents_left(uncredited, id) == cents_left(old uncredited, id) - given
+    }
+
     bonus = min(bonus_on(credit.amount, percent), uncredited[credit.contract])
     credit.amount += bonus
     uncredited[credit.contract] -= bonus
   }
+}
+
+// Nothing differs but the amounts of surrendered licenses' credits.
+pub spec fn are_raised(raised: [Settlement], plain: [Settlement], percent: Percent) -> Bool {
+  raised.size == plain.size and every at, each in raised {
+    each.lot == plain[at].lot
+      and each.fate == plain[at].fate
+      and each.licenses == plain[at].licenses
+      and each.charges == plain[at].charges
+      and have_bonuses(each.credits, plain[at].credits, percent)
+      and (each.fate is :surrendered or each.credits == plain[at].credits)
+  }
+}
+
+// Each credit is for the same contract and days. None is lowered, or gets more than its full bonus.
+spec fn have_bonuses(raised: [Credit], plain: [Credit], percent: Percent) -> Bool {
+  raised.size == plain.size and every at, each in raised {
+    each.contract == plain[at].contract
+      and each.period == plain[at].period
+      and 0 <= each.amount.units - plain[at].amount.units <= full_bonus(plain[at], percent)
+  }
+}
+
+spec fn full_bonus(credit: Credit, percent: Percent) -> Int {
+  claim result >= 0
+
+  credit.amount.units * percent.units / 10_000
+}
+
+// What a contract's bonuses would add up to, if its price were no limit.
+pub spec fn cents_offered(plain: [Settlement], contract: Str, percent: Percent) -> Int {
+  plain.sum(each => {
+    if each.fate is :surrendered { cents_offered_on(each.credits, contract, percent) } else { 0 }
+  })
+}
+
+spec fn cents_offered_on(credits: [Credit], contract: Str, percent: Percent) -> Int {
+  claim result >= 0
+
+  credits.sum(each => if each.contract == contract { full_bonus(each, percent) } else { 0 })
+}
+
+spec fn cents_left(uncredited: Map<Text, Price>, contract: Str) -> Int {
+  uncredited.get(contract)?.units else 0
 }

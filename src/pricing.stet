@@ -40,6 +40,8 @@ pub fn discount_on(
 
 // Unlike a discount, a bonus is rounded down.
 pub fn bonus_on(credit: Price, percent: Percent) -> Price {
+  claim result.units == credit.units * percent.units / 10_000
+
   credit.mul_div(percent.units, 100 * 100, :floor) else panic("a part is no more than the whole")
 }
 

@@ -1,7 +1,7 @@
 // The library's entry point. `Quote(catalog, customer, conversion_date)` makes a conversion quote.
 import json { Json }
 import time { Date }
-import ./bonus { add_bonuses }
+import ./bonus { add_bonuses, are_raised, cents_offered }
 import ./contracts { Contracts, History }
 import ./customer { Customer, consumed }
 import ./ledger { Ledger }
@@ -10,10 +10,10 @@ import ./period { Period }
 import ./pricing { discount_on, prorate, total }
 import ./problem { Problem }
 import ./sums { sum_in_step, sum_of_lists }
-import ./support { Fate, Holding, Settlement, Support, is_credited_fairly }
+import ./support { Fate, Holding, Settlement, Support, cents_credited, is_credited_fairly }
 import ./terms { Catalog, Terms }
 import ./trade { Covered, Right, Trade, cores_of, traded_cores }
-import ./units { Count, Money, Name, Price, Quantity }
+import ./units { Count, Money, Name, Percent, Price, Quantity }
 
 part rules, proofs/quote
 
@@ -58,6 +58,7 @@ pub fn Quote.new(
 ) -> Quote fails Problem {
   spec terms = catalog.terms
   spec for_sale = terms.editions_for_sale(buy)
+  spec bonus_percent = terms.trade_in.credit_bonus_percent
 
   // The heading.
   claim if succeeds {
@@ -119,8 +120,16 @@ pub fn Quote.new(
     }
   }
 
-  claim if succeeds {
+  claim if succeeds { are_credited_with(bonus_percent, result.support, customer) }
+  claim if succeeds and bonus_percent == 0 {
     every contract in customer.contracts { is_credited_fairly(contract, result.support) }
+  }
+
+  // Whatever the bonus, the company never gives back more than it was paid.
+  claim if succeeds {
+    every contract in customer.contracts {
+      cents_credited(result.support, contract.id) <= contract.paid.units
+    }
   }
 
   claim if succeeds { are_charged_by(terms, result.support, result.trade.rights) }
@@ -199,6 +208,7 @@ pub fn Quote.new(
 
   proof support.credits_fairly()
   add_bonuses(edit settlements, support.uncredited(), catalog.terms.trade_in.credit_bonus_percent)
+  proof stay_settled(settlements, support.settled, catalog.terms, trade.rights, customer, term)
   subscriptions = subscribe(catalog, trade.covered, term)
   Quote {
     customer: customer.name,

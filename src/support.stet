@@ -162,6 +162,10 @@ pub fn Support.settle(edit self, holding: Holding, history: History) -> Settleme
 
 // What's left of each contract's price after the credits so far, by the contract's id.
 pub fn Support.uncredited(self) -> Map<Text, Price> {
+  claim every contract in @contracts {
+    result.get(contract.id)?.units == contract.paid.units - cents_credited(@settled, contract.id)
+  }
+
   var left = Map<Text, Price>()
   for at, contract in @contracts {
     left[contract.id] = contract.paid - @prepayments[at].credited
@@ -204,7 +208,7 @@ pub spec fn is_credited_fairly(contract: Contract, settlements: [Settlement]) ->
   cents <= contract.paid.units and days <= bought and cents == contract.paid.units * days / bought
 }
 
-spec fn cents_credited(settlements: [Settlement], contract: Str) -> Int {
+pub spec fn cents_credited(settlements: [Settlement], contract: Str) -> Int {
   settlements.sum(each => cents_in(each.credits, contract))
 }
 
@@ -212,7 +216,7 @@ spec fn days_credited(settlements: [Settlement], contract: Str) -> Int {
   settlements.sum(each => license_days_in(each.credits, contract, each.licenses))
 }
 
-spec fn cents_in(credits: [Credit], contract: Str) -> Int {
+pub spec fn cents_in(credits: [Credit], contract: Str) -> Int {
   credits.sum(each => if each.contract == contract { each.amount.units } else { 0 })
 }
 

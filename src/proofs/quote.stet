@@ -13,3 +13,27 @@ proof fn settles_one_more(
   require settles_each_once(more, [rights[at]], customer, term)
   claim settles_each_once(support + more, rights[..at + 1], customer, term)
 }
+
+// These rules don't look at the amounts of credits, so they still hold after a bonus.
+proof fn stay_settled(
+  raised: [Settlement],
+  plain: [Settlement],
+  terms: Terms,
+  rights: [Right],
+  customer: Customer,
+  term: Period,
+) {
+  require are_raised(raised, plain, terms.trade_in.credit_bonus_percent)
+  require settles_each_once(plain, rights, customer, term), are_charged_by(terms, plain, rights)
+  require every each in plain {
+    each.pays_each_day_once(customer, term) and each.credits_the_right_contracts(customer, term)
+  }
+
+  claim settles_each_once(raised, rights, customer, term)
+  claim are_charged_by(terms, raised, rights)
+  claim every at, each in raised {
+    each.pays_each_day_once(customer, term) and each.credits_the_right_contracts(customer, term)
+  } by {
+    each.settles_the_same_days_as(plain[at], customer, term)
+  }
+}

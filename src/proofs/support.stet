@@ -127,3 +127,21 @@ proof fn comes_after_another(
     each == at and prepaid[i].has(day) and times_in(prepaid[..i], day) > 0
   }
 }
+
+internal proof fn Settlement.settles_the_same_days_as(
+  self,
+  other: Settlement,
+  customer: Customer,
+  term: Period,
+) {
+  require @lot == other.lot, @fate == other.fate, @charges == other.charges
+  require @credits.size == other.credits.size,
+    every at, each in @credits {
+      each.contract == other.credits[at].contract and each.period == other.credits[at].period
+    }
+
+  require other.pays_each_day_once(customer, term),
+    other.credits_the_right_contracts(customer, term)
+  claim @pays_each_day_once(customer, term)
+  claim @credits_the_right_contracts(customer, term)
+}
