@@ -19,8 +19,9 @@ pub fn add_bonuses(
   }
 
   for at, edit settlement in settlements {
-    invariant settlements[at..] == plain[at..]
+    // The settlements before this one have been raised, and the rest are as they were.
     invariant are_raised(settlements[..at], plain[..at], percent)
+    invariant settlements[at..] == plain[at..]
     invariant every id: Text {
       given = min(cents_offered(plain[..at], id, percent), cents_left(old uncredited, id))
       cents_credited(settlements[..at], id) == cents_credited(plain[..at], id) + given

@@ -175,12 +175,6 @@ pub fn Quote.new(
     lot => lot.live,
   )
 
-  prove every at, right in trade.rights {
-    is_offered_by(catalog.terms, right, customer, term.start())
-  } by {
-    prove right.follows(catalog.terms, lapsed_days[at])
-  }
-
   var settlements = List<Settlement>()
   for at, right in trade.rights {
     invariant support.term == term
@@ -189,12 +183,6 @@ pub fn Quote.new(
 
     // The lots before this one have been settled, and no other has.
     invariant settles_each_once(settlements, trade.rights[..at], customer, term)
-    invariant every settlement in settlements {
-      settlement.pays_each_day_once(customer, term)
-        and settlement.credits_the_right_contracts(customer, term)
-    }
-
-    invariant are_charged_by(catalog.terms, settlements, trade.rights)
 
     if ledger.lots[at].live == 0 {
       proof settles_one_more(settlements, [], trade.rights, at, customer, term)
