@@ -27,14 +27,14 @@ To buy cores, add `buy: true` to the call of `Quote`. `Catalog` checks the terms
 
 ## The input
 
-[example/](example) has both files. Money has at most two decimal places, and cores three. A field in brackets may be left out, and an unknown field is refused.
+[example/](example) has both files. Money has at most two decimal places, and cores three. A percentage is from 0 to 100, with at most two places, and is 0 if it's left out. A field in brackets may be left out, and an unknown field is refused.
 
 | In the terms | Fields |
 |-|-|
 | `currency` | A label for all amounts |
 | `editions`, the subscriptions | `name`, `annual_core_price`, [`minimum_cores`] for each installation, [`trade_in_only`] as `true` if its cores can't be bought |
 | `products`, the old licenses | `name`, `annual_support` for one license, [`conversion`] of one license to `cores` of an `edition` |
-| `trade_in` | `minimum_months` of the first term, [`discount_percent`] off the subscriptions, [`max_lapse_days`] without support after which a license can't be traded |
+| `trade_in` | `minimum_months` of the first term, [`discount_percent`] off the subscriptions, [`max_lapse_days`] without support after which a license can't be traded, [`credit_bonus_percent`] added to surrendered licenses' support credits as a [bonus](#the-bonus) |
 
 | In a customer's records | Fields |
 |-|-|
@@ -54,10 +54,16 @@ Without `--buy`, or in an edition that's `trade_in_only`:
 2. Live licenses convert to cores, which are pooled by edition.
 3. Each installation is rounded up to whole cores and to its edition's minimum. In the order listed, it gets all of those or is a gap.
 4. An edition's lapsed licenses are surrendered only for the covered cores that all its paid-up licenses together couldn't cover. Paid-up ones, which owe for no day of lapse, are surrendered for whatever the full worth of those leaves uncovered. The rest are kept. Each kind goes by the most cores, then the shortest lapse, then purchases before upgrades, and then the order listed. Installations draw on all the surrendered licenses in that order.
-5. A surrendered license is credited for its prepaid days from the conversion on, and charged for any lapse that runs up to the conversion.
+5. A surrendered license is credited for its prepaid days from the conversion on, with any [bonus](#the-bonus), and charged for any lapse that runs up to the conversion.
 6. A kept license that still has support is charged for the term's unpaid days, and credited for days that are paid twice or fall after the term. Of the contracts that paid for a day, the one that stays is that of the latest lot in the license's chain of upgrades, then the one that begins first, and then the one that's listed first.
 
 This needn't be the cheapest quote possible. Licenses are chosen by those rules, and the prices of other choices aren't compared.
+
+## The bonus
+
+Each support credit for surrendered licenses is raised by `credit_bonus_percent` of itself, rounded down to the cent. A credit for kept licenses gets none. The bonus is part of the credit's amount, so it has no line or field of its own. It's the same with and without `--buy`, and plays no part in choosing which licenses are surrendered or which cores are bought.
+
+**A contract is never credited for more than was paid for it, even with a bonus.** Its bonuses come out of what's left of its price after all its credits, kept licenses' too. If that isn't enough, they're given in the order of the quote's lines until it runs out. So with a bonus of 10, a contract that cost 6,000 and has 5,700 unused gets back 6,000 and not 6,270, and one that's already credited in full gets no bonus.
 
 ## Buying cores
 
@@ -110,15 +116,17 @@ These are proved of every `Quote` that's returned. The claims are on `Quote.new`
 - No contract gives a `signed` that's after the conversion.
 - An edition's covered cores are all in one subscription, which has no others, and has as many bought cores as its installations do.
 - Each subscription and each support charge is what `prorate` makes of the price in the terms, and each discount is the terms' percentage of the price of the traded cores alone, to the nearest cent. `prorate` itself is only tested.
+- The bonus lowers no credit, changes no kept license's, and raises no other by more than the terms' percentage of it, rounded down. A contract's credits either all get their full bonuses, or add up to exactly what was paid for it.
 - The totals add up the lines. The customer, the currency and both dates are the ones given, and the term is no shorter than the terms allow.
 
-**Checked on every call:** a contract is never credited for more license days than it bought, or else the call panics. Given that, it's proved that its credits in the quote add up to those days' share of its price, rounded down, and so to no more than was paid.
+**Checked on every call:** a contract is never credited for more license days than it bought, or else the call panics. Given that, it's proved that its credits before any bonus add up to those days' share of its price, rounded down, and that with the bonus they come to no more than was paid.
 
 **Only tested:**
 
 - That good records get a quote without a panic, and bad ones the right refusal. The proofs say nothing about a call that fails.
 - The price of part of a year, or of several, which is compared with a day-by-day model.
-- That a run of unpaid days is one charge, and so is rounded once, that a contract's run of credited days is split only at the renewal date, and that each credit is within a cent of its own share of the contract's price.
+- That a run of unpaid days is one charge, and so is rounded once, that a contract's run of credited days is split only at the renewal date, and that each credit, before any bonus, is within a cent of its own share of the contract's price.
+- Which of a contract's credits get their bonuses when its price can't cover them all, and that the rest of the quote is the same as with no bonus, but for the total credited and the amount due.
 - Which of an edition's installations get its bought cores, and how an installation's traded cores are split among the surrendered lots.
 - The command: reading its JSON and options, and printing the quote.
 
