@@ -85,6 +85,8 @@ In the library and in JSON, each covered installation and each subscription alwa
 
 These are proved of every `Quote` that's returned. The claims are on `Quote.new`, and [src/lineage.stet](src/lineage.stet) defines, from the records alone, which contracts paid for a lot, how far back in its upgrades they are, and when it had lapsed.
 
+Turning an annual price into the price of a period is only tested. The rules below on subscriptions, charges, discounts and what a lapse costs or earns all rest on that.
+
 **Licenses**
 
 - In each lot, the licenses that are surrendered, kept and consumed by upgrades add up to its quantity. So a consumed license is never traded in.
@@ -93,30 +95,32 @@ These are proved of every `Quote` that's returned. The claims are on `Quote.new`
 
 **Installations**
 
-- Each is listed exactly once, as covered or as a gap, with the fewest whole cores that are both what it runs on and its edition's minimum.
+Here an edition's licenses are just those that may be traded: live, with a ratio, and not lapsed for too long.
+
+- Each installation is listed exactly once, as covered or as a gap, with the fewest whole cores that are both what it runs on and its edition's minimum.
 - Cores are bought only with `--buy`, in an edition that isn't `trade_in_only`, and such an edition has no gap.
-- In any other, an installation is a gap exactly when its cores, with those of the ones that are covered before it, are more than its edition's live licenses convert to. No gap could be filled with what's left at the end.
+- Where cores may not be bought, an installation is a gap exactly when its cores, with those of the ones that are covered before it, are more than its edition's licenses convert to. No gap could be filled with what's left at the end.
 - Every covered core is either bought or comes from a surrendered license of the right edition, never both. No license could have been held back without uncovering or buying a core.
 - A lapsed license is surrendered only if all its edition's paid-up licenses couldn't cover the traded cores, by themselves or with the other lapsed ones that are surrendered.
-- Where cores may be bought, they're just those that are short after all the paid-up licenses, kept or not, and the surrendered lapsed ones. Each lapsed license that's surrendered there costs less than it earns in its turn, and one more from its lot wouldn't.
-- No license is surrendered while one of that edition that's worth more is kept, unless the kept one has lapsed, and either the surrendered one is paid up or cores may be bought.
-- Of licenses with the same ratio and edition, those with the shortest lapse are surrendered first, and then those that come first in the quote. Where cores may be bought, this leaves out a lapsed license that's kept.
+- Where cores may be bought, they're just those that are short after all the paid-up licenses, kept or not, and the surrendered lapsed ones. A lapsed license is surrendered there exactly when, at its turn, its lapse costs less than the discount it earns.
+- An edition's licenses that are worth the most cores are surrendered first. But a paid-up license may go ahead of a lapsed one, and where cores may be bought, a lapsed one may be passed over.
+- Of licenses with the same ratio and edition, those with the shortest lapse are surrendered first, and then those that come first in the quote. Again, where cores may be bought, a lapsed one may be passed over.
 - Of an edition's surrendered lots, only the last in the order of drawing has cores left unused.
 
 **Support**
 
 - A lot's surrendered licenses are settled exactly once, and so are its kept ones if they still have support. Nothing else is settled.
-- For those licenses, each day of the term, and of a surrendered license's lapse, ends up paid for exactly once. No later day stays paid for, no earlier day is touched, and no prepaid day is billed.
+- For those licenses, each day of the term, and of a surrendered license's lapse, ends up paid for exactly once. No day after the term stays paid for, and no prepaid day is billed. Any other hole or overlap before the conversion, such as a kept license's lapse, is neither charged nor credited.
 - Each credit goes to a contract that paid for those licenses on those days.
 - On a kept license, no day of the term stays paid for by an older lot's contract when a later lot's paid for it too. An overlap within a lot is credited to the contract that begins later, or else is listed later.
 - The credits for a lot's kept licenses, and those for its surrendered ones, are listed by contract in the order that says which one stays, and then by date.
 
 **Amounts**
 
-- No contract gives a `signed` that's after the conversion.
+- No contract gives a `signed` that's after the conversion. One that gives none is credited however late it begins.
 - An edition's covered cores are all in one subscription, which has no others, and has as many bought cores as its installations do.
-- Each subscription and each support charge is what `prorate` makes of the price in the terms, and each discount is the terms' percentage of the price of the traded cores alone, to the nearest cent. `prorate` itself is only tested.
-- The bonus lowers no credit, changes no kept license's, and raises no other by more than the terms' percentage of it, rounded down. A contract's credits either all get their full bonuses, or add up to exactly what was paid for it.
+- Each subscription and each support charge is priced for its own days, at the annual price in the terms. Each discount is the terms' percentage of the price of the traded cores alone, to the nearest cent.
+- Adding the bonus lowers no credit, changes no kept license's, and raises no other by more than the terms' percentage of it, rounded down. A contract's credits either all get their full bonuses, or add up to exactly what was paid for it. How a contract's total is divided among its credits before the bonus is only tested.
 - The totals add up the lines. The customer, the currency and both dates are the ones given, and the term is no shorter than the terms allow.
 
 **Checked on every call:** a contract is never credited for more license days than it bought, or else the call panics. Given that, it's proved that its credits before any bonus add up to those days' share of its price, rounded down, and that with the bonus they come to no more than was paid.
@@ -125,8 +129,10 @@ These are proved of every `Quote` that's returned. The claims are on `Quote.new`
 
 - That good records get a quote without a panic, and bad ones the right refusal. The proofs say nothing about a call that fails.
 - The price of part of a year, or of several, which is compared with a day-by-day model.
-- That a run of unpaid days is one charge, and so is rounded once, that a contract's run of credited days is split only at the renewal date, and that each credit, before any bonus, is within a cent of its own share of the contract's price.
-- Which of a contract's credits get their bonuses when its price can't cover them all, and that the rest of the quote is the same as with no bonus, but for the total credited and the amount due.
+- That a run of unpaid days is one charge, and so is rounded once. Likewise a contract's run of credited days is one credit, except that a kept license's is split at the renewal date.
+- That each credit, before any bonus, is within a cent of its own share of the contract's price.
+- Which of a contract's credits get their bonuses when its price can't cover them all.
+- That a quote with a bonus differs from one without only in surrendered licenses' credits, the total credited and the amount due.
 - Which of an edition's installations get its bought cores, and how an installation's traded cores are split among the surrendered lots.
 - The command: reading its JSON and options, and printing the quote.
 
