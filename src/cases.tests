@@ -237,6 +237,47 @@ test "an edition that's for trade-ins only has its gaps, while another's cores a
   expect quote.totals.due == 67_745
 }
 
+// OLD has never had support, and NEW's one license has lapsed for a day.
+fn with_two_lapses(old_licenses: Quantity, cores: SomeCores) -> Customer {
+  Customer {
+    ..running("Advanced", [cores]),
+    purchases: [
+      purchase("OLD", "Enterprise", old_licenses, "2017-04-01"),
+      purchase("NEW", "Business", 1, "2017-04-01"),
+    ],
+    contracts: [contract("S", "NEW", 1, days("2026-03-31", "2027-03-30"), 3000)],
+  }
+}
+
+test "a license with a short lapse is surrendered in place of a larger one with a long lapse" {
+  var terms = case_terms()
+  terms.editions[1].trade_in_only = each(false, true)
+  quote = Quote(Catalog(terms), with_two_lapses(1, 4), date("2027-04-01"), buy: each(false, true))
+  expect quote.totals.due == 3748.20
+  expect fates(quote) == [(0, 1), (1, 0)] and charges(quote) == ["NEW 8.20"]
+}
+
+test "a long lapse is charged only for the cores that shorter ones can't cover" {
+  quote = quote_for(with_two_lapses(2, 14))
+  expect quote.totals.due == 73_098.20
+  expect fates(quote) == [(1, 1), (1, 0)] and charges(quote) == ["OLD 60000.00", "NEW 8.20"]
+  expect quote.trade.covered[0].shares
+    == [Share { lot: "OLD", cores: 8 }, Share { lot: "NEW", cores: 6 }]
+}
+
+test "a long lapse that has to be charged may leave nothing for a shorter one to cover" {
+  quote = quote_for(with_two_lapses(1, 7))
+  expect fates(quote) == [(1, 0), (0, 1)] and quote.totals.due == 66_545
+}
+
+test "of licenses whose lapses tie, the one with more cores is surrendered" {
+  var customer = with_two_lapses(1, 4)
+  customer.contracts.push(contract("T", "OLD", 1, customer.contracts[0].period, 6000))
+  quote = quote_for(customer)
+  expect fates(quote) == [(1, 0), (0, 1)]
+  expect charges(quote) == ["OLD 16.39"] and quote.totals.due == 3756.39
+}
+
 fn quote_with_bonus(customer: Customer, percent: Percent, buy: Bool = false) -> Quote {
   var terms = json.decode<Terms>(example_terms)
   terms.trade_in.credit_bonus_percent = percent
