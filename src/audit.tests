@@ -234,8 +234,8 @@ fn audit_gaps(quote: Quote, world: World, for_sale: [Text]) {
 }
 
 // No surrendered license could have been held back, and no lapsed one goes if the paid-up ones
-// would have done.
-fn audit_surrenders(quote: Quote, world: World, edition: Str) {
+// would have done. Where cores aren't for sale, none goes if shorter lapses would have done.
+fn audit_surrenders(quote: Quote, world: World, edition: Str, is_for_sale: Bool) {
   lines = quote.subscriptions.filter(line => line.edition == edition)
   traded = 2 * lines.sum(line => line.cores - line.bought_cores)
   licenses = world.licenses.filter(each => half_cores(each, edition) > 0)
@@ -248,6 +248,11 @@ fn audit_surrenders(quote: Quote, world: World, edition: Str) {
   for license in surrendered {
     expect worth - half_cores(license, edition) < traded
     expect license.unpaid_since() == 0 or paid_up < traded
+
+    on_hand = licenses.filter(each => each.unpaid_since() > license.unpaid_since())
+      + surrendered.filter(each => each.unpaid_since() <= license.unpaid_since())
+    others = on_hand.sum(each => half_cores(each, edition)) - half_cores(license, edition)
+    expect is_for_sale or others < traded
   }
 
   // Each traded core is paid for, and the paid-up licenses that are kept wouldn't make one more.
@@ -343,7 +348,7 @@ test "a quote passes an audit of every license and every day" (
   audit_ties(quote, world)
   audit_gaps(quote, world, for_sale)
   for edition in ["basic", "pro"] {
-    audit_surrenders(quote, world, edition)
+    audit_surrenders(quote, world, edition, for_sale.has(edition))
     if not for_sale.has(edition) { audit_unchanged(quote, without, edition) }
   }
 

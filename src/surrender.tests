@@ -4,9 +4,9 @@ import ./pool { Need, Share }
 
 type Few = Int where 0 <= it <= 4
 type Small = Int where 1 <= it <= 12
-type Lapse = Int where 1 <= it <= 2
+type Lapse = Int where 1 <= it <= 3
 
-data License { lot: Text, cores: Cores, is_lapsed: Bool }
+data License { lot: Text, cores: Cores, lapse: Int }
 
 fn edition_name(is_pro: Bool) -> Text {
   if is_pro { "pro" } else { "basic" }
@@ -19,11 +19,10 @@ fn licenses_in_order(stocks: [Stock], edition: Str) -> List<License> {
   var licenses = List<License>()
   for stock in stocks.sorted_by(each => each.lapsed_days) {
     if stock.conversion is some(conversion) and conversion.edition == edition {
-      is_lapsed = stock.lapsed_days > 0
       licenses.grow_by(stock.licenses, License {
         lot: stock.lot,
         cores: conversion.cores,
-        is_lapsed,
+        lapse: stock.lapsed_days,
       })
     }
   }
@@ -32,11 +31,11 @@ fn licenses_in_order(stocks: [Stock], edition: Str) -> List<License> {
 }
 
 fn to_surrender(licenses: [License], covered: Cores) -> List<License> {
-  beyond_paid_up = covered - worth_of(licenses.filter(each => not each.is_lapsed))
   var chosen = List<Size>(), worth: Cores = 0
-  for (is_lapsed, wanted) in [(true, beyond_paid_up), (false, covered)] {
+  for lapse in reverse Set.of(licenses.map(each => each.lapse)).keys().sorted() {
+    shorter = worth_of(licenses.filter(each => each.lapse < lapse))
     for at, license in licenses {
-      if license.is_lapsed == is_lapsed and worth < wanted {
+      if license.lapse == lapse and worth + shorter < covered {
         chosen.push(at)
         worth += license.cores
       }

@@ -276,28 +276,42 @@ internal spec fn Trade.is_backed_by_licenses(self) -> Bool {
 
 // The rules for choosing and drawing on licenses that depend on each lot's lapse.
 internal spec fn Trade.chooses_by(self, lapsed_days: [Count], for_sale: Set<Text>) -> Bool {
-  @spares_the_lapsed(lapsed_days)
+  @spares_the_longer_lapses(lapsed_days, for_sale)
     and @surrenders_the_best_first(lapsed_days, for_sale)
     and @breaks_ties_by(lapsed_days, for_sale)
     and @draws_in_turn(lapsed_days)
 }
 
-spec fn Trade.spares_the_lapsed(self, lapsed_days: [Count]) -> Bool {
+// No license is surrendered if its edition's other surrendered licenses, with the kept ones that
+// have a shorter lapse, could cover the traded cores.
+spec fn Trade.spares_the_longer_lapses(self, lapsed_days: [Count], for_sale: Set<Text>) -> Bool {
   lapsed_days.size == @rights.size and every at, right in @rights {
-    if right.surrendered > 0 and lapsed_days[at] > 0 and right.conversion is some(conversion) {
-      @needs_lapsed(right, conversion.edition, lapsed_days)
+    if right.surrendered > 0 and right.conversion is some(Conversion { edition, .. }) {
+      on_hand = range_list(0, @rights.size).sum(lot => {
+        @worth_on_hand(lot, lapsed_days[at], lapsed_days, edition, for_sale)
+      })
+
+      on_hand - right.worth(1) < 1000 * traded_cores(@covered, edition)
     }
   }
 }
 
-// A lapsed license is needed only if all its edition's paid-up licenses couldn't cover the traded
-// cores, by themselves or with the other lapsed ones that are surrendered.
-spec fn Trade.needs_lapsed(self, right: Right, edition: Str, lapsed_days: [Count]) -> Bool {
-  traded = 1000 * traded_cores(@covered, edition)
-  lots = range_list(0, @rights.size)
-  paid_up = lots.sum(lot => paid_up_supply(@rights, lapsed_days, lot, edition))
-  lapsed = lots.sum(lot => lapsed_surrendered(@rights, lapsed_days, lot, edition))
-  paid_up < traded and paid_up + lapsed - right.worth(1) < traded
+// What a lot could cover without another lapse of `days` or more being charged. In an edition
+// that's for sale, its kept licenses count only if they're paid up, since a lapse may be passed
+// over.
+spec fn Trade.worth_on_hand(
+  self,
+  lot: Int,
+  days: Int,
+  lapsed_days: [Count],
+  edition: Str,
+  for_sale: Set<Text>,
+) -> Int {
+  right = @rights.get(lot) else return 0
+  lapse = lapsed_days.get(lot) else return 0
+  if right.conversion?.edition != edition { return 0 }
+  could_stand_in = lapse < days and (lapse == 0 or not for_sale.has(edition))
+  right.worth(right.surrendered) + if could_stand_in { right.worth(right.kept) } else { 0 }
 }
 
 spec fn paid_up_supply(rights: [Right], lapsed_days: [Count], at: Int, edition: Str) -> Int {

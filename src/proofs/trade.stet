@@ -127,19 +127,7 @@ proof fn spares_each_lapsed(
       == left(counted, edition) - 1000 * traded_cores(trade.covered, edition)
   }
 
-  claim trade.spares_the_lapsed(lapsed_days)
-
-  prove every at, right in trade.rights {
-    if right.surrendered > 0 and lapsed_days[at] > 0 and right.conversion is some(conversion) {
-      trade.needs_lapsed(right, conversion.edition, lapsed_days)
-    }
-  } by {
-    if right.conversion is some(conversion) {
-      splits_the_supply(
-        trade.rights, counted, stocks, lapsed_days, for_sale, conversion.edition, stocks.size,
-      )
-    }
-  }
+  claim trade.spares_the_longer_lapses(lapsed_days, for_sale)
 }
 
 // Each counted license in the first `count` lots is paid up, or else is either surrendered or kept.
