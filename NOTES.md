@@ -9,7 +9,7 @@
 3. Each covered core is either traded, from a surrendered license, or bought, never both, and is billed once. Nobody gives up a license that could have been held back without uncovering or buying a core.
 4. Moving to one renewal date leaves no day of support unpaid, and none paid for twice.
 5. A support contract is never credited for more than was paid for it, even with a bonus.
-6. No lapsed license is surrendered when the paid-up licenses of its edition could cover all of that edition's covered cores.
+6. No lapsed license is surrendered when the paid-up licenses of its edition could cover all of that edition's covered cores. Where cores may not be bought, no license is surrendered if the edition's other surrendered licenses, with its kept ones that may be traded and have a shorter lapse, could cover them all.
 7. No day of a kept license's term is paid for by an older lot's contract when a later lot's contract paid for it too.
 8. A core is bought only with `--buy`, in an edition that isn't `trade_in_only`, and never gets the trade-in discount.
 9. No core is bought that the paid-up licenses being kept could have covered.
@@ -25,7 +25,7 @@
 - A gap needn't keep an old license to run on, since the records don't say which server a license is for.
 - A license is *paid up* if it would owe for no day of lapse when surrendered, and otherwise *lapsed*, even if its support costs nothing. The *order of licenses* is the most cores first, then the shortest lapse, then purchases before upgrades, and then the order listed.
 - Where cores may be bought, all the paid-up licenses are *counted*. The cores *short* are the installations' cores less the counted licenses' worth, rounded up, and never below zero. Each lapsed license, in that order, is counted too if what it alone would be charged is less than the discount on a subscription of just the cores by which it lowers the cores short. Both are rounded to the cent first, and one that ties is passed over and kept. The cores that are still short are bought.
-- An edition's lapsed licenses, other than those passed over, are surrendered in that order, only for the traded cores that all its paid-up licenses together couldn't cover. Its paid-up ones are surrendered, in that order, for whatever traded cores the full worth of those lapsed licenses leaves.
+- Where cores may be bought, an edition's lapsed licenses, other than those passed over, are surrendered in that order, only for the traded cores that all its paid-up licenses together couldn't cover. Its paid-up ones are surrendered, in that order, for whatever traded cores the full worth of those lapsed licenses leaves.
 - Installations draw on all the surrendered licenses in that order, paid up or not. The ones that are listed first get the traded cores, and the rest are bought.
 - An edition has one subscription, priced on all its cores. Its discount is what a subscription of only its traded cores would get.
 - A lapse that runs up to the conversion date is charged if the license is surrendered. Older holes and overlaps count as settled. So any support on the eve of the conversion clears earlier lapses, also for `max_lapse_days`, since the company took the customer back when it granted that support.

@@ -53,11 +53,11 @@ Without `--buy`, or in an edition that's `trade_in_only`:
 1. An upgrade consumes licenses, and grants as many of its own product. The others are live.
 2. Live licenses convert to cores, which are pooled by edition.
 3. Each installation is rounded up to whole cores and to its edition's minimum. In the order listed, it gets all of those or is a gap.
-4. An edition's lapsed licenses are surrendered only for the covered cores that all its paid-up licenses together couldn't cover. Paid-up ones, which owe for no day of lapse, are surrendered for whatever the full worth of those leaves uncovered. The rest are kept. Each kind goes by the most cores, then the shortest lapse, then purchases before upgrades, and then the order listed. Installations draw on all the surrendered licenses in that order.
+4. An edition's licenses that may be traded are grouped by their days of lapse. Paid-up ones, which owe for none, are at 0. From the longest lapse to the shortest, each group surrenders licenses only for the covered cores that are left after the full worth of those already surrendered, and of all those in shorter groups. The rest are kept. Licenses go by the most cores, then the shortest lapse, then purchases before upgrades, and then the order listed. Each group surrenders in that order, and installations draw on all the surrendered licenses in that order.
 5. A surrendered license is credited for its prepaid days from the conversion on, with any [bonus](#the-bonus), and charged for any lapse that runs up to the conversion.
 6. A kept license that still has support is charged for the term's unpaid days, and credited for days that are paid twice or fall after the term. Of the contracts that paid for a day, the one that stays is that of the latest lot in the license's chain of upgrades, then the one that begins first, and then the one that's listed first.
 
-This needn't be the cheapest quote possible. Licenses are chosen by those rules, and the prices of other choices aren't compared.
+**Lapses are compared in days, not money, so this needn't be the cheapest quote.** A shorter lapse is preferred even if it costs more, because its product's support is dearer or because it takes more licenses. The prices of other choices aren't compared.
 
 ## The bonus
 
@@ -102,8 +102,9 @@ Here an edition's licenses are just those that may be traded: live, with a ratio
 - Where cores may not be bought, an installation is a gap exactly when its cores, with those of the ones that are covered before it, are more than its edition's licenses convert to. No gap could be filled with what's left at the end.
 - Every covered core is either bought or comes from a surrendered license of the right edition, never both. No license could have been held back without uncovering or buying a core.
 - A lapsed license is surrendered only if all its edition's paid-up licenses couldn't cover the traded cores, by themselves or with the other lapsed ones that are surrendered.
+- Where cores may not be bought, no license is surrendered if its edition's other surrendered licenses, together with the kept ones that have a shorter lapse, could cover all its covered cores.
 - Where cores may be bought, they're just those that are short after all the paid-up licenses, kept or not, and the surrendered lapsed ones. A lapsed license is surrendered there exactly when, at its turn, its lapse costs less than the discount it earns.
-- An edition's licenses that are worth the most cores are surrendered first. But a paid-up license may go ahead of a lapsed one, and where cores may be bought, a lapsed one may be passed over.
+- An edition's licenses that are worth the most cores are surrendered first. But a license may go ahead of one with a longer lapse, and where cores may be bought, a lapsed one may be passed over.
 - Of licenses with the same ratio and edition, those with the shortest lapse are surrendered first, and then those that come first in the quote. Again, where cores may be bought, a lapsed one may be passed over.
 - Of an edition's surrendered lots, only the last in the order of drawing has cores left unused.
 

@@ -132,21 +132,20 @@ pub spec fn Coverage.is_drawn_for(self, needs: [Need]) -> Bool {
     and are_drawn_in_turn(@stocks)
 }
 
-// An edition's undrawn cores come to less than any license that's surrendered. With the paid-up
-// licenses that are kept, they still come to less than any lapsed one.
+// An edition's undrawn cores come to less than any license that's surrendered, even with the kept
+// licenses that have a shorter lapse.
 pub spec fn have_none_to_spare(stocks: [Stock]) -> Bool {
   every stock in stocks {
     if stock.licenses > 0 {
       stock.conversion is some(conversion)
         and left(stocks, conversion.edition) < stock.worth(1)
-        and (stock.lapsed_days == 0
-          or left_with_paid_up(stocks, conversion.edition) < stock.worth(1))
+        and left_with_shorter_lapses(stocks, conversion.edition, stock.lapsed_days) < stock.worth(1)
     }
   }
 }
 
-pub spec fn left_with_paid_up(stocks: [Stock], edition: Str) -> Int {
-  left(stocks, edition) + kept_cores(stocks, edition) - kept_lapsed_cores(stocks, edition)
+pub spec fn left_with_shorter_lapses(stocks: [Stock], edition: Str, days: Int) -> Int {
+  left(stocks, edition) + kept_cores(stocks, edition) - kept_lapsed_cores(stocks, edition, days)
 }
 
 // If it's covered, it has exactly the cores that it needs. Those that aren't bought are from lots

@@ -5,11 +5,11 @@ import ./units { Cores }
 
 part proofs/surrender
 
-// Keeps as many licenses as the spare cores allow: the lapsed ones first, and each kind from the
-// last in the order of drawing.
+// Keeps as many licenses as the spare cores allow: the longest lapse first, and those with the same
+// lapse from the last in the order of drawing.
 //
-// That leaves just the first lapsed licenses that are needed on top of all the paid-up ones, and
-// then just the first paid-up licenses that are needed on top of those.
+// Of each lapse, that leaves just the first licenses that are needed on top of those surrendered
+// with a longer one, and of all those with a shorter one.
 pub fn hold_back(take stocks: List<Stock>, take spare: Map<Text, Cores>) -> List<Stock> {
   proved require every stock in stocks { stock.kept == 0 and stock.drawn == 0 }
   proved require every edition: Text { 0 <= units_of(spare, edition) }
@@ -18,7 +18,7 @@ pub fn hold_back(take stocks: List<Stock>, take spare: Map<Text, Cores>) -> List
   claim are_all_needed(result, old spare), are_chosen_in_turn(result)
 
   var order: List<Size> = List.filled_by(stocks.size, at => at)
-  order.sort_by(at => (stocks[at].lapsed_days == 0, priority(stocks, at)))
+  order.sort_by(at => (-stocks[at].lapsed_days, priority(stocks, at)))
   prove is_order_of_keeping(order, stocks)
   for done, at in order {
     invariant every edition: Text {
@@ -77,16 +77,17 @@ pub spec fn kept_cores(stocks: [Stock], edition: Str) -> Int {
   stocks.sum(stock => kept_from(stock, edition))
 }
 
-pub spec fn kept_lapsed_cores(stocks: [Stock], edition: Str) -> Int {
-  stocks.sum(stock => if stock.lapsed_days > 0 { kept_from(stock, edition) } else { 0 })
+// The same, of those that have lapsed for at least this many days.
+pub spec fn kept_lapsed_cores(stocks: [Stock], edition: Str, days: Int) -> Int {
+  stocks.sum(stock => if stock.lapsed_days >= days { kept_from(stock, edition) } else { 0 })
 }
 
 spec fn kept_from(stock: Stock, edition: Str) -> Int {
   if stock.converts_to(edition) { stock.worth(stock.kept) } else { 0 }
 }
 
-// The spare cores wouldn't stretch to keeping one more license. Nor would they to a lapsed one,
-// even if no paid-up license were kept.
+// The spare cores wouldn't stretch to keeping one more license, even if none with a shorter lapse
+// were kept.
 pub spec fn are_all_needed(stocks: [Stock], spare: Map<Text, Cores>) -> Bool {
   every stock in stocks { is_needed(stock, stocks, spare) }
 }
@@ -96,12 +97,11 @@ spec fn is_needed(stock: Stock, stocks: [Stock], spare: Map<Text, Cores>) -> Boo
     conversion = stock.conversion else return false
     room = units_of(spare, conversion.edition) - stock.worth(1)
     kept_cores(stocks, conversion.edition) > room
-      and (stock.lapsed_days == 0 or kept_lapsed_cores(stocks, conversion.edition) > room)
+      and kept_lapsed_cores(stocks, conversion.edition, stock.lapsed_days) > room
   }
 }
 
-// No license is surrendered ahead of one that goes before it, unless that spares a lapsed license
-// by giving up a paid-up one.
+// No license is surrendered ahead of one that goes before it, unless that one has a longer lapse.
 pub spec fn are_chosen_in_turn(stocks: [Stock]) -> Bool {
   every b in 0..stocks.size { is_chosen_in_turn(stocks, b) }
 }
@@ -110,7 +110,7 @@ spec fn is_chosen_in_turn(stocks: [Stock], b: Int) -> Bool {
   if stocks.get(b) is some(later) and later.licenses > 0 and later.conversion is some(conversion) {
     every a, earlier in stocks {
       if earlier.kept > 0 and earlier.converts_to(conversion.edition) and goes_first(stocks, a, b) {
-        earlier.lapsed_days > 0 and later.lapsed_days == 0
+        earlier.lapsed_days > later.lapsed_days
       }
     }
   }

@@ -111,7 +111,7 @@ internal fn Trade.new(
   proof supply_is_left(trade, stocks, for_sale)
   proof trades_the_rest(trade, for_sale)
   proof wastes_none(trade, assigned.stocks, lapsed_days, for_sale)
-  proof spares_each_lapsed(trade, stocks, assigned.stocks, lapsed_days, for_sale)
+  proof spares_each_longer_lapse(trade, stocks, assigned.stocks, lapsed_days, for_sale)
   proof chooses_in_turn(trade, assigned.stocks, lapsed_days, for_sale)
   proof uses_each_in_turn(trade, assigned.stocks, lapsed_days, for_sale)
   proof keeps_the_order(trade, assigned.placements, stocks, installations, catalog.terms, for_sale)
@@ -326,7 +326,7 @@ spec fn lapsed_surrendered(rights: [Right], lapsed_days: [Count], at: Int, editi
 }
 
 // No license is surrendered while one of the same edition that's worth more is kept, unless the
-// kept one has lapsed, and either the surrendered one is paid up or the edition is for sale.
+// kept one has a longer lapse, or has any lapse in an edition that's for sale.
 spec fn Trade.surrenders_the_best_first(self, lapsed_days: [Count], for_sale: Set<Text>) -> Bool {
   lapsed_days.size == @rights.size and every a, right in @rights {
     if right.surrendered > 0 and right.conversion is some(conversion) {
@@ -334,7 +334,8 @@ spec fn Trade.surrenders_the_best_first(self, lapsed_days: [Count], for_sale: Se
         other.kept == 0
           or other.conversion?.edition != conversion.edition
           or other.worth(1) <= right.worth(1)
-          or (lapsed_days[b] > 0 and (lapsed_days[a] == 0 or for_sale.has(conversion.edition)))
+          or lapsed_days[b] > lapsed_days[a]
+          or (lapsed_days[b] > 0 and for_sale.has(conversion.edition))
       }
     }
   }

@@ -79,7 +79,7 @@ proof fn buys_no_more(
   } by {
     if for_sale.has(edition) {
       splits_the_supply(trade.rights, stocks, assigned, lapsed_days, for_sale, edition, stocks.size)
-      prove kept_lapsed_cores(assigned, edition) == 0
+      prove kept_lapsed_cores(assigned, edition, 1) == 0
     }
   }
 }

@@ -46,8 +46,9 @@ proof fn splits_the_cores(surrendered: [Stock], stocks: [Stock]) {
 proof fn keeps_the_same(now: [Stock], before: [Stock]) {
   require are_same_licenses(now, before)
   claim every edition: Text {
-    kept_cores(now, edition) == kept_cores(before, edition)
-      and kept_lapsed_cores(now, edition) == kept_lapsed_cores(before, edition)
+    kept_cores(now, edition) == kept_cores(before, edition) and every days: Int {
+      kept_lapsed_cores(now, edition, days) == kept_lapsed_cores(before, edition, days)
+    }
   }
 
   if now.size > 0 { keeps_the_same(now[..now.size - 1], before[..now.size - 1]) }

@@ -3,8 +3,8 @@ part of surrender
 spec fn is_kept_first(stocks: [Stock], a: Int, b: Int) -> Bool {
   one = stocks.get(a) else return false
   other = stocks.get(b) else return false
-  if (one.lapsed_days > 0) == (other.lapsed_days > 0) { return goes_first(stocks, b, a) }
-  one.lapsed_days > 0
+  if one.lapsed_days == other.lapsed_days { return goes_first(stocks, b, a) }
+  one.lapsed_days > other.lapsed_days
 }
 
 spec fn is_order_of_keeping(order: [Size], stocks: [Stock]) -> Bool {
@@ -32,7 +32,9 @@ proof fn keeps_one_more(now: [Stock], before: [Stock], at: Int) {
     more = kept_from(now[at], edition)
     more >= 0
       and kept_cores(now, edition) == kept_cores(before, edition) + more
-      and kept_lapsed_cores(now, edition) >= kept_lapsed_cores(before, edition)
+      and every days: Int {
+        kept_lapsed_cores(now, edition, days) >= kept_lapsed_cores(before, edition, days)
+      }
   }
 }
 
@@ -57,10 +59,11 @@ proof fn stays_needed(
 
   keeps_one_more(now, before, order[done])
 
-  // No paid-up license is kept until the lapsed ones have all had their turn.
-  if now[order[done]].lapsed_days > 0 {
-    prove every stock in now { stock.lapsed_days > 0 or stock.kept == 0 }
-    prove every edition: Text { kept_lapsed_cores(now, edition) == kept_cores(now, edition) }
+  // No license is kept until those with a longer lapse have all had their turn.
+  days = now[order[done]].lapsed_days
+  prove every stock in now { stock.lapsed_days >= days or stock.kept == 0 }
+  prove every edition: Text {
+    kept_lapsed_cores(now, edition, days) == kept_cores(now, edition)
   }
 }
 

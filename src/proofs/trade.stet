@@ -113,7 +113,7 @@ proof fn uses_each_in_turn(
   prove every stock in stocks { stock.licenses == 0 or stock.drawn > 0 }
 }
 
-proof fn spares_each_lapsed(
+proof fn spares_each_longer_lapse(
   trade: Trade,
   counted: [Stock],
   stocks: [Stock],
@@ -128,6 +128,55 @@ proof fn spares_each_lapsed(
   }
 
   claim trade.spares_the_longer_lapses(lapsed_days, for_sale)
+
+  prove every at, right in trade.rights {
+    if right.surrendered > 0 and right.conversion is some(Conversion { edition, .. }) {
+      on_hand = range_list(0, trade.rights.size).sum(lot => {
+        trade.worth_on_hand(lot, lapsed_days[at], lapsed_days, edition, for_sale)
+      })
+
+      on_hand - right.worth(1) < 1000 * traded_cores(trade.covered, edition)
+    }
+  } by {
+    if right.conversion is some(Conversion { edition, .. }) {
+      has_no_more_on_hand(
+        trade,
+        counted,
+        stocks,
+        lapsed_days,
+        for_sale,
+        edition,
+        lapsed_days[at],
+        stocks.size,
+      )
+    }
+  }
+}
+
+// What the first `count` lots have on hand was counted, and wasn't kept with a lapse of `days` or
+// more.
+proof fn has_no_more_on_hand(
+  trade: Trade,
+  counted: [Stock],
+  stocks: [Stock],
+  lapsed_days: [Count],
+  for_sale: Set<Text>,
+  edition: Str,
+  days: Int,
+  count: Int,
+) {
+  require are_rights_to(trade.rights, stocks, lapsed_days, for_sale), 0 <= count <= stocks.size
+  require are_split_from(stocks, counted), every stock in counted { stock.drawn == 0 }
+
+  claim range_list(0, count)
+      .sum(lot => trade.worth_on_hand(lot, days, lapsed_days, edition, for_sale))
+    <= left(counted[..count], edition) - kept_lapsed_cores(stocks[..count], edition, days)
+
+  decreases count
+
+  if count > 0 {
+    has_no_more_on_hand(trade, counted, stocks, lapsed_days, for_sale, edition, days, count - 1)
+  }
 }
 
 // Each counted license in the first `count` lots is paid up, or else is either surrendered or kept.
@@ -147,11 +196,8 @@ proof fn splits_the_supply(
   require are_rights_to(rights, stocks, lapsed_days, for_sale), 0 <= count <= rights.size
   require are_split_from(stocks, counted), every stock in counted { stock.drawn == 0 }
 
-  claim paid_up + lapsed + kept_lapsed_cores(stocks[..count], edition)
+  claim paid_up + lapsed + kept_lapsed_cores(stocks[..count], edition, 1)
     == left(counted[..count], edition)
-  claim lapsed >= 0 and every at in 0..count {
-    lapsed_surrendered(rights, lapsed_days, at, edition) <= lapsed
-  }
 
   decreases count
 
