@@ -82,3 +82,42 @@ bought 1, due 845.00
 credited 11.25 with a bonus
 lot U is dated after the conversion
 END
+
+# A caller that reads the example's text gets its quote, and the command's reason for a mistake.
+cp "$library/example/terms.json" "$library/example/customer.json" src
+cat > src/main.stet <<'END'
+import json
+import time { Date }
+import company/trade_in { Catalog, Customer, Quote, Terms }
+
+const terms: Str = embed "terms.json"
+const records: Str = embed "customer.json"
+
+fn print_due(terms_json: Str, records_json: Str) {
+  on = Date.read("2027-04-01") else panic("a test's dates are valid")
+  quote = Quote(Catalog(json.decode<Terms>(terms_json)), json.decode<Customer>(records_json), on) catch e {
+    return Console.print("{e}")
+  }
+
+  Console.print("due {quote.totals.due}")
+}
+
+fn main() {
+  print_due(terms, records)
+  print_due(terms, records.replace("upgrades", "upgrade"))
+  print_due(terms, records.replace(`"contracts"`, `"upgrades": [], "contracts"`))
+  print_due(terms.replace("max_lapse_days", "max_lapse"), records)
+  print_due("", records)
+  print_due(terms, "")
+}
+END
+
+stet run > printed.txt
+diff - printed.txt <<'END'
+due 21264.18
+in the customer's records: line 8: upgrade isn't allowed here. Did you mean upgrades?
+in the customer's records: "upgrades": appears twice
+in the terms: "trade_in": line 12: the name at column 62 isn't allowed here. Did you mean max_lapse_days?
+in the terms: must be JSON, but is empty
+in the customer's records: must be JSON, but is empty
+END
