@@ -16,6 +16,7 @@
 10. Where cores may be bought, there's no gap, and no lapsed license is surrendered unless its lapse costs less than the discount it earns.
 11. The bonus never lowers a credit, and never changes a kept license's. A bonus of 0, or none, changes nothing.
 12. The bonus changes nothing in a quote but the amounts of surrendered licenses' credits, the total credited and the amount due.
+13. Terms or records that the command refuses to read are refused by the library's reading too, and the rest give the same quote either way.
 
 ## Other rules
 - Only the licenses that installations need are surrendered. The rest stay perpetual, and if they still have support, it moves to the same renewal date.

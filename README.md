@@ -18,10 +18,14 @@ In your own project, run `stet add DIR company/trade_in`, where DIR is this fold
     import time { Date }
     import company/trade_in { Catalog, Customer, Quote, Terms }
 
-    pub fn print_gaps(terms: Terms, customer: Customer, conversion_date: Date) {
+    pub fn print_gaps(terms_json: Str, customer_json: Str, conversion_date: Date) {
+      terms = Terms.from_json(terms_json)
+      customer = Customer.from_json(customer_json)
       quote = Quote(Catalog(terms), customer, conversion_date)
       for gap in quote.trade.gaps { Console.print("{gap.installation} needs {gap.cores} cores") }
     }
+
+**Read JSON with `from_json`. Other readers, such as `json.decode`, may skip unknown fields,** and then a misspelled `upgrades` brings consumed licenses back with no warning. `from_json` takes text or bytes, and reads no file. It accepts just what the command can read, and otherwise fails with a `Malformed`, which prints as the command's reason. You can also build terms and records in code.
 
 To buy cores, add `buy: true` to the call of `Quote`. `Catalog` checks the terms, and one serves any number of customers. Both calls fail with a `Problem`, and neither reads a file or the clock. Start reading at [src/quote.stet](src/quote.stet).
 
@@ -135,7 +139,8 @@ Here an edition's licenses are just those that may be traded: live, with a ratio
 - Which of a contract's credits get their bonuses when its price can't cover them all.
 - That a quote with a bonus differs from one without only in surrendered licenses' credits, the total credited and the amount due.
 - Which of an edition's installations get its bought cores, and how an installation's traded cores are split among the surrendered lots.
-- The command: reading its JSON and options, and printing the quote.
+- Reading JSON, and that the library and the command read it alike.
+- The command: reading its options, and printing the quote.
 
 [src/audit.tests](src/audit.tests) plays out generated histories one license at a time, and checks their quotes for each license and each day, so it would notice a mistake in the definitions that the proofs rest on. [src/lapses.tests](src/lapses.tests) compares quotes that buy with a model that weighs one license at a time. [test/large.sh](test/large.sh) quotes 200,000 records, which takes under a second with or without `--buy`, and [test/library.sh](test/library.sh) calls the library from another project.
 

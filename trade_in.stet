@@ -1,5 +1,6 @@
 // Converts a customer's perpetual licenses into subscriptions that are priced by the core.
 //
+// `Terms.from_json(text)` and `Customer.from_json(text)` read the input, or fail with `Malformed`.
 // `Quote(Catalog(terms), customer, conversion_date)` makes a quote, or fails with a `Problem`.
 // These are all the types that other projects can use.
 
@@ -10,6 +11,7 @@ import ./src/period
 import ./src/pool
 import ./src/problem
 import ./src/quote
+import ./src/reading
 import ./src/support
 import ./src/terms
 import ./src/trade
@@ -50,6 +52,7 @@ pub type Charge = support.Charge
 pub type Credit = support.Credit
 
 // Why the terms or the records were refused.
+pub type Malformed = reading.Malformed
 pub type Problem = problem.Problem
 pub type Kind = problem.Kind
 

@@ -4,6 +4,7 @@
 import json { Json }
 import time { Date }
 import ./period { Period }
+import ./reading { Malformed, read_json }
 import ./units { Name, Price, Quantity, SomeCores }
 
 pub data Customer {
@@ -15,6 +16,11 @@ pub data Customer {
 }
 
 pub Customer is Json
+
+// Reads records as the command does. Unlike `json.decode`, this refuses an unknown field.
+pub fn Customer.from_json(text: [u8]) -> Customer fails Malformed {
+  read_json<Customer>(text, "the customer's records")
+}
 
 // Perpetual licenses, each for one server.
 pub data Purchase { id: Name, date: Date, product: Name, quantity: Quantity }

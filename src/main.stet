@@ -1,11 +1,12 @@
 // trade-in TERMS CUSTOMER --on DATE [--renew DATE] [--buy] [--json]
 import cli
 import io
-import json { Json }
+import json
 import system
 import time { Date }
 import ./customer { Customer }
 import ./quote { Quote }
+import ./reading { Malformed }
 import ./report
 import ./terms { Catalog, Terms }
 
@@ -29,15 +30,14 @@ Options is cli.Cli {
 
 type Failure = refused(Text) | unreadable(Text) | output_lost(Text)
 
-// An unknown field is refused, since a misspelled "upgrades" would bring consumed licenses back.
-fn load<T: Json + Owned>(file: cli.File, what: Str) -> T {
+fn load<T: Owned>(file: cli.File, from_json: fn([u8]) -> T fails Malformed) -> T {
   contents = io.reader(file.path()).read_all() catch e { fail Failure.unreadable("{e}") }
-  json.decode_strict<T>(contents) catch e { fail Failure.refused("in {what}: {e}") }
+  from_json(contents) catch e { fail Failure.refused("{e}") }
 }
 
 fn run(options: Options) {
-  terms = load<Terms>(options.terms, "the terms")
-  customer = load<Customer>(options.customer, "the customer's records")
+  terms = load(options.terms, Terms.from_json)
+  customer = load(options.customer, Customer.from_json)
   quote = Quote(Catalog(terms), customer, options.on, options.renew, options.buy) catch problem {
     fail Failure.refused("{problem}")
   }

@@ -1,5 +1,6 @@
 // These tests run the real main on a simulated machine.
 import server/scenarios { CommandResult, run_command, write_file }
+import ./samples { date }
 
 const example_terms: Str = embed "../example/terms.json"
 const example_customer: Str = embed "../example/customer.json"
@@ -179,6 +180,50 @@ test "the terms may give a bonus, from 0 to 100 percent and to two places" with 
     expect run_with_bonus("-1") == refusal("{field}: must be from 0 to 100")
     expect run_with_bonus("2.555") == refusal("{field}: must have at most 2 digits after the point")
   })
+}
+
+fn expect_same_from_library(terms: [u8], customer: [u8]) {
+  with_tool(() => {
+    write_file("terms", terms)
+    write_file("customer", customer)
+    ran = run_command("{usual} --json")
+    quote = Quote(
+      Catalog(Terms.from_json(terms)),
+      Customer.from_json(customer),
+      date("2027-04-01"),
+    ) catch e {
+      expect ran == refusal("{e}")
+      return
+    }
+
+    expect ran.exit_code == 0 and json.decode<Quote>(ran.stdout) == quote
+  })
+}
+
+// Gives one of the text's strings, which may be a name or a value, the spelling of another.
+fn respelled(text: Str, one: u8, other: u8) -> Text {
+  var pieces = text.split('"').map(piece => "{piece}")
+  strings = pieces.size / 2
+  pieces[2 * (one % strings) + 1] = pieces[2 * (other % strings) + 1]
+  pieces.join(`"`)
+}
+
+test "the library gives the command's quote or its reason, whatever is misspelled" (
+  one: u8,
+  other: u8,
+) with scenarios {
+  expect_same_from_library(respelled(example_terms, one, other), example_customer)
+  expect_same_from_library(example_terms, respelled(example_customer, one, other))
+}
+
+test "the library reads odd text as the command does" with scenarios {
+  expect_same_from_library(example_terms, example_customer)
+  expect_same_from_library("\u{feff}" + example_terms, "\u{feff}" + example_customer)
+  expect_same_from_library(example_terms + example_terms, example_customer)
+  expect_same_from_library(example_terms, `{"name": "A", "upgrades": null}`)
+
+  latin_1 = example_customer.bytes.map(byte => if byte == 'H' { 0xC4 } else { byte })
+  expect_same_from_library(example_terms, latin_1)
 }
 
 test "a wrong command line is refused" with scenarios {

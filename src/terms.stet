@@ -4,6 +4,7 @@ import time { Date }
 import ./directory { Directory }
 import ./period { Period }
 import ./problem { Problem }
+import ./reading { Malformed, read_json }
 import ./units { Count, Name, Percent, Price, Quantity, SomeCores }
 
 pub data Terms {
@@ -14,6 +15,9 @@ pub data Terms {
 }
 
 pub Terms is Json
+
+// Reads terms as the command does. Unlike `json.decode`, this refuses an unknown field.
+pub fn Terms.from_json(text: [u8]) -> Terms fails Malformed { read_json<Terms>(text, "the terms") }
 
 internal spec fn Terms.edition(self, name: Str) -> Edition? {
   @editions.first_where(edition => edition.name == name)

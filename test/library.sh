@@ -16,6 +16,7 @@ sed -n '/^## The library/,/^## The input/s/^    //p' "$library/README.md" > src/
 
 # A caller has to be able to build each record, and to name each part of a quote or a refusal.
 cat > src/main.stet <<'END'
+import json
 import time { Date }
 import company/trade_in {
   Catalog, Charge, Contract, Conversion, Covered, Credit, Customer, Edition, Installation, Need,
@@ -49,7 +50,7 @@ fn main() {
     ],
   }
 
-  print_gaps(terms, customer, on)
+  print_gaps(json.encode(terms), json.encode(customer), on)
 
   quote = Quote(Catalog(terms), customer, on)
   covered: Covered = quote.trade.covered[0]
@@ -86,19 +87,16 @@ END
 # A caller that reads the example's text gets its quote, and the command's reason for a mistake.
 cp "$library/example/terms.json" "$library/example/customer.json" src
 cat > src/main.stet <<'END'
-import json
 import time { Date }
-import company/trade_in { Catalog, Customer, Quote, Terms }
+import company/trade_in { Catalog, Customer, Malformed, Quote, Terms }
 
 const terms: Str = embed "terms.json"
 const records: Str = embed "customer.json"
 
 fn print_due(terms_json: Str, records_json: Str) {
   on = Date.read("2027-04-01") else panic("a test's dates are valid")
-  quote = Quote(Catalog(json.decode<Terms>(terms_json)), json.decode<Customer>(records_json), on) catch e {
-    return Console.print("{e}")
-  }
-
+  quote = Quote(Catalog(Terms.from_json(terms_json)), Customer.from_json(records_json), on)
+    catch Malformed(e) { return Console.print("{e}") }
   Console.print("due {quote.totals.due}")
 }
 
