@@ -334,3 +334,38 @@ test "a bonus does nothing for a license whose support has lapsed" {
   quote = quote_with_bonus(supported(1, "2026-02-01", "2027-01-31", 6000), 10)
   expect credits(quote) == [] and charges(quote) == ["P 969.86"] and quote.totals.due == 8449.86
 }
+
+// P's licenses are bought on the first day of their one contract. One of them is surrendered.
+fn newly_bought(licenses: Quantity, on: Str, paid: Price) -> Customer {
+  Customer {
+    ..supported(licenses, on, "2028-03-31", paid),
+    purchases: [purchase("P", "Enterprise", licenses, on)],
+  }
+}
+
+test "a bonus doesn't come out of what was paid for a license that's kept" {
+  quote = quote_with_bonus(newly_bought(2, "2027-04-01", 12_000), 10)
+  expect credits(quote) == ["P surrendered 6000.00"] and quote.totals.due == 1480
+}
+
+test "a license's bonus stops at the same amount whether or not another is surrendered" {
+  customer = Customer {
+    name: "Acme",
+    purchases: [purchase("P", "Standard", 2, "2027-03-01")],
+    upgrades: [upgrade("U", "P", "Enterprise", 1, "2027-03-15")],
+    contracts: [contract("S", "P", 2, days("2027-03-01", "2028-02-29"), 1800)],
+    installations: [installation("wiki", "Team", 2), installation("db", "Advanced", 12)],
+  }
+
+  without = quote_with_bonus(customer, 25)
+  expect credits(without) == ["P surrendered 900.00"] and without.totals.due == 289.59
+
+  buying = quote_with_bonus(customer, 25, buy: true)
+  expect credits(buying) == ["P surrendered 900.00", "U surrendered 900.00"]
+  expect buying.totals.due == 10_760
+}
+
+test "a credit's ceiling is rounded down to the cent" {
+  quote = quote_with_bonus(newly_bought(3, "2027-03-31", 20_000), 10)
+  expect credits(quote) == ["P surrendered 6666.66"] and quote.totals.due == 813.34
+}
