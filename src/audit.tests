@@ -297,7 +297,10 @@ fn audit_bonus(quote: Quote, plain: Quote, contracts: [Contract], percent: Perce
     for at, line in plain.support {
       for position, credit in line.credits {
         if line.fate is :kept or credit.contract != contract.id { continue }
-        offered = credit.amount.units * percent.units / 10_000
+        ceiling = contract.paid.units * line.licenses / contract.quantity
+        if credit.amount.units >= ceiling { continue }
+        raised = min(credit.amount.units * (10_000 + percent.units) / 10_000, ceiling)
+        offered = raised - credit.amount.units
         bonus = Money.units(min(offered, contract.paid.units - cents_back(expected, contract)))
         expected.support[at].credits[position].amount += bonus
         expected.totals.support_credits += bonus

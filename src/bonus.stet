@@ -1,4 +1,5 @@
 // Adds a bonus to the credits for support that's handed back with a surrendered license.
+import ./customer { Contract }
 import ./pricing { bonus_on }
 import ./support { Credit, Settlement, cents_credited, cents_in }
 import ./units { Percent, Price }
@@ -73,6 +74,30 @@ spec fn have_bonuses(raised: [Credit], plain: [Credit], percent: Percent) -> Boo
     each.contract == plain[at].contract
       and each.period == plain[at].period
       and 0 <= each.amount.units - plain[at].amount.units <= full_bonus(plain[at], percent)
+  }
+}
+
+// No credit that was raised has come to more than its contract cost for its own licenses.
+pub spec fn stay_within_their_cost(
+  raised: [Settlement],
+  plain: [Settlement],
+  contract: Contract,
+) -> Bool {
+  raised.size == plain.size and every at, each in raised {
+    are_within_cost(each.credits, plain[at].credits, each.licenses, contract)
+  }
+}
+
+spec fn are_within_cost(
+  raised: [Credit],
+  plain: [Credit],
+  licenses: Int,
+  contract: Contract,
+) -> Bool {
+  raised.size == plain.size and every at, each in raised {
+    if each.contract == contract.id and each.amount > plain[at].amount {
+      each.amount.units * contract.quantity <= contract.paid.units * licenses
+    }
   }
 }
 

@@ -1,7 +1,7 @@
 // The library's entry point. `Quote(catalog, customer, conversion_date)` makes a conversion quote.
 import json { Json }
 import time { Date }
-import ./bonus { add_bonuses, are_raised, cents_offered }
+import ./bonus { add_bonuses, are_raised, cents_offered, stay_within_their_cost }
 import ./contracts { Contracts, History }
 import ./customer { Customer, consumed }
 import ./ledger { Ledger }

@@ -83,6 +83,7 @@ spec fn are_credited_with(percent: Percent, support: [Settlement], customer: Cus
     are_raised(support, plain, percent) and every contract in customer.contracts {
       in_full = cents_credited(plain, contract.id) + cents_offered(plain, contract.id, percent)
       is_credited_fairly(contract, plain)
+        and stay_within_their_cost(support, plain, contract)
         and cents_credited(support, contract.id) == min(in_full, contract.paid.units)
     }
   }
