@@ -14,7 +14,7 @@
 8. A core is bought only with `--buy`, in an edition that isn't `trade_in_only`, and never gets the trade-in discount.
 9. No core is bought that the paid-up licenses being kept could have covered.
 10. Where cores may be bought, there's no gap, and no lapsed license is surrendered unless its lapse costs less than the discount it earns.
-11. The bonus never lowers a credit, and never changes a kept license's. A bonus of 0, or none, changes nothing.
+11. The bonus never lowers a credit, never takes one above what was paid for its own licenses, and never changes a kept license's. A bonus of 0, or none, changes nothing.
 12. The bonus changes nothing in a quote but the amounts of surrendered licenses' credits, the total credited and the amount due.
 13. Terms or records that the command refuses to read are refused by the library's reading too, and the rest give the same quote either way.
 
@@ -38,7 +38,7 @@
 - Where several contracts pay for one day of the term on a kept license, the one that stays is the one whose lot is latest in that license's chain of upgrades, then the one that begins first, and then the one that's listed first. The others are credited for that day.
 - A lot's credits, kept or surrendered, are listed by contract in that same order, and by date within a contract. A run of days is one credit, except that a kept license's is split at the renewal date.
 - A whole year costs the annual price, leap year or not, and other days cost their share of the year from the last anniversary. Each charge and discount is rounded to the nearest cent, with halves up. The sum of a contract's credits is rounded down, before any bonus.
-- A surrendered license's credit is raised by `credit_bonus_percent` of itself, rounded down to the cent. A contract's bonuses come out of what's left of its price after all its credits, kept licenses' too. If that isn't enough, they're given in the order of the quote's lines until it runs out.
+- A surrendered license's credit is raised by `credit_bonus_percent` of itself, rounded down to the cent, but no higher than its ceiling, which README.md defines. A contract's bonuses also come out of what's left of its price after all its credits, kept licenses' too. If that isn't enough, they're given in the order of the quote's lines until it runs out.
 - If the credits are more than the charges, the amount due is negative. Whether that's refunded or carried forward is left to the company.
 - The renewal date is the first day that the quote doesn't pay for. If its month is too short for the conversion's day, the earliest one is that month's last day.
 - One day's upgrades happened in the order listed. If a contract was signed that day too, its quantity says which of them came first.

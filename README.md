@@ -65,9 +65,11 @@ Without `--buy`, or in an edition that's `trade_in_only`:
 
 ## The bonus
 
-Each support credit for surrendered licenses is raised by `credit_bonus_percent` of itself, rounded down to the cent. A credit for kept licenses gets none. The bonus is part of the credit's amount, so it has no line or field of its own. It's the same with and without `--buy`, and plays no part in choosing which licenses are surrendered or which cores are bought.
+Each support credit for surrendered licenses is raised by `credit_bonus_percent` of itself, rounded down to the cent. A credit for kept licenses gets none. The bonus is part of the credit's amount, so it has no line or field of its own. It's worked out the same way with and without `--buy`, and plays no part in choosing which licenses are surrendered or which cores are bought.
 
-**A contract is never credited for more than was paid for it, even with a bonus.** Its bonuses come out of what's left of its price after all its credits, kept licenses' too. If that isn't enough, they're given in the order of the quote's lines until it runs out. So with a bonus of 10, a contract that cost 6,000 and has 5,700 unused gets back 6,000 and not 6,270, and one that's already credited in full gets no bonus.
+**The bonus never takes a credit above what was paid for its own licenses.** A credit's *ceiling* is its contract's price, times the licenses that the credit is for, divided by the contract's quantity, rounded down to the cent. So with a bonus of 10, one of two licenses on a contract that cost 12,000, with 5,700 of its half unused, gets back 6,000 and not 6,270. A credit that's already at its ceiling, or that rounding has left a cent above it, gets no bonus and isn't lowered.
+
+**A contract is never credited for more than was paid for it, even with a bonus.** Its bonuses come out of what's left of its price after all its credits, kept licenses' too. If rounding has left too little, they're given in the order of the quote's lines until it runs out.
 
 ## Buying cores
 
@@ -125,7 +127,7 @@ Here an edition's licenses are just those that may be traded: live, with a ratio
 - No contract gives a `signed` that's after the conversion. One that gives none is credited however late it begins.
 - An edition's covered cores are all in one subscription, which has no others, and has as many bought cores as its installations do.
 - Each subscription and each support charge is priced for its own days, at the annual price in the terms. Each discount is the terms' percentage of the price of the traded cores alone, to the nearest cent.
-- Adding the bonus lowers no credit, changes no kept license's, and raises no other by more than the terms' percentage of it, rounded down. A contract's credits either all get their full bonuses, or add up to exactly what was paid for it. How a contract's total is divided among its credits before the bonus is only tested.
+- Adding the bonus lowers no credit, changes no kept license's, and raises no other by more than the terms' percentage of it, rounded down. It takes no credit above its ceiling. A contract's credits either all get their bonuses, in full or as far as their ceilings, or add up to exactly what was paid for it. How a contract's total is divided among its credits before the bonus is only tested.
 - The totals add up the lines. The customer, the currency and both dates are the ones given, and the term is no shorter than the terms allow.
 
 **Checked on every call:** a contract is never credited for more license days than it bought, or else the call panics. Given that, it's proved that its credits before any bonus add up to those days' share of its price, rounded down, and that with the bonus they come to no more than was paid.

@@ -38,11 +38,20 @@ pub fn discount_on(
   percent_of(prorate(annual_core_price, cores, term), percent)
 }
 
-// Unlike a discount, a bonus is rounded down.
-pub fn bonus_on(credit: Price, percent: Percent) -> Price {
-  claim result.units == credit.units * percent.units / 10_000
+// Unlike a discount, a bonus is rounded down. It takes the credit no higher than the ceiling.
+pub fn bonus_on(credit: Price, percent: Percent, ceiling: Price) -> Price {
+  claim result.units
+    == min(credit.units * percent.units / 10_000, max(ceiling.units - credit.units, 0))
 
-  credit.mul_div(percent.units, 100 * 100, :floor) else panic("a part is no more than the whole")
+  if credit >= ceiling { return 0 }
+  min(share_of(credit, percent.units, 100 * 100), ceiling - credit)
+}
+
+// This is rounded down.
+pub fn share_of(price: Price, part: Count, whole: Quantity) -> Price {
+  claim result.units == price.units * part / whole
+
+  price.mul_div(part, whole, :floor) else panic("a part is no more than the whole")
 }
 
 pub fn total<T>(items: [T], amount_of: fn(T) -> Price) -> Price {

@@ -195,7 +195,12 @@ pub fn Quote.new(
   }
 
   proof support.credits_fairly()
-  add_bonuses(edit settlements, support.uncredited(), catalog.terms.trade_in.credit_bonus_percent)
+  add_bonuses(
+    edit settlements,
+    customer.contracts,
+    support.uncredited(),
+    catalog.terms.trade_in.credit_bonus_percent,
+  )
   proof stay_settled(settlements, support.settled, catalog.terms, trade.rights, customer, term)
   subscriptions = subscribe(catalog, trade.covered, term)
   Quote {

@@ -50,16 +50,22 @@ sed 's/"annual_core_price": 100/"annual_core_price": 20000/' terms.json > dearer
 "$PROGRAM" dearer.json customer.json --on 2027-01-01 --buy > quote.txt
 grep -Eq '^Amount due \(USD\) +7,803,000,500.00$' quote.txt
 
-# A bonus of 10 adds 4.99 to each of those credits.
+# A bonus of 10 adds nothing to those credits, which are at their ceilings.
 with_bonus='s/"discount_percent": 10/&, "credit_bonus_percent": 10/'
 sed "$with_bonus" dearer.json > bonus.json
 "$PROGRAM" bonus.json customer.json --on 2027-01-01 --buy > quote.txt
-grep -Eq '^Amount due \(USD\) +7,802,751,000.00$' quote.txt
+grep -Eq '^Amount due \(USD\) +7,803,000,500.00$' quote.txt
 
 # It adds nothing to the first quote, where each contract already gets its whole price back.
 sed "$with_bonus" terms.json > bonus.json
 "$PROGRAM" bonus.json customer.json --on 2027-01-01 > quote.txt
 grep -Eq '^Amount due \(USD\) +405,250,500.00$' quote.txt
+
+# If the contracts began a year earlier, nothing has lapsed, and half of each is unused. Its credits
+# of 24.99 and 25.00 get bonuses of 2.49 and 2.50, so 2,749,000 comes off the 27,000,000.
+sed 's/"first_day": "2027/"first_day": "2026/' customer.json > earlier.json
+"$PROGRAM" bonus.json earlier.json --on 2027-01-01 > quote.txt
+grep -Eq '^Amount due \(USD\) +24,251,000.00$' quote.txt
 
 # A quote that couldn't be written isn't reported as a success.
 if [ -w /dev/full ]; then
