@@ -1,8 +1,5 @@
 # Notes
 
-## Open questions
-- **May the bonus take a contract's credits above what was paid for it?** The ticket raises every surrendered license's credit, and doesn't mention rule 5. They clash when little or none of a contract has been used: a year that cost 6,000 and begins on the conversion date would get 6,600 back with a bonus of 10. Rule 5 is kept, so it gets 6,000, and that customer gains nothing from the bonus. To pay the bonus in full, rule 5 would have to leave it out.
-
 ## Rules that always hold
 1. A license that an upgrade has consumed can't be traded in again.
 2. Every installation is either covered in full, in whole cores, or listed as a gap.

@@ -63,6 +63,8 @@ Without `--buy`, or in an edition that's `trade_in_only`:
 
 **Lapses are compared in days, not money, so this needn't be the cheapest quote.** A shorter lapse is preferred even if it costs more, because its product's support is dearer or because it takes more licenses. The prices of other choices aren't compared.
 
+**A kept license whose support reaches the eve of the conversion is billed for the term, even if no installation needs it.** The records can't decline that. On the example's terms, nine spare Enterprise licenses whose support ends on the eve add 54,000.00.
+
 ## The bonus
 
 Each support credit for surrendered licenses is raised by `credit_bonus_percent` of itself, rounded down to the cent. A credit for kept licenses gets none. The bonus is part of the credit's amount, so it has no line or field of its own. It's worked out the same way with and without `--buy`, and plays no part in choosing which licenses are surrendered or which cores are bought.

@@ -1,5 +1,7 @@
 # Reviews
 
+The owner has decided all the cases in the two reviews of 2027-01-08. Cases 2 and 3 of the first and case 4 of the second were faults, and have been fixed. The others are settled as the program answers them.
+
 ## 2027-01-08, at 3b1b9b9
 
 **No bug was found.**
