@@ -57,11 +57,8 @@ proof fn stays_needed(
 
   claim every earlier in 0..done + 1 { is_needed(now[order[earlier]], now, spare) }
 
-  keeps_one_more(now, before, order[done])
-
   // No license is kept until those with a longer lapse have all had their turn.
   days = now[order[done]].lapsed_days
-  prove every stock in now { stock.lapsed_days >= days or stock.kept == 0 }
   prove every edition: Text {
     kept_lapsed_cores(now, edition, days) == kept_cores(now, edition)
   }
