@@ -1,16 +1,89 @@
-// These tests are of the bonuses that would take a credit above its ceiling, or a contract's
-// credits above its price.
+// The bonus on surrendered licenses' credits. The worked cases come first, and then the bonuses
+// that would take a credit above its ceiling, or a contract's credits above its price.
+import ./cases { charges, credits, customer_with, example_customer, example_terms, lot, quote_for }
 import ./customer { Customer }
-import ./quote { Quote }
-import ./samples { contract, date, days, installation, purchase, sample_terms, upgrade, year }
-import ./terms { Catalog }
+import ./samples { contract, days, installation, purchase, sample_terms, upgrade, year }
+import ./terms { Terms }
 import ./units { Money }
 
+// The example's terms, with a bonus.
+fn with_bonus(percent: Percent) -> Terms {
+  var terms = example_terms()
+  terms.trade_in.credit_bonus_percent = percent
+  terms
+}
+
+// The amounts credited on the sample terms, with a bonus.
 fn credits_with(percent: Percent, customer: Customer) -> List<Price> {
   var terms = sample_terms()
   terms.trade_in.credit_bonus_percent = percent
-  quote = Quote(Catalog(terms), customer, date("2027-01-01"))
+  quote = quote_for(customer, terms, on: "2027-01-01")
   quote.support.flat_map(line => line.credits.map(credit => credit.amount))
+}
+
+test "a bonus raises each of the example's credits, whether or not it buys cores" {
+  buy = each(false, true)
+  quote = quote_for(example_customer(), with_bonus(10), buy)
+  expect credits(quote) == ["P-1 surrendered 740.46", "U-1 surrendered 493.63"]
+  expect quote.totals.support_credits == 1234.09 and quote.totals.support_charges == 1646.09
+  expect quote.totals.due == if buy { 33_692 } else { 21_152 }
+}
+
+test "a bonus of 0 is the same as none" {
+  quote = quote_for(example_customer(), with_bonus(0))
+  expect quote == quote_for(example_customer(), example_terms())
+  expect quote.totals.due == 21_264.18
+}
+
+test "a kept license's credit gets no bonus" {
+  lots = [lot("P", "Enterprise", 2, days("2026-04-01", "2029-03-31"), 36_000)]
+  quote = quote_for(customer_with(lots, "Advanced", [8]), with_bonus(12.5))
+  expect credits(quote) == ["P surrendered 13506.15", "P kept 5994.53"]
+  expect quote.totals.due == -12_020.68
+}
+
+test "a bonus of 100 doubles a credit" {
+  lots = [lot("P", "Enterprise", 1, days("2026-05-01", "2027-04-30"), 6000)]
+  quote = quote_for(customer_with(lots, "Advanced", [8]), with_bonus(100))
+  expect credits(quote) == ["P surrendered 986.30"] and quote.totals.due == 6493.70
+}
+
+test "a bonus of less than a cent is rounded away" {
+  lots = [lot("P", "Enterprise", 1, days("2026-04-02", "2027-04-01"), 6000)]
+  quote = quote_for(customer_with(lots, "Advanced", [8]), with_bonus(0.05))
+  expect credits(quote) == ["P surrendered 16.43"] and quote.totals.due == 7463.57
+}
+
+test "a bonus does nothing for a license whose support has lapsed" {
+  lots = [lot("P", "Enterprise", 1, days("2026-02-01", "2027-01-31"), 6000)]
+  quote = quote_for(customer_with(lots, "Advanced", [8]), with_bonus(10))
+  expect credits(quote) == [] and charges(quote) == ["P 969.86"] and quote.totals.due == 8449.86
+}
+
+test "a bonus doesn't come out of what was paid for a license that's kept" {
+  lots = [lot("P", "Enterprise", 2, days("2027-04-01", "2028-03-31"), 12_000, "2027-04-01")]
+  quote = quote_for(customer_with(lots, "Advanced", [8]), with_bonus(10))
+  expect credits(quote) == ["P surrendered 6000.00"] and quote.totals.due == 1480
+}
+
+test "a license's bonus stops at the same amount whether or not another is surrendered" {
+  lots = [lot("P", "Standard", 2, days("2027-03-01", "2028-02-29"), 1800, "2027-03-01")]
+  var customer = customer_with(lots, "Team", [2])
+  customer.upgrades.push(upgrade("U", "P", "Enterprise", 1, "2027-03-15"))
+  customer.installations.push(installation("db", "Advanced", 12))
+
+  without = quote_for(customer, with_bonus(25))
+  expect credits(without) == ["P surrendered 900.00"] and without.totals.due == 289.59
+
+  buying = quote_for(customer, with_bonus(25), buy: true)
+  expect credits(buying) == ["P surrendered 900.00", "U surrendered 900.00"]
+  expect buying.totals.due == 10_760
+}
+
+test "a credit's ceiling is rounded down to the cent" {
+  lots = [lot("P", "Enterprise", 3, days("2027-03-31", "2028-03-31"), 20_000, "2027-03-31")]
+  quote = quote_for(customer_with(lots, "Advanced", [8]), with_bonus(10))
+  expect credits(quote) == ["P surrendered 6666.66"] and quote.totals.due == 813.34
 }
 
 test "a contract that's wholly unused gets its price back and no more, whatever another has left" {

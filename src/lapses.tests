@@ -1,10 +1,102 @@
-// Compares quotes that buy with a slow model of the rule, which weighs one license at a time.
+// Quotes that buy cores. The worked cases come first, then odd lots, and then a slow model.
+import ./cases {
+  bought, charges, customer_with, example_customer, example_terms, fates, lot, quote_for,
+  wider_terms,
+}
 import ./customer { Customer, Purchase }
 import ./pool { Share }
-import ./quote { Quote }
-import ./samples { date, installation }
+import ./quote { Quote, Subscription }
+import ./samples { date, days, installation }
 import ./terms { Edition, Product, Terms, TradeIn }
 import ./units { Cores, Money, SomeCores }
+
+// Support that's paid up at the conversion, and support that has lapsed for two months.
+const through_march = days("2017-04-01", "2027-03-31")
+const through_january = days("2017-04-01", "2027-01-31")
+
+test "the example's gap is covered by what its licenses have left, and by bought cores" {
+  without = quote_for(example_customer(), example_terms())
+  quote = quote_for(example_customer(), example_terms(), buy: true)
+  expect fates(quote) == fates(without) and quote.support == without.support
+  expect quote.trade.gaps == [] and bought(quote) == [0, 8, 0, 0]
+  expect quote.trade.covered[1].shares == [Share { lot: "P-2", cores: 4 }]
+  expect quote.subscriptions[1] == Subscription {
+    edition: "Advanced",
+    cores: 32,
+    bought_cores: 8,
+    price: 35_200,
+    discount: 3960,
+  }
+
+  expect quote.totals.due == 33_804.18
+}
+
+test "a customer who is one core short buys it, with no discount" {
+  customer = customer_with([lot("P", "Enterprise", 4, through_march)], "Advanced", [33])
+  quote = quote_for(customer, wider_terms(), buy: true)
+  expect fates(quote) == [(4, 0)] and bought(quote) == [1]
+  expect quote.totals.subscriptions == 36_300 and quote.totals.discount == 5280
+  expect quote.totals.due == 31_020
+}
+
+test "a core is bought in place of a license whose lapse costs more than it earns" {
+  lots = [lot("P", "Enterprise", 1), lot("Q", "Business", 1, through_march)]
+  customer = customer_with(lots, "Advanced", [7])
+  quote = quote_for(customer, wider_terms(), buy: true)
+  expect fates(quote) == [(0, 1), (1, 0)] and bought(quote) == [1]
+  expect quote.totals.due == 6710 and quote_for(customer, wider_terms()).totals.due == 69_545
+}
+
+test "a lot's lapsed licenses are weighed one at a time, and charged together" {
+  customer = customer_with([lot("P", "Enterprise", 3, through_january)], "Advanced", [20])
+  quote = quote_for(customer, wider_terms(), buy: true)
+  expect fates(quote) == [(2, 1)] and bought(quote) == [4]
+  expect charges(quote) == ["P 1939.73"] and quote.totals.due == 21_299.73
+}
+
+test "after a license is passed over, a later one may still be surrendered" {
+  lots = [lot("P", "Enterprise", 1), lot("Q", "Business", 1, through_january)]
+  quote = quote_for(customer_with(lots, "Advanced", [10]), wider_terms(), buy: true)
+  expect fates(quote) == [(0, 1), (1, 0)] and bought(quote) == [4]
+  expect charges(quote) == ["Q 484.93"] and quote.totals.due == 10_494.93
+}
+
+test "a license whose lapse costs just what it earns over the term is kept" {
+  customer = customer_with([lot("P", "Standard", 1, days("2017-04-01", "2026-03-31"))], "Team", [4])
+  var terms = wider_terms()
+  terms.trade_in.discount_percent = 37.5
+  tied = quote_for(customer, terms, buy: true, renew: "2030-04-01")
+  expect fates(tied) == [(0, 1)] and bought(tied) == [4] and tied.totals.due == 4800
+
+  terms.trade_in.discount_percent = 37.51
+  ahead = quote_for(customer, terms, buy: true, renew: "2030-04-01")
+  expect fates(ahead) == [(1, 0)] and bought(ahead) == [2] and ahead.totals.due == 4799.76
+}
+
+test "installations get the whole traded cores in the order listed, and buy the rest" {
+  customer = customer_with([lot("P", "Standard", 3, through_march)], "Team", [4, 5.5, 0.5])
+  quote = quote_for(customer, wider_terms(), buy: true)
+  expect fates(quote) == [(3, 0)] and bought(quote) == [0, 3, 2]
+  expect quote.trade.covered.map(each => each.shares)
+    == [[Share { lot: "P", cores: 4 }], [Share { lot: "P", cores: 3 }], []]
+  expect quote.totals.subscriptions == 4800 and quote.totals.discount == 420
+  expect quote.totals.due == 4380
+}
+
+test "an edition that's for trade-ins only has its gaps, while another's cores are bought" {
+  var terms = wider_terms()
+  terms.editions[1].trade_in_only = true
+  var customer = customer_with([lot("P", "Enterprise", 1)], "Advanced", [7, 4])
+  customer.installations.push(installation("wiki", "Team", 3))
+  quote = quote_for(customer, terms, buy: true)
+  expect charges(quote) == ["P 60000.00"] and bought(quote) == [0, 3]
+  expect quote.trade.gaps.map(gap => "{gap.installation}") == ["db1"]
+  expect quote.subscriptions[0]
+    == Subscription { edition: "Team", cores: 3, bought_cores: 3, price: 1200, discount: 0 }
+  expect quote.totals.due == 67_745
+}
+
+// The other tests need lots with any ratio and any cost, which the example's terms don't offer.
 
 // A lot with a product of its own, which has had no support since it was bought `lapse` days ago.
 data Holding { licenses: Quantity, cores: SomeCores, lapse: Count, annual_support: Price }
@@ -74,6 +166,7 @@ test "a license that's worth too many cores to price earns on just those that ar
   expect surrendered(buy_for([lapsed(1, Cores.units(Int.max_value()), 79.99)], [8])) == [1]
 }
 
+// The slow model of the rule weighs one license at a time.
 data License { lot: Size, half_cores: Int, lapse: Int, cost: Int }
 
 fn model_short(needed: Int, half_cores: Int) -> Int {

@@ -1,22 +1,21 @@
+import ./cases { customer_with, lot, quote_for, wider_terms }
 import ./customer { Contract }
-import ./samples { contract, date, days, installation, purchase, sample_terms, upgrade, year }
+import ./samples {
+  contract, date, days, installation, purchase, sample_quote, sample_terms, upgrade, year,
+}
 import ./support { Charge, Credit }
 import ./terms { Conversion, Edition, Product, Terms, TradeIn }
 import ./units { SomeCores }
 
-fn quote_for(customer: Customer) -> Quote {
-  Quote(Catalog(sample_terms()), customer, date("2027-01-01"))
-}
-
 test "a customer with nothing owes nothing" {
-  quote = quote_for(Customer { name: "Acme" })
+  quote = sample_quote(Customer { name: "Acme" })
   expect quote.renewal_date == date("2028-01-01")
   expect quote.subscriptions == [] and quote.totals.due == 0
 }
 
 test "one contract is shared among licenses that are upgraded, surrendered and kept" {
   // The contract cost 0.50 for each license and day.
-  quote = quote_for(Customer {
+  quote = sample_quote(Customer {
     name: "Acme",
     purchases: [purchase("P", "small", 4)],
     upgrades: [upgrade("U", "P", "large", 1, "2026-06-01")],
@@ -43,7 +42,7 @@ test "one contract is shared among licenses that are upgraded, surrendered and k
 }
 
 test "a kept license whose support ran out isn't billed" {
-  quote = quote_for(Customer {
+  quote = sample_quote(Customer {
     name: "Acme",
     purchases: [purchase("P", "small", 1)],
     contracts: [contract("C", "P", 1, year(2020), 365)],
@@ -53,7 +52,7 @@ test "a kept license whose support ran out isn't billed" {
 }
 
 test "a credit that's larger than the charges is owed to the customer" {
-  quote = quote_for(Customer {
+  quote = sample_quote(Customer {
     name: "Acme",
     purchases: [purchase("P", "small", 1, "2027-01-01")],
     contracts: [contract("C", "P", 1, days("2027-01-01", "9999-12-31"), 1000)],
@@ -64,12 +63,12 @@ test "a credit that's larger than the charges is owed to the customer" {
 }
 
 test "a lot has to be of a known product, and no later than the conversion" {
-  expect quote_for(Customer { name: "Acme", purchases: [purchase("P", "tiny", 1)] }) fails :unknown(
-    :product,
-    "tiny",
-    "P",
-  )
-  expect quote_for(Customer {
+  expect sample_quote(Customer {
+    name: "Acme",
+    purchases: [purchase("P", "tiny", 1)],
+  }) fails :unknown(:product, "tiny", "P")
+
+  expect sample_quote(Customer {
     name: "Acme",
     purchases: [purchase("P", "small", 1, "2027-01-02")],
   }) fails :after_conversion("P")
@@ -83,8 +82,24 @@ test "an upgrade may be dated on the day of the conversion, and no later" {
   }
 
   late = Customer { ..on_time, upgrades: [upgrade("U", "P", "large", 1, "2027-01-02")] }
-  expect quote_for(on_time).trade.rights.map(right => Int(right.kept)) == [0, 1]
-  expect quote_for(late) fails :after_conversion("U")
+  expect sample_quote(on_time).trade.rights.map(right => Int(right.kept)) == [0, 1]
+  expect sample_quote(late) fails :after_conversion("U")
+}
+
+test "a contract may be signed on the day of the conversion, and no later" {
+  var customer = customer_with([lot("P", "Enterprise", 1, year(2027), 6000)], "Advanced", [4])
+  customer.contracts[0].signed = date("2027-04-02")
+  expect quote_for(customer, wider_terms()) fails :signed_after_conversion("S-P")
+
+  customer.contracts[0].signed = date("2027-04-01")
+  totals = quote_for(customer, wider_terms()).totals
+  expect totals.support_credits == 4520.54 and totals.due == -780.54
+}
+
+test "a contract that doesn't say when it was signed may begin after the conversion" {
+  lots = [lot("P", "Enterprise", 1, days("2027-04-02", "2027-12-31"), 6000)]
+  totals = quote_for(customer_with(lots, "Advanced", [4]), wider_terms()).totals
+  expect totals.support_charges == 60_000 and totals.support_credits == 6000
 }
 
 test "the quote names its customer, its dates and the currency of the terms" {
@@ -92,51 +107,6 @@ test "the quote names its customer, its dates and the currency of the terms" {
   quote = Quote(catalog, Customer { name: "Zenith" }, date("2027-03-15"), date("2028-07-01"))
   expect quote.customer == "Zenith" and quote.currency == "EUR"
   expect quote.conversion_date == date("2027-03-15") and quote.renewal_date == date("2028-07-01")
-}
-
-test "an overlap is credited to the older lot's contract, whichever begins or is listed first" {
-  // Both cover U's one license. A was signed before the upgrade, and B after it.
-  first_day = each("2026-12-30", "2026-12-31", "2027-01-01")
-  a = Contract {
-    ..contract("A", "P", 1, days("2026-12-31", "2027-12-31"), 366),
-    signed: date("2021-01-01"),
-  }
-
-  b = contract("B", "U", 1, days(first_day, "2027-12-31"), 900)
-  expect credits_for([a, b]) == [Credit { contract: "A", period: year(2027), amount: 365 }]
-  expect credits_for([b, a]) == [Credit { contract: "A", period: year(2027), amount: 365 }]
-}
-
-test "an overlap in one lot is credited to the contract that begins later, or else is listed later" {
-  a = contract("A", "U", 1, year(2027), 100)
-  b = contract("B", "U", 1, year(2027), 900)
-  earlier_b = Contract { ..b, period: days("2026-12-31", "2027-12-31") }
-  expect credits_for([a, b]) == [Credit { contract: "B", period: year(2027), amount: 900 }]
-  expect credits_for([b, a]) == [Credit { contract: "A", period: year(2027), amount: 100 }]
-  expect credits_for([a, earlier_b]) == [Credit { contract: "A", period: year(2027), amount: 100 }]
-}
-
-// The credits for a license that was bought as P and upgraded to U, and is now kept.
-fn credits_for(contracts: List<Contract>) -> List<Credit> {
-  quote = quote_for(Customer {
-    name: "Acme",
-    purchases: [purchase("P", "small", 1)],
-    upgrades: [upgrade("U", "P", "large", 1)],
-    contracts,
-  })
-
-  quote.support.flat_map(settlement => settlement.credits)
-}
-
-test "of equal licenses, the one with the shortest lapse is surrendered" {
-  quote = quote_for(Customer {
-    name: "Acme",
-    purchases: [purchase("A", "small", 1, "2026-12-10"), purchase("B", "small", 1, "2026-12-20")],
-    installations: [installation("a", "basic", 2)],
-  })
-
-  expect quote.trade.rights.map(right => Int(right.surrendered)) == [0, 1]
-  expect quote.totals.support_charges == 12
 }
 
 test "an amount due that's too large is refused, even if each line fits" {

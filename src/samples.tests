@@ -1,8 +1,9 @@
-// Short ways for tests to write records.
+// Short ways for tests to write records, and terms with round numbers.
 import time { Date }
-import ./customer { Contract, Installation, Purchase, Upgrade }
+import ./customer { Contract, Customer, Installation, Purchase, Upgrade }
 import ./period { Period }
-import ./terms { Conversion, Edition, Product, Terms, TradeIn }
+import ./quote { Quote }
+import ./terms { Catalog, Conversion, Edition, Product, Terms, TradeIn }
 import ./units { Price, Quantity, SomeCores }
 
 pub fn date(text: Str) -> Date { Date.read(text) else panic("a test's dates are valid") }
@@ -64,4 +65,9 @@ pub fn sample_terms() -> Terms {
     ],
     trade_in: TradeIn { minimum_months: 12, discount_percent: 10, max_lapse_days: 30 },
   }
+}
+
+// Converts on 2027-01-01, on those terms.
+pub fn sample_quote(customer: Customer) -> Quote {
+  Quote(Catalog(sample_terms()), customer, date("2027-01-01"))
 }

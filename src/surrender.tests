@@ -1,6 +1,90 @@
-// Compares `assign` with a slow model of the rule, which gives up one license at a time.
+// Which licenses are surrendered. The worked cases come first, and then a slow model.
+import ./cases { charges, customer_with, fates, lot, quote_for, wider_terms }
 import ./coverage { assign }
+import ./customer { Customer }
 import ./pool { Need, Share }
+import ./samples { days, installation, purchase, sample_quote }
+
+// Support that's paid up at the conversion, and support that has lapsed for one day.
+const last_year = days("2026-04-01", "2027-03-31")
+const a_day_short = days("2026-03-31", "2027-03-30")
+
+test "a paid-up license is surrendered in place of a lapsed one that's worth more" {
+  lots = [lot("OLD", "Enterprise", 1), lot("NEW", "Business", 1, last_year, 3000, "2026-04-01")]
+  quote = quote_for(customer_with(lots, "Advanced", [4]), wider_terms())
+  expect fates(quote) == [(0, 1), (1, 0)]
+  expect quote.support.all(line => line.charges == [] and line.credits == [])
+  expect quote.totals.due == 3740
+}
+
+test "paid-up licenses are surrendered first, even if that takes more of them" {
+  lots = [lot("OLD", "Enterprise", 1), lot("NEW", "Business", 3, last_year, 9000, "2026-04-01")]
+  quote = quote_for(customer_with(lots, "Advanced", [13]), wider_terms())
+  expect fates(quote) == [(0, 1), (3, 0)] and quote.totals.due == 12_155
+}
+
+test "a lapsed license that has to go may leave nothing for the paid-up ones to cover" {
+  lots = [lot("OLD", "Enterprise", 1), lot("NEW", "Business", 1, last_year, 3000, "2026-04-01")]
+  quote = quote_for(customer_with(lots, "Advanced", [7]), wider_terms())
+  expect fates(quote) == [(1, 0), (0, 1)]
+  expect charges(quote) == ["OLD 60000.00", "NEW 3000.00"] and quote.totals.due == 69_545
+}
+
+test "a lapsed license that has to go counts in full, and is drawn on in its turn" {
+  lots = [lot("OLD", "Enterprise", 1), lot("NEW", "Business", 3, last_year, 9000, "2026-04-01")]
+  quote = quote_for(customer_with(lots, "Advanced", [20]), wider_terms())
+  expect fates(quote) == [(1, 0), (2, 1)] and quote.totals.due == 81_700
+  expect quote.trade.covered[0].shares
+    == [Share { lot: "OLD", cores: 8 }, Share { lot: "NEW", cores: 12 }]
+}
+
+test "a license with a short lapse is surrendered in place of a larger one with a long lapse" {
+  var terms = wider_terms()
+  terms.editions[1].trade_in_only = each(false, true)
+  lots = [lot("OLD", "Enterprise", 1), lot("NEW", "Business", 1, a_day_short, 3000)]
+  quote = quote_for(customer_with(lots, "Advanced", [4]), terms, buy: each(false, true))
+  expect quote.totals.due == 3748.20
+  expect fates(quote) == [(0, 1), (1, 0)] and charges(quote) == ["NEW 8.20"]
+}
+
+test "a long lapse is charged only for the cores that shorter ones can't cover" {
+  lots = [lot("OLD", "Enterprise", 2), lot("NEW", "Business", 1, a_day_short, 3000)]
+  quote = quote_for(customer_with(lots, "Advanced", [14]), wider_terms())
+  expect quote.totals.due == 73_098.20
+  expect fates(quote) == [(1, 1), (1, 0)] and charges(quote) == ["OLD 60000.00", "NEW 8.20"]
+  expect quote.trade.covered[0].shares
+    == [Share { lot: "OLD", cores: 8 }, Share { lot: "NEW", cores: 6 }]
+}
+
+test "a long lapse that has to be charged may leave nothing for a shorter one to cover" {
+  lots = [lot("OLD", "Enterprise", 1), lot("NEW", "Business", 1, a_day_short, 3000)]
+  quote = quote_for(customer_with(lots, "Advanced", [7]), wider_terms())
+  expect fates(quote) == [(1, 0), (0, 1)] and quote.totals.due == 66_545
+}
+
+test "of licenses whose lapses tie, the one with more cores is surrendered" {
+  lots = [
+    lot("OLD", "Enterprise", 1, a_day_short, 6000),
+    lot("NEW", "Business", 1, a_day_short, 3000),
+  ]
+
+  quote = quote_for(customer_with(lots, "Advanced", [4]), wider_terms())
+  expect fates(quote) == [(1, 0), (0, 1)]
+  expect charges(quote) == ["OLD 16.39"] and quote.totals.due == 3756.39
+}
+
+test "of equal licenses, the one with the shortest lapse is surrendered" {
+  quote = sample_quote(Customer {
+    name: "Acme",
+    purchases: [purchase("A", "small", 1, "2026-12-10"), purchase("B", "small", 1, "2026-12-20")],
+    installations: [installation("a", "basic", 2)],
+  })
+
+  expect quote.trade.rights.map(right => Int(right.surrendered)) == [0, 1]
+  expect quote.totals.support_charges == 12
+}
+
+// The rest compares `assign` with a slow model of the rule, which gives up one license at a time.
 
 type Few = Int where 0 <= it <= 4
 type Small = Int where 1 <= it <= 12
