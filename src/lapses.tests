@@ -1,12 +1,12 @@
 // Quotes that buy cores. The worked cases come first, then odd lots, and then a slow model.
 import ./cases {
-  bought, charges, customer_with, example_customer, example_terms, fates, lot, quote_for,
+  bought, charges, credits, customer_with, example_customer, example_terms, fates, lot, quote_for,
   wider_terms,
 }
 import ./customer { Customer, Purchase }
 import ./pool { Share }
 import ./quote { Quote, Subscription }
-import ./samples { date, days, installation }
+import ./samples { contract, date, days, installation }
 import ./terms { Edition, Product, Terms, TradeIn }
 import ./units { Cores, Money, SomeCores }
 
@@ -52,6 +52,19 @@ test "a lot's lapsed licenses are weighed one at a time, and charged together" {
   quote = quote_for(customer, wider_terms(), buy: true)
   expect fates(quote) == [(2, 1)] and bought(quote) == [4]
   expect charges(quote) == ["P 1939.73"] and quote.totals.due == 21_299.73
+}
+
+test "a license that's passed over is kept, and its support is settled like any kept one's" {
+  lots = [lot("P", "Enterprise", 3, days("2026-02-01", "2027-01-31"))]
+  var customer = customer_with(lots, "Advanced", [20])
+  customer.contracts.push(contract("N", "P", 3, days("2027-07-01", "2028-06-30"), 18_300))
+  quote = quote_for(customer, example_terms(), buy: true)
+  expect fates(quote) == [(2, 1)] and bought(quote) == [4]
+  expect charges(quote) == ["P 1939.73", "P 1491.80"]
+  expect credits(quote) == ["P surrendered 12200.00", "P kept 1516.66"]
+  expect quote.support[1].charges[0].period == days("2027-04-01", "2027-06-30")
+  expect quote.support[1].credits[0].period == days("2028-04-01", "2028-06-30")
+  expect quote.totals.due == 9074.87
 }
 
 test "after a license is passed over, a later one may still be surrendered" {

@@ -1,5 +1,6 @@
 // These tests run the real main on a simulated machine.
 import server/scenarios { CommandResult, run_command, write_file }
+import ./cases
 import ./samples { date }
 
 const example_terms: Str = embed "../example/terms.json"
@@ -21,6 +22,11 @@ fn malformed(message: Str) -> CommandResult { refusal("in the customer's records
 
 fn run_with_change(from: Str, to: Str) -> CommandResult {
   write_file("customer", example_customer.replace(from, to))
+  run_command(usual)
+}
+
+fn run_on(customer: Customer) -> CommandResult {
+  write_file("customer", json.encode(customer))
   run_command(usual)
 }
 
@@ -107,6 +113,30 @@ test "an installation whose cores are all bought is from no lot" with scenarios 
   })
 }
 
+test "a quote that both buys and has a gap has no column of bought cores for the gap"
+    with scenarios {
+  with_tool(() => {
+    db = `{"id": "db", "edition": "Advanced", "cores": 4}`
+    wiki = `{"id": "wiki", "edition": "Team", "cores": 3}`
+    write_file("customer", `{"name": "A", "installations": [` + "{db}, {wiki}" + `]}`)
+    printed = run_with_trade_in_only("true").stdout
+    expect printed.contains("""
+      Covered installations:
+        Installation  Edition  Cores  Bought  From
+        wiki          Team         3       3
+
+      Gaps, which this quote doesn't cover:
+        Installation  Edition   Cores
+        db            Advanced      4
+
+      Subscriptions:
+        Edition  Cores  Bought     Price  Discount
+        Team         3       3  1,200.00      0.00
+      """)
+    expect printed.ends_with("\nAmount due (USD)   1,200.00\n")
+  })
+}
+
 test "JSON gives the bought cores of each covered installation and subscription, even 0"
     with scenarios {
   with_tool(() => {
@@ -145,6 +175,39 @@ test "a refusal names the record that's at fault" with scenarios {
     expect run_with_change(`"from": "P-1"`, `"from": "U-1"`)
       == refusal("upgrade U-1 doesn't lead back to a purchase")
     expect run_with_change("S-2", "S-1") == refusal("contract S-1 is listed twice")
+  })
+}
+
+test "of several mistakes, the same one is always reported first" with scenarios {
+  with_tool(() => {
+    right = cases.example_customer()
+    var records = copy right
+    records.upgrades[0].quantity = 7
+    records.purchases[2].date = date("2027-04-02")
+    records.contracts[1].signed = date("2027-04-02")
+    records.contracts[0].quantity = 5
+    records.purchases[1].product = "Gold"
+    records.installations[0].edition = "Gold"
+    expect run_on(records) == refusal("upgrades consume more licenses than lot P-1 has")
+
+    records.upgrades = right.upgrades
+    expect run_on(records) == refusal("lot P-3 is dated after the conversion")
+
+    records.purchases[2] = right.purchases[2]
+    expect run_on(records) == refusal("contract S-2 is signed after the conversion")
+
+    records.contracts[1] = right.contracts[1]
+    expect run_on(records)
+      == refusal("contract S-1 has a quantity of 5, but lot P-1 had 6 at signing")
+
+    records.contracts[0] = right.contracts[0]
+    expect run_on(records) == refusal("P-2 names an unknown product, Gold")
+
+    records.purchases[1] = right.purchases[1]
+    expect run_on(records) == refusal("orders names an unknown edition, Gold")
+
+    records.installations = right.installations
+    expect run_on(records) == CommandResult { stdout: example_quote }
   })
 }
 

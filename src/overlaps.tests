@@ -1,5 +1,5 @@
 // Which contract is credited when several paid for the same days of a kept license's support.
-import ./cases { customer_with, lot, quote_for, wider_terms }
+import ./cases { customer_with, example_terms, lot, quote_for, wider_terms }
 import ./customer { Contract, Customer }
 import ./samples { contract, date, days, purchase, sample_quote, upgrade, year }
 import ./support { Credit }
@@ -37,6 +37,17 @@ test "of one lot's contracts, the one that begins later is credited" {
   expect quote.support.flat_map(line => line.credits)
     == [Credit { contract: "B", period: term, amount: 950 }]
   expect quote.totals.due == -950
+}
+
+test "an overlap that runs past the term is two credits, split at the renewal date" {
+  var customer = customer_with([lot("P", "Enterprise", 1, term, 6000)], "Advanced", [])
+  customer.contracts.push(contract("B", "P", 1, year(2028), 7320))
+  quote = quote_for(customer, example_terms())
+  expect quote.support.flat_map(line => line.credits) == [
+    Credit { contract: "B", period: days("2028-01-01", "2028-03-31"), amount: 1820 },
+    Credit { contract: "B", period: days("2028-04-01", "2028-12-31"), amount: 5500 },
+  ]
+  expect quote.totals.due == -7320
 }
 
 test "an overlap is credited to the older lot's contract, whichever begins or is listed first" {

@@ -1,4 +1,4 @@
-import ./cases { customer_with, lot, quote_for, wider_terms }
+import ./cases { customer_with, example_terms, lot, quote_for, wider_terms }
 import ./customer { Contract }
 import ./samples {
   contract, date, days, installation, purchase, sample_quote, sample_terms, upgrade, year,
@@ -107,6 +107,13 @@ test "the quote names its customer, its dates and the currency of the terms" {
   quote = Quote(catalog, Customer { name: "Zenith" }, date("2027-03-15"), date("2028-07-01"))
   expect quote.customer == "Zenith" and quote.currency == "EUR"
   expect quote.conversion_date == date("2027-03-15") and quote.renewal_date == date("2028-07-01")
+}
+
+test "the shortest term ends on a month's last day, if that month lacks the conversion's day" {
+  var terms = example_terms()
+  terms.trade_in.minimum_months = 1
+  quote = quote_for(customer_with([], "Team", [2]), terms, buy: true, on: "2027-01-31")
+  expect quote.renewal_date == date("2027-02-28") and quote.totals.due == 61.37
 }
 
 test "an amount due that's too large is refused, even if each line fits" {

@@ -1,9 +1,9 @@
 // Which licenses are surrendered. The worked cases come first, and then a slow model.
-import ./cases { charges, customer_with, fates, lot, quote_for, wider_terms }
+import ./cases { charges, customer_with, example_terms, fates, lot, quote_for, wider_terms }
 import ./coverage { assign }
 import ./customer { Customer }
 import ./pool { Need, Share }
-import ./samples { days, installation, purchase, sample_quote }
+import ./samples { days, installation, purchase, sample_quote, upgrade }
 
 // Support that's paid up at the conversion, and support that has lapsed for one day.
 const last_year = days("2026-04-01", "2027-03-31")
@@ -82,6 +82,19 @@ test "of equal licenses, the one with the shortest lapse is surrendered" {
 
   expect quote.trade.rights.map(right => Int(right.surrendered)) == [0, 1]
   expect quote.totals.support_charges == 12
+}
+
+test "of equal licenses, a purchase goes before an upgrade, even an earlier one" {
+  lots = [
+    lot("P", "Standard", 1, last_year),
+    lot("Q", "Enterprise", 1, days("2026-06-01", "2027-03-31"), bought: "2026-06-01"),
+  ]
+
+  var customer = customer_with(lots, "Advanced", [8])
+  customer.upgrades.push(upgrade("U", "P", "Enterprise", 1, "2026-05-01"))
+  quote = quote_for(customer, example_terms())
+  expect fates(quote) == [(0, 0), (1, 0), (0, 1)]
+  expect charges(quote) == ["U 6000.00"] and quote.totals.due == 13_480
 }
 
 // The rest compares `assign` with a slow model of the rule, which gives up one license at a time.
