@@ -2,37 +2,22 @@
 import printf
 import unicode { Align }
 import ./period { Period }
+import ./pool { Need }
 import ./quote { Quote, Subscription, Totals }
 import ./support { Settlement }
 import ./trade { Covered, Right }
 import ./units { Cores, Money }
 
 pub fn render(quote: Quote) -> Text {
-  Quote { trade, subscriptions, support, totals, .. } = quote
-  buys = subscriptions.any(line => line.bought_cores > 0)
+  buys = quote.subscriptions.any(line => line.bought_cores > 0)
   [
     heading(quote),
-    section(
-      "Old rights",
-      ["Lot", "Product", "Licenses", "Upgraded", "Surrendered", "Kept", "Cores used", "Conversion"],
-      [:left, :left, :right, :right, :right, :right, :right],
-      trade.rights.map(right_row),
-    ),
-    covered_section(trade.covered, buys),
-    section(
-      "Gaps, which this quote doesn't cover",
-      ["Installation", "Edition", "Cores"],
-      [:left, :left, :right],
-      trade.gaps.map(gap => [gap.installation, gap.edition, "{gap.cores}"]),
-    ),
-    subscriptions_section(subscriptions, buys),
-    section(
-      "Support adjustments",
-      ["Lot", "Licenses", "For", "Days", "Amount"],
-      [:left, :left, :left, :left, :right],
-      support.flat_map(support_rows),
-    ),
-    summary(totals, quote.currency),
+    rights_section(quote.trade.rights),
+    covered_section(quote.trade.covered, buys),
+    gaps_section(quote.trade.gaps),
+    subscriptions_section(quote.subscriptions, buys),
+    support_section(quote.support),
+    summary(quote.totals, quote.currency),
   ].join("\n")
 }
 
@@ -41,20 +26,55 @@ fn heading(quote: Quote) -> Text {
     + "Converts on {quote.conversion_date}. Everything renews on {quote.renewal_date}.\n"
 }
 
-fn section(
-  title: Str,
-  columns: List<Text>,
-  alignments: [Align],
-  take rows: List<List<Text>>,
-) -> Text {
-  if rows.is_empty() { return "{title}: none\n" }
-
-  rows.insert(0, columns)
-  "{title}:\n" + unicode.format_table(rows, alignments).lines().map(line => "  {line}\n").join("")
+// A table that's filled in a row at a time. Each cell is given with its column's heading and
+// alignment, which are taken from the first row.
+type Section {
+  headings: List<Text> = [],
+  alignments: List<Align> = [],
+  rows: List<List<Text>> = [],
 }
 
-fn right_row(right: Right) -> List<Text> {
-  conversion = match right.obstacle {
+fn Section.start_row(edit self) {
+  var row = List<Text>()
+  row.reserve(@headings.size)
+  @rows.push(row)
+}
+
+fn Section.cell(edit self, column: Str, alignment: Align, take text: Text) {
+  if @rows.size == 1 {
+    @headings.push(column)
+    @alignments.push(alignment)
+  }
+
+  @rows[@rows.size - 1].push(text)
+}
+
+fn Section.titled(take self, title: Str) -> Text {
+  if @rows.is_empty() { return "{title}: none\n" }
+
+  @rows.insert(0, @headings)
+  "{title}:\n" + unicode.format_table(@rows, @alignments).lines().map(line => "  {line}\n").join("")
+}
+
+fn rights_section(rights: [Right]) -> Text {
+  var section = Section {}
+  for right in rights {
+    section.start_row()
+    section.cell("Lot", :left, right.lot)
+    section.cell("Product", :left, right.product)
+    section.cell("Licenses", :right, "{right.quantity}")
+    section.cell("Upgraded", :right, "{right.upgraded}")
+    section.cell("Surrendered", :right, "{right.surrendered}")
+    section.cell("Kept", :right, "{right.kept}")
+    section.cell("Cores used", :right, cores(right.cores_assigned))
+    section.cell("Conversion", :left, conversion(right))
+  }
+
+  section.titled("Old rights")
+}
+
+fn conversion(right: Right) -> Text {
+  match right.obstacle {
     some(:no_conversion) => "none is offered"
     some(:lapsed_too_long) => "support lapsed too long"
     none => {
@@ -62,74 +82,82 @@ fn right_row(right: Right) -> List<Text> {
       "{cores(ratio.cores)} {ratio.edition} each"
     }
   }
-
-  [
-    right.lot,
-    right.product,
-    "{right.quantity}",
-    "{right.upgraded}",
-    "{right.surrendered}",
-    "{right.kept}",
-    cores(right.cores_assigned),
-    conversion,
-  ]
 }
 
 fn covered_section(covered: [Covered], buys: Bool) -> Text {
-  var columns: List<Text> = ["Installation", "Edition", "Cores", "From"]
-  var alignments: List<Align> = [:left, :left, :right]
-  if buys {
-    columns.insert(3, "Bought")
-    alignments.push(:right)
+  var section = Section {}
+  for each in covered {
+    sources = each.shares.map(share => "{share.lot} ({cores(share.cores)})").join(", ")
+    section.start_row()
+    section.cell("Installation", :left, each.installation)
+    section.cell("Edition", :left, each.edition)
+    section.cell("Cores", :right, "{each.cores}")
+    if buys { section.cell("Bought", :right, "{each.bought_cores}") }
+    section.cell("From", :left, sources)
   }
 
-  section(
-    "Covered installations",
-    columns,
-    alignments,
-    covered.map(each => covered_row(each, buys)),
-  )
+  section.titled("Covered installations")
 }
 
-fn covered_row(covered: Covered, buys: Bool) -> List<Text> {
-  sources = covered.shares.map(share => "{share.lot} ({cores(share.cores)})").join(", ")
-  var row: List<Text> = [covered.installation, covered.edition, "{covered.cores}", sources]
-  if buys { row.insert(3, "{covered.bought_cores}") }
-  row
+fn gaps_section(gaps: [Need]) -> Text {
+  var section = Section {}
+  for gap in gaps {
+    section.start_row()
+    section.cell("Installation", :left, gap.installation)
+    section.cell("Edition", :left, gap.edition)
+    section.cell("Cores", :right, "{gap.cores}")
+  }
+
+  section.titled("Gaps, which this quote doesn't cover")
 }
 
 fn subscriptions_section(lines: [Subscription], buys: Bool) -> Text {
-  var columns: List<Text> = ["Edition", "Cores", "Price", "Discount"]
-  var alignments: List<Align> = [:left, :right, :right, :right]
-  if buys {
-    columns.insert(2, "Bought")
-    alignments.push(:right)
+  var section = Section {}
+  for line in lines {
+    section.start_row()
+    section.cell("Edition", :left, line.edition)
+    section.cell("Cores", :right, "{line.cores}")
+    if buys { section.cell("Bought", :right, "{line.bought_cores}") }
+    section.cell("Price", :right, money(line.price))
+    section.cell("Discount", :right, money(-line.discount))
   }
 
-  section("Subscriptions", columns, alignments, lines.map(line => subscription_row(line, buys)))
+  section.titled("Subscriptions")
 }
 
-fn subscription_row(line: Subscription, buys: Bool) -> List<Text> {
-  var row: List<Text> = [line.edition, "{line.cores}", money(line.price), money(-line.discount)]
-  if buys { row.insert(2, "{line.bought_cores}") }
-  row
-}
+fn support_section(support: [Settlement]) -> Text {
+  var section = Section {}
+  for settlement in support {
+    reason = match settlement.fate {
+      :surrendered => "lapsed support"
+      :kept => "support to renewal"
+    }
 
-fn support_rows(settlement: Settlement) -> List<List<Text>> {
-  reason = match settlement.fate {
-    :surrendered => "lapsed support"
-    :kept => "support to renewal"
+    for each in settlement.charges {
+      add_support_row(edit section, settlement, reason, each.period, each.amount)
+    }
+
+    for each in settlement.credits {
+      add_support_row(edit section, settlement, "unused {each.contract}", each.period, -each.amount)
+    }
   }
 
-  settlement.charges.map(each => support_row(settlement, reason, each.period, each.amount))
-    + settlement.credits.map(
-      each => support_row(settlement, "unused {each.contract}", each.period, -each.amount)
-    )
+  section.titled("Support adjustments")
 }
 
-fn support_row(settlement: Settlement, reason: Str, period: Period, amount: Money) -> List<Text> {
-  licenses = "{settlement.licenses} {settlement.fate.name}"
-  [settlement.lot, licenses, reason, "{period.first_day} to {period.last_day}", money(amount)]
+fn add_support_row(
+  edit section: Section,
+  settlement: Settlement,
+  reason: Str,
+  period: Period,
+  amount: Money,
+) {
+  section.start_row()
+  section.cell("Lot", :left, settlement.lot)
+  section.cell("Licenses", :left, "{settlement.licenses} {settlement.fate.name}")
+  section.cell("For", :left, reason)
+  section.cell("Days", :left, "{period.first_day} to {period.last_day}")
+  section.cell("Amount", :right, money(amount))
 }
 
 fn summary(totals: Totals, currency: Str) -> Text {
