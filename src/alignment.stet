@@ -165,7 +165,7 @@ fn unpaid_days(prepaid: [Period], start: DayNumber, end: DayNumber) -> List<Peri
   unpaid
 }
 
-pub fn is_in_order(periods: [Period]) -> Bool { periods.map(period => period.start()).is_sorted() }
+fn is_in_order(periods: [Period]) -> Bool { periods.map(period => period.start()).is_sorted() }
 
 // Each ends before the next begins.
 spec fn are_by_date(periods: [Period]) -> Bool {

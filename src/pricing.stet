@@ -93,7 +93,6 @@ pub fn Prepayment.credit(edit self, license_days: Count) -> Price {
 
   before = @credited
   @credited_days += license_days
-  @credited = @paid.mul_div(@credited_days, @license_days, :floor)
-    else panic("a part is no more than the whole")
+  @credited = share_of(@paid, @credited_days, @license_days)
   @credited - before
 }
