@@ -15,7 +15,7 @@ import ./terms { Catalog, Terms }
 import ./trade { Covered, Right, Trade, cores_of, traded_cores }
 import ./units { Count, Money, Name, Percent, Price, Quantity }
 
-part rules, proofs/quote
+part claims/quote, proofs/quote
 
 pub data Quote {
   customer: Name,
