@@ -146,6 +146,6 @@ Here an edition's licenses are just those that may be traded: live, with a ratio
 - Reading JSON, and that the library and the command read it alike.
 - The command: reading its options, and printing the quote.
 
-[src/audit.tests](src/audit.tests) plays out generated histories one license at a time, and checks their quotes for each license and each day, so it would notice a mistake in the definitions that the proofs rest on. [src/lapses.tests](src/lapses.tests) compares quotes that buy with a model that weighs one license at a time. [test/large.sh](test/large.sh) quotes 200,000 records, which takes under a second with or without `--buy`, and [test/library.sh](test/library.sh) calls the library from another project.
+[src/audit.tests](src/audit.tests) plays out generated histories one license at a time, and checks their quotes for each license and each day, so it would notice a mistake in the definitions that the proofs rest on. [src/buying.tests](src/buying.tests) compares quotes that buy with a model that weighs one license at a time. [test/large.sh](test/large.sh) quotes 200,000 records, which takes under a second with or without `--buy`, and [test/library.sh](test/library.sh) calls the library from another project.
 
 Each live lot is traced back through all its upgrades and their lots' contracts, so the time grows with the number of lots times the length of their histories. 50,000 upgrades from a lot with 240 contracts take about half a second, but 20,000 from one with 20,000 contracts take about 25 seconds. Tens of thousands of separate runs of paid days in one term are slow too: a chain of 50,000 upgrades, each with a one-day contract in a term of 373 years, takes about 2 seconds. Weighing a lot's lapses takes at most about 1,000 steps, however many licenses it has, and 50,000 lots that each need all of those take about 2 seconds.

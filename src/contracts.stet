@@ -5,7 +5,7 @@ import ./directory { Directory }
 import ./ledger { Ledger, Lot }
 import ./lineage {
   consumed_by_then, distance, distance_within, granted, inherits, is_covered, left_after, origin,
-  origin_within, upgrade_to, was_signed_before,
+  origin_within, was_signed_before,
 }
 import ./problem { Problem }
 import ./sums { sum_in_step }

@@ -1,9 +1,12 @@
 // Decides which installations the old licenses cover, and which cores are bought.
+import ./buying { cores_to_buy }
 import ./pool {
   Need, Pool, Share, Stock, are_drawn_in_turn, are_same_licenses, cores_by_edition,
   have_distinct_lots, left, needed, taken_from, units_of, whole_cores,
 }
-import ./surrender { are_chosen_in_turn, are_split_from, hold_back, kept_cores, kept_lapsed_cores }
+import ./surrender {
+  are_chosen_in_turn, are_split_from, hold_back, kept_cores, kept_with_lapse_at_least,
+}
 import ./units { Cores, Count }
 
 part proofs/coverage
@@ -55,11 +58,6 @@ pub fn assign(stocks: [Stock], needs: [Need], for_sale: Set<Text>) -> Coverage {
   proof serves_the_same(coverage.placements, needs, surrendered, stocks, for_sale)
   proof takes_all_it_can(needs, stocks, for_sale)
   coverage
-}
-
-fn cores_to_buy(need: Need, available: Map<Text, Cores>, for_sale: Set<Text>) -> Count {
-  if not for_sale.has(need.edition) { return 0 }
-  max(need.cores - whole_cores(available, need.edition), 0)
 }
 
 // The cores that each edition would have left, if all its licenses were surrendered.
@@ -145,7 +143,9 @@ pub spec fn have_none_to_spare(stocks: [Stock]) -> Bool {
 }
 
 pub spec fn left_with_shorter_lapses(stocks: [Stock], edition: Str, days: Int) -> Int {
-  left(stocks, edition) + kept_cores(stocks, edition) - kept_lapsed_cores(stocks, edition, days)
+  left(stocks, edition)
+    + kept_cores(stocks, edition)
+    - kept_with_lapse_at_least(stocks, edition, days)
 }
 
 // If it's covered, it has exactly the cores that it needs. Those that aren't bought are from lots

@@ -9,7 +9,7 @@ import ./lineage { distance, has_lapsed_for, has_support, is_covered, is_lapsed,
 import ./period { Period }
 import ./pricing { Prepayment, prorate }
 import ./problem { Problem }
-import ./sums { count_by_positions, sum_in_step }
+import ./sums { count_by_positions }
 import ./units { Count, Name, Price, Quantity }
 
 part proofs/support

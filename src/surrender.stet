@@ -1,4 +1,5 @@
-// Chooses the licenses to surrender, once it's known how many cores each edition can spare.
+// The rule for which licenses are surrendered, once it's known how many cores each edition can
+// spare. The longest lapses are spared first.
 import ./pool { Stock, goes_first, priority, units_of }
 import ./terms { Conversion }
 import ./units { Cores }
@@ -15,7 +16,7 @@ pub fn hold_back(take stocks: List<Stock>, take spare: Map<Text, Cores>) -> List
   proved require every edition: Text { 0 <= units_of(spare, edition) }
   claim are_split_from(result, old stocks), every stock in result { stock.drawn == 0 }
   claim every edition: Text { kept_cores(result, edition) <= units_of(old spare, edition) }
-  claim are_all_needed(result, old spare), are_chosen_in_turn(result)
+  claim none_can_be_spared(result, old spare), are_chosen_in_turn(result)
 
   var order: List<Size> = List.filled_by(stocks.size, at => at)
   order.sort_by(at => (-stocks[at].lapsed_days, priority(stocks, at)))
@@ -27,13 +28,16 @@ pub fn hold_back(take stocks: List<Stock>, take spare: Map<Text, Cores>) -> List
     }
 
     invariant every later in done..order.size { stocks[order[later]].kept == 0 }
-    invariant every earlier in 0..done { is_needed(stocks[order[earlier]], stocks, old spare) }
+    invariant every earlier in 0..done {
+      cannot_be_spared(stocks[order[earlier]], stocks, old spare)
+    }
+
     invariant every earlier in 0..done { is_chosen_in_turn(stocks, order[earlier]) }
 
     spec before = stocks
     keep_from(edit stocks[at], edit spare)
     proof keeps_one_more(stocks, before, at)
-    proof stays_needed(stocks, before, order, done, old spare)
+    proof still_cannot_be_spared(stocks, before, order, done, old spare)
     proof stays_in_turn(stocks, before, order, done, old spare)
   }
 
@@ -78,7 +82,7 @@ pub spec fn kept_cores(stocks: [Stock], edition: Str) -> Int {
 }
 
 // The same, of those that have lapsed for at least this many days.
-pub spec fn kept_lapsed_cores(stocks: [Stock], edition: Str, days: Int) -> Int {
+pub spec fn kept_with_lapse_at_least(stocks: [Stock], edition: Str, days: Int) -> Int {
   stocks.sum(stock => if stock.lapsed_days >= days { kept_from(stock, edition) } else { 0 })
 }
 
@@ -88,16 +92,16 @@ spec fn kept_from(stock: Stock, edition: Str) -> Int {
 
 // The spare cores wouldn't stretch to keeping one more license, even if none with a shorter lapse
 // were kept.
-pub spec fn are_all_needed(stocks: [Stock], spare: Map<Text, Cores>) -> Bool {
-  every stock in stocks { is_needed(stock, stocks, spare) }
+pub spec fn none_can_be_spared(stocks: [Stock], spare: Map<Text, Cores>) -> Bool {
+  every stock in stocks { cannot_be_spared(stock, stocks, spare) }
 }
 
-spec fn is_needed(stock: Stock, stocks: [Stock], spare: Map<Text, Cores>) -> Bool {
+spec fn cannot_be_spared(stock: Stock, stocks: [Stock], spare: Map<Text, Cores>) -> Bool {
   if stock.licenses > 0 {
     conversion = stock.conversion else return false
     room = units_of(spare, conversion.edition) - stock.worth(1)
     kept_cores(stocks, conversion.edition) > room
-      and kept_lapsed_cores(stocks, conversion.edition, stock.lapsed_days) > room
+      and kept_with_lapse_at_least(stocks, conversion.edition, stock.lapsed_days) > room
   }
 }
 

@@ -1,17 +1,18 @@
 // The trade itself: which licenses are given up, and which installations they cover.
+import ./buying {
+  counted_ahead, counted_from, is_counted_in_turn, is_weighed, saves_a_core, tradeoff_in,
+  weigh_lapses,
+}
 import ./coverage {
   Placement, are_served_in_order, assign, assigned_from, have_none_to_spare, served, tradable,
 }
 import ./customer { Installation }
 import ./directory { Directory }
-import ./lapses {
-  counted_ahead, counted_from, is_counted_in_turn, is_needed, is_weighed, tradeoff_in, weigh_lapses,
-}
 import ./ledger { Lot }
 import ./period { Period }
 import ./pool { Need, Share, Stock, are_drawn_in_turn, left, needed, taken_from }
 import ./sums { sum_in_step }
-import ./surrender { are_chosen_in_turn, are_split_from, kept_cores, kept_lapsed_cores }
+import ./surrender { are_chosen_in_turn, are_split_from, kept_cores, kept_with_lapse_at_least }
 import ./terms { Catalog, Conversion, Obstacle, Terms }
 import ./units { Cores, Count, Name, Quantity }
 

@@ -47,7 +47,8 @@ proof fn keeps_the_same(now: [Stock], before: [Stock]) {
   require are_same_licenses(now, before)
   claim every edition: Text {
     kept_cores(now, edition) == kept_cores(before, edition) and every days: Int {
-      kept_lapsed_cores(now, edition, days) == kept_lapsed_cores(before, edition, days)
+      kept_with_lapse_at_least(now, edition, days)
+        == kept_with_lapse_at_least(before, edition, days)
     }
   }
 

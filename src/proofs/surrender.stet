@@ -33,12 +33,13 @@ proof fn keeps_one_more(now: [Stock], before: [Stock], at: Int) {
     more >= 0
       and kept_cores(now, edition) == kept_cores(before, edition) + more
       and every days: Int {
-        kept_lapsed_cores(now, edition, days) >= kept_lapsed_cores(before, edition, days)
+        kept_with_lapse_at_least(now, edition, days)
+          >= kept_with_lapse_at_least(before, edition, days)
       }
   }
 }
 
-proof fn stays_needed(
+proof fn still_cannot_be_spared(
   now: [Stock],
   before: [Stock],
   order: [Size],
@@ -48,19 +49,19 @@ proof fn stays_needed(
   require 0 <= done < order.size, is_order_of_keeping(order, before)
   require has_kept_from(now, before, order[done])
   require every later in done..order.size { before[order[later]].kept == 0 }
-  require every earlier in 0..done { is_needed(before[order[earlier]], before, spare) }
+  require every earlier in 0..done { cannot_be_spared(before[order[earlier]], before, spare) }
   require if now[order[done]].licenses > 0 {
     now[order[done]].conversion is some(conversion)
       and kept_cores(now, conversion.edition) + now[order[done]].worth(1)
         > units_of(spare, conversion.edition)
   }
 
-  claim every earlier in 0..done + 1 { is_needed(now[order[earlier]], now, spare) }
+  claim every earlier in 0..done + 1 { cannot_be_spared(now[order[earlier]], now, spare) }
 
   // No license is kept until those with a longer lapse have all had their turn.
   days = now[order[done]].lapsed_days
   prove every edition: Text {
-    kept_lapsed_cores(now, edition, days) == kept_cores(now, edition)
+    kept_with_lapse_at_least(now, edition, days) == kept_cores(now, edition)
   }
 }
 
@@ -74,7 +75,7 @@ proof fn stays_in_turn(
   require 0 <= done < order.size, is_order_of_keeping(order, before)
   require has_kept_from(now, before, order[done])
   require every later in done..order.size { before[order[later]].kept == 0 }
-  require every earlier in 0..done { is_needed(before[order[earlier]], before, spare) }
+  require every earlier in 0..done { cannot_be_spared(before[order[earlier]], before, spare) }
   require every earlier in 0..done { is_chosen_in_turn(before, order[earlier]) }
   require every edition: Text { kept_cores(now, edition) <= units_of(spare, edition) }
   claim every earlier in 0..done + 1 { is_chosen_in_turn(now, order[earlier]) }

@@ -170,7 +170,7 @@ proof fn has_no_more_on_hand(
 
   claim range_list(0, count)
       .sum(lot => trade.worth_on_hand(lot, days, lapsed_days, edition, for_sale))
-    <= left(counted[..count], edition) - kept_lapsed_cores(stocks[..count], edition, days)
+    <= left(counted[..count], edition) - kept_with_lapse_at_least(stocks[..count], edition, days)
 
   decreases count
 
@@ -196,7 +196,7 @@ proof fn splits_the_supply(
   require are_rights_to(rights, stocks, lapsed_days, for_sale), 0 <= count <= rights.size
   require are_split_from(stocks, counted), every stock in counted { stock.drawn == 0 }
 
-  claim paid_up + lapsed + kept_lapsed_cores(stocks[..count], edition, 1)
+  claim paid_up + lapsed + kept_with_lapse_at_least(stocks[..count], edition, 1)
     == left(counted[..count], edition)
 
   decreases count

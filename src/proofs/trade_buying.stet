@@ -33,7 +33,7 @@ proof fn surrenders_the_counted(
   for_sale: Set<Text>,
 ) {
   require are_counted_from(stocks, live, counted), are_split_from(assigned, stocks)
-  require every at in 0..live.size { is_needed(live, counted, at, needs, for_sale) }
+  require every at in 0..live.size { saves_a_core(live, counted, at, needs, for_sale) }
   require every edition: Text {
     not for_sale.has(edition)
       or kept_cores(assigned, edition)
@@ -52,7 +52,7 @@ proof fn surrenders_the_counted(
         lot => counted_from(live, counted, lot, edition),
         each => each.left(edition),
       )
-      prove is_needed(live, counted, at, needs, for_sale)
+      prove saves_a_core(live, counted, at, needs, for_sale)
       prove cores.units <= stock.worth(stock.kept) <= kept_cores(assigned, edition)
     }
   }
@@ -79,7 +79,7 @@ proof fn buys_no_more(
   } by {
     if for_sale.has(edition) {
       splits_the_supply(trade.rights, stocks, assigned, lapsed_days, for_sale, edition, stocks.size)
-      prove kept_lapsed_cores(assigned, edition, 1) == 0
+      prove kept_with_lapse_at_least(assigned, edition, 1) == 0
     }
   }
 }

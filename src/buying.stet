@@ -1,17 +1,18 @@
-// Where cores may be bought, decides which lapsed licenses are worth trading in.
+// The rules for an edition whose cores may be bought: which lapsed licenses aren't worth trading
+// in, and how many cores an installation then buys.
 //
 // What an edition is *missing* is its installations' cores less the worth of the licenses that have
 // been counted, in thousandths of a core. That needn't fit in 64 bits, even if the whole cores do.
 import time { DayNumber }
 import ./ledger { Lot }
 import ./period { Period }
-import ./pool { Need, Stock, goes_first, needed, priority }
+import ./pool { Need, Stock, goes_first, needed, priority, whole_cores }
 import ./pricing { discount_on, prorate }
 import ./sums { sum_in_step }
 import ./terms { Catalog, Conversion, Terms }
-import ./units { Count, Percent, Price, Quantity }
+import ./units { Cores, Count, Percent, Price, Quantity }
 
-part proofs/lapses
+part proofs/buying
 
 // What one license's lapse costs, and the terms of the discount that it could earn.
 pub data Tradeoff { cost: Price, annual_core_price: Price, percent: Percent, term: Period }
@@ -20,6 +21,12 @@ fn Tradeoff.pays_on(self, cores: Count) -> Bool {
   claim if succeeds { result == @earns_on(cores) }
 
   @cost < discount_on(cores, @annual_core_price, @percent, @term)
+}
+
+// A need buys what the available cores lack, if its edition is for sale.
+pub fn cores_to_buy(need: Need, available: Map<Text, Cores>, for_sale: Set<Text>) -> Count {
+  if not for_sale.has(need.edition) { return 0 }
+  max(need.cores - whole_cores(available, need.edition), 0)
 }
 
 pub fn is_weighed(stock: Stock, for_sale: Set<Text>) -> Bool {
@@ -52,7 +59,7 @@ pub fn weigh_lapses(
   }
 
   claim if succeeds {
-    every at in 0..stocks.size { is_needed(stocks, result, at, needs, for_sale) }
+    every at in 0..stocks.size { saves_a_core(stocks, result, at, needs, for_sale) }
   }
 
   var counted: List<Count> =
@@ -80,7 +87,7 @@ pub fn weigh_lapses(
     }
 
     invariant every done in turn..order.size {
-      is_needed(stocks, counted, order[done], needs, for_sale)
+      saves_a_core(stocks, counted, order[done], needs, for_sale)
     }
 
     stock = stocks[at]
@@ -251,7 +258,7 @@ pub spec fn is_counted_in_turn(
 }
 
 // Without any one of the lapsed licenses that are counted, another core would be short.
-pub spec fn is_needed(
+pub spec fn saves_a_core(
   stocks: [Stock],
   counted: [Count],
   at: Int,

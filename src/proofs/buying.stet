@@ -1,4 +1,4 @@
-part of lapses
+part of buying
 
 // The stock that goes first is last.
 spec fn is_order_of(order: [Size], stocks: [Stock]) -> Bool {
