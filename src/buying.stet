@@ -12,7 +12,7 @@ import ./sums { sum_in_step }
 import ./terms { Catalog, Conversion, Terms }
 import ./units { Cores, Count, Percent, Price, Quantity }
 
-part proofs/buying
+part claims/buying, proofs/buying
 
 // What one license's lapse costs, and the terms of the discount that it could earn.
 pub data Tradeoff { cost: Price, annual_core_price: Price, percent: Percent, term: Period }
@@ -191,126 +191,3 @@ fn Tradeoff.count(self, licenses: Count, worth: Quantity, missing: i128) -> Coun
 }
 
 fn cores_short(missing: i128) -> i128 { (max(missing, 0) + 999) / 1000 }
-
-// The cores by which a license of this worth lowers the cores short.
-spec fn saved_by(missing: Int, worth: Int) -> Int {
-  max(missing.ceil_div(1000), 0) - max((missing - worth).ceil_div(1000), 0)
-}
-
-// Whether the lapse costs less than the discount on a subscription of just this many cores.
-spec fn Tradeoff.earns_on(self, cores: Int) -> Bool {
-  Count.of(cores) is some(count)
-    and prorate(@annual_core_price, count, @term) returns price
-    and @cost.units < (price.units * @percent.units + 5000) / 10_000
-}
-
-// Each license that's counted earns more than it costs, in its turn, and the next one wouldn't.
-pub spec fn Tradeoff.counts(
-  self,
-  counted: Int,
-  passed_over: Int,
-  worth: Int,
-  missing: Int,
-) -> Bool {
-  every earlier in 0..counted { @earns_on(saved_by(missing - earlier * worth, worth)) }
-    and (passed_over == 0 or not @earns_on(saved_by(missing - counted * worth, worth)))
-}
-
-// The tradeoff that the terms give for one license of a product, lapsed for this long.
-pub spec fn tradeoff_in(
-  terms: Terms,
-  product: Str,
-  edition: Str,
-  lapsed_days: Int,
-  term: Period,
-) -> Tradeoff? {
-  annual_support = try terms.product(product)?.annual_support
-  annual_core_price = try terms.edition(edition)?.annual_core_price
-  first_day = try DayNumber.of(term.start() - lapsed_days)
-  if lapsed_days > 0
-      and prorate(annual_support, 1, Period.between(first_day, term.start())) returns cost {
-    return Tradeoff { cost, annual_core_price, percent: terms.trade_in.discount_percent, term }
-  }
-
-  none
-}
-
-// Whether the stock at `at` was weighed against just what had been counted before it.
-pub spec fn is_counted_in_turn(
-  terms: Terms,
-  lots: [Lot],
-  stocks: [Stock],
-  counted: [Count],
-  at: Int,
-  needs: [Need],
-  for_sale: Set<Text>,
-  term: Period,
-) -> Bool {
-  stock = stocks.get(at) else return false
-  lot = lots.get(at) else return false
-  count = counted.get(at) else return false
-  Conversion { edition, cores } = stock.conversion else return true
-  if not is_weighed(stock, for_sale) { return true }
-  tradeoff =
-    tradeoff_in(terms, lot.product, edition, stock.lapsed_days, term) else return count == 0
-  missing = 1000 * needed(needs, edition) - counted_before(stocks, counted, at, edition)
-  tradeoff.counts(count, stock.licenses - count, cores.units, missing)
-}
-
-// Without any one of the lapsed licenses that are counted, another core would be short.
-pub spec fn saves_a_core(
-  stocks: [Stock],
-  counted: [Count],
-  at: Int,
-  needs: [Need],
-  for_sale: Set<Text>,
-) -> Bool {
-  stock = stocks.get(at) else return false
-  Conversion { edition, cores } = stock.conversion else return true
-  if counted.get(at) == 0 or not is_weighed(stock, for_sale) { return true }
-  worth = counted_worth(stocks, counted, edition)
-  worth - cores.units < 1000 * min(needed(needs, edition), worth / 1000)
-}
-
-spec fn is_missing(missing: Map<Text, i128>, edition: Str, needs: [Need], counted: Int) -> Bool {
-  (missing.get(edition) else 0) == max(1000 * needed(needs, edition) - counted, 0)
-}
-
-spec fn paid_up_worth(stocks: [Stock], edition: Str) -> Int {
-  stocks.sum(stock => paid_up_from(stock, edition))
-}
-
-spec fn paid_up_from(stock: Stock, edition: Str) -> Int {
-  if stock.lapsed_days == 0 and stock.converts_to(edition) {
-    stock.worth(stock.licenses)
-  } else {
-    0
-  }
-}
-
-spec fn counted_worth(stocks: [Stock], counted: [Count], edition: Str) -> Int {
-  claim result >= 0
-
-  range_list(0, stocks.size).sum(lot => counted_from(stocks, counted, lot, edition))
-}
-
-// What had been counted when the turn of the stock at `at` came.
-spec fn counted_before(stocks: [Stock], counted: [Count], at: Int, edition: Str) -> Int {
-  range_list(0, stocks.size).sum(lot => counted_ahead(stocks, counted, lot, at, edition))
-}
-
-pub spec fn counted_ahead(
-  stocks: [Stock],
-  counted: [Count],
-  lot: Int,
-  at: Int,
-  edition: Str,
-) -> Int {
-  is_ahead = stocks.get(lot)?.lapsed_days == 0 or goes_first(stocks, lot, at)
-  if is_ahead { counted_from(stocks, counted, lot, edition) } else { 0 }
-}
-
-pub spec fn counted_from(stocks: [Stock], counted: [Count], lot: Int, edition: Str) -> Int {
-  stock = stocks.get(lot) else return 0
-  if stock.converts_to(edition) { stock.worth(counted.get(lot) else 0) } else { 0 }
-}
