@@ -6,7 +6,7 @@
 import time { DayNumber }
 import ./ledger { Lot }
 import ./period { Period }
-import ./pool { Need, Stock, goes_first, needed, priority, whole_cores }
+import ./pool { Need, Stock, goes_first, is_order_of, needed, order_of_licenses, whole_cores }
 import ./pricing { discount_on, prorate }
 import ./sums { sum_in_step }
 import ./terms { Catalog, Conversion, Terms }
@@ -67,11 +67,9 @@ pub fn weigh_lapses(
   if for_sale.is_empty() { return counted }
 
   var missing = missing_after_paid_up(stocks, needs)
-  var order: List<Size> = List.filled_by(stocks.size, at => at)
-  order.sort_by(at => priority(stocks, at))
-  prove is_order_of(order, stocks)
+  order = order_of_licenses(stocks)
   proof starts_with_paid_up(stocks, counted, for_sale)
-  for turn, at in reverse order {
+  for turn, at in order {
     invariant are_waiting(stocks, counted, order, turn, for_sale)
     invariant every i, each in stocks {
       counted[i] <= each.licenses and (is_weighed(each, for_sale) or counted[i] == each.licenses)
@@ -82,13 +80,11 @@ pub fn weigh_lapses(
         or is_missing(missing, name, needs, counted_worth(stocks, counted, name))
     }
 
-    invariant every done in turn..order.size {
+    invariant every done in 0..turn {
       is_counted_in_turn(catalog.terms, lots, stocks, counted, order[done], needs, for_sale, term)
     }
 
-    invariant every done in turn..order.size {
-      saves_a_core(stocks, counted, order[done], needs, for_sale)
-    }
+    invariant every done in 0..turn { saves_a_core(stocks, counted, order[done], needs, for_sale) }
 
     stock = stocks[at]
     Conversion { edition, cores } = stock.conversion else continue

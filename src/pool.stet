@@ -23,9 +23,9 @@ pub data Share { lot: Name, cores: Cores }
 
 pub type Pool {
   pub readonly stocks: List<Stock>,
-  // For each edition, the cores that are left, and the stocks that have them, with the next last.
+  // For each edition, the cores that are left, and the stocks that have them, in turn.
   pub readonly available: Map<Text, Cores>,
-  queues: Map<Text, List<Size>>,
+  queues: Map<Text, Deque<Size>>,
 }
   claim every stock in @stocks { 0 <= stock.drawn.units <= stock.worth(stock.licenses) }
   claim every edition: Text { units_of(@available, edition) == left(@stocks, edition) }
@@ -61,21 +61,24 @@ pub fn whole_cores(available: Map<Text, Cores>, edition: Str) -> Int {
   (available.get(edition) else 0).to_int(:floor)
 }
 
-// The stock with the highest priority goes first. That's the one whose licenses are worth most,
-// then the one with the shortest lapse, and then the one that's listed first.
-pub fn priority(stocks: [Stock], at: Size) -> (Cores, Int, Int) {
-  (stocks[at].conversion?.cores else 0, -stocks[at].lapsed_days, -at)
+// The positions of the stocks in the *order of licenses*: those that are worth most first, then
+// those with the shortest lapse, and then as listed.
+pub fn order_of_licenses(stocks: [Stock]) -> List<Size> {
+  claim is_order_of(result, stocks)
+
+  // Each sort is stable, so the last one decides first. This is faster than one sort by all three.
+  var order: List<Size> = List.filled_by(stocks.size, at => at)
+  order.sort_by_int(at => stocks[at].lapsed_days)
+  order.sort_by_int(at => -(stocks[at].conversion?.cores else 0).units)
+  order
 }
 
-fn queues_for(stocks: [Stock]) -> Map<Text, List<Size>> {
+fn queues_for(stocks: [Stock]) -> Map<Text, Deque<Size>> {
   proved require every stock in stocks { stock.drawn == 0 }
   claim are_queues_for(result, stocks), are_queued_in_turn(result, stocks)
 
-  var order: List<Size> = List.filled_by(stocks.size, at => at)
-  order.sort_by(at => priority(stocks, at))
-  prove is_in_turn(order, stocks)
-
-  var queues = Map<Text, List<Size>>()
+  order = order_of_licenses(stocks)
+  var queues = Map<Text, Deque<Size>>()
   for done, at in order {
     invariant every earlier in order[..done] { is_queued(queues, stocks, earlier) }
     invariant every _, queue in queues { is_in_turn(queue, stocks) }
@@ -84,7 +87,9 @@ fn queues_for(stocks: [Stock]) -> Map<Text, List<Size>> {
     }
 
     conversion = stocks[at].conversion else continue
-    if stocks[at].licenses > 0 { queues.get_or_insert(conversion.edition, []).push(at) }
+    if stocks[at].licenses > 0 {
+      queues.get_or_insert(conversion.edition, Deque()).push_back(at)
+    }
   }
 
   queues
@@ -125,13 +130,13 @@ fn Pool.draw(edit self, edition: Str, wanted: Cores) -> Share {
   claim have_less_left(@stocks, old @stocks, edition, result.cores.units)
   claim result.cores <= wanted and were_drawn([result], edition, old @stocks, @stocks)
 
-  at = @queues[edition].last() else panic("a stock stays in its queue while it has cores")
+  at = @queues[edition].first() else panic("a stock stays in its queue while it has cores")
   conversion = @stocks[at].conversion else panic("only a stock that converts is in a queue")
   remaining = conversion.cores * @stocks[at].licenses - @stocks[at].drawn
   cores = min(wanted, remaining)
 
   @stocks[at].drawn += cores
   @available[edition] -= cores
-  if cores == remaining { _ = @queues[edition].pop() }
+  if cores == remaining { @queues[edition].pop_front() }
   Share { lot: @stocks[at].lot, cores }
 }

@@ -1,13 +1,12 @@
 // The rule for which licenses are surrendered, once it's known how many cores each edition can
 // spare. The longest lapses are spared first.
-import ./pool { Stock, goes_first, priority, units_of }
+import ./pool { Stock, goes_first, order_of_licenses, units_of }
 import ./terms { Conversion }
 import ./units { Cores }
 
 part claims/surrender, proofs/surrender
 
-// Keeps as many licenses as the spare cores allow: the longest lapse first, and those with the same
-// lapse from the last in the order of drawing.
+// Keeps as many licenses as the spare cores allow, in the order of keeping.
 //
 // Of each lapse, that leaves just the first licenses that are needed on top of those surrendered
 // with a longer one, and of all those with a shorter one.
@@ -18,9 +17,7 @@ pub fn hold_back(take stocks: List<Stock>, take spare: Map<Text, Cores>) -> List
   claim every edition: Text { kept_cores(result, edition) <= units_of(old spare, edition) }
   claim none_can_be_spared(result, old spare), are_chosen_in_turn(result)
 
-  var order: List<Size> = List.filled_by(stocks.size, at => at)
-  order.sort_by(at => (-stocks[at].lapsed_days, priority(stocks, at)))
-  prove is_order_of_keeping(order, stocks)
+  order = order_of_keeping(stocks)
   for done, at in order {
     invariant every edition: Text {
       units_of(spare, edition) >= 0
@@ -42,6 +39,17 @@ pub fn hold_back(take stocks: List<Stock>, take spare: Map<Text, Cores>) -> List
   }
 
   stocks
+}
+
+// The longest lapse is kept first. Of stocks with the same lapse, the first in the order of
+// licenses is the first to be surrendered, and so the last to be kept.
+fn order_of_keeping(stocks: [Stock]) -> List<Size> {
+  claim is_order_of_keeping(result, stocks)
+
+  var order = order_of_licenses(stocks)
+  order.reverse()
+  order.sort_by_int(at => -stocks[at].lapsed_days)
+  order
 }
 
 // A stock that can't be traded in is kept whole.

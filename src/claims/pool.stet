@@ -39,7 +39,7 @@ pub spec fn have_distinct_lots(stocks: [Stock]) -> Bool {
   }
 }
 
-spec fn are_queues_for(queues: Map<Text, List<Size>>, stocks: [Stock]) -> Bool {
+spec fn are_queues_for(queues: Map<Text, Deque<Size>>, stocks: [Stock]) -> Bool {
   every edition, queue in queues {
     every at in queue { at < stocks.size and stocks[at].converts_to(edition) }
   }
@@ -54,6 +54,17 @@ pub spec fn goes_first(stocks: [Stock], a: Int, b: Int) -> Bool {
   a < b
 }
 
+// Each stock is listed once, ahead of those that it goes before.
+pub spec fn is_order_of(order: [Size], stocks: [Stock]) -> Bool {
+  every at in order { at < stocks.size }
+    and every at in 0..stocks.size {
+      any each in order { each == at }
+    }
+    and every b in 0..order.size {
+      every a in 0..b { goes_first(stocks, order[a], order[b]) }
+    }
+}
+
 // A stock isn't touched until those that go before it are used up.
 pub spec fn are_drawn_in_turn(stocks: [Stock]) -> Bool {
   every b, later in stocks {
@@ -65,13 +76,13 @@ pub spec fn are_drawn_in_turn(stocks: [Stock]) -> Bool {
   }
 }
 
-// Each stock that has cores left is in its edition's queue, whose last one goes first.
-spec fn are_queued_in_turn(queues: Map<Text, List<Size>>, stocks: [Stock]) -> Bool {
+// Each stock that has cores left is in its edition's queue, in the order of licenses.
+spec fn are_queued_in_turn(queues: Map<Text, Deque<Size>>, stocks: [Stock]) -> Bool {
   every at in 0..stocks.size { is_queued(queues, stocks, at) }
     and every _, queue in queues { is_in_turn(queue, stocks) }
 }
 
-spec fn is_queued(queues: Map<Text, List<Size>>, stocks: [Stock], at: Size) -> Bool {
+spec fn is_queued(queues: Map<Text, Deque<Size>>, stocks: [Stock], at: Size) -> Bool {
   if stocks.get(at) is some(stock)
       and stock.conversion is some(conversion)
       and stock.left(conversion.edition) > 0 {
@@ -79,9 +90,9 @@ spec fn is_queued(queues: Map<Text, List<Size>>, stocks: [Stock], at: Size) -> B
   }
 }
 
-spec fn is_in_turn(queue: [Size], stocks: [Stock]) -> Bool {
-  every a in 0..queue.size {
-    every b in 0..a { goes_first(stocks, queue[a], queue[b]) }
+spec fn is_in_turn(queue: Deque<Size>, stocks: [Stock]) -> Bool {
+  every b in 0..queue.size {
+    every a in 0..b { goes_first(stocks, queue[a], queue[b]) }
   }
 }
 

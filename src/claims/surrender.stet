@@ -54,3 +54,20 @@ spec fn is_chosen_in_turn(stocks: [Stock], b: Int) -> Bool {
     }
   }
 }
+
+spec fn is_kept_first(stocks: [Stock], a: Int, b: Int) -> Bool {
+  one = stocks.get(a) else return false
+  other = stocks.get(b) else return false
+  if one.lapsed_days == other.lapsed_days { return goes_first(stocks, b, a) }
+  one.lapsed_days > other.lapsed_days
+}
+
+spec fn is_order_of_keeping(order: [Size], stocks: [Stock]) -> Bool {
+  every at in order { at < stocks.size }
+    and every at in 0..stocks.size {
+      any each in order { each == at }
+    }
+    and every b in 0..order.size {
+      every a in 0..b { is_kept_first(stocks, order[a], order[b]) }
+    }
+}

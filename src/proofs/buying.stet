@@ -1,28 +1,17 @@
 part of buying
 
-// The stock that goes first is last.
-spec fn is_order_of(order: [Size], stocks: [Stock]) -> Bool {
-  every at in order { at < stocks.size }
-    and every at in 0..stocks.size {
-      any each in order { each == at }
-    }
-    and every a in 0..order.size {
-      every b in 0..a { goes_first(stocks, order[a], order[b]) }
-    }
-}
-
-// The first `waiting` stocks in the order haven't had their turn, so no lapse of theirs is counted.
+// Only the first `done` stocks in the order have had their turn, so no other's lapse is counted.
 spec fn are_waiting(
   stocks: [Stock],
   counted: [Count],
   order: [Size],
-  waiting: Int,
+  done: Int,
   for_sale: Set<Text>,
 ) -> Bool {
   is_order_of(order, stocks)
     and counted.size == stocks.size
-    and 0 <= waiting <= order.size
-    and every turn in 0..waiting {
+    and 0 <= done <= order.size
+    and every turn in done..order.size {
       counted[order[turn]] == 0 or not is_weighed(stocks[order[turn]], for_sale)
     }
 }
@@ -58,7 +47,7 @@ proof fn counts_one_more(
   turn: Int,
   for_sale: Set<Text>,
 ) {
-  require turn >= 0, are_waiting(stocks, before, order, turn + 1, for_sale)
+  require turn < order.size, are_waiting(stocks, before, order, turn, for_sale)
   require now.size == before.size,
     every at in 0..now.size { at == order[turn] or now[at] == before[at] }
   require is_weighed(stocks[order[turn]], for_sale)
@@ -87,7 +76,7 @@ proof fn counts_one_more(
     }
   }
 
-  claim every done in turn + 1..order.size {
+  claim every done in 0..turn {
     every edition: Text {
       counted_before(stocks, now, order[done], edition)
         == counted_before(stocks, before, order[done], edition)
