@@ -6,8 +6,9 @@
 import time { DayNumber }
 import ./ledger { Lot }
 import ./period { Period }
-import ./pool { Need, Stock, goes_first, is_order_of, needed, order_of_licenses, whole_cores }
+import ./pool { Need, left, needed, whole_cores }
 import ./pricing { discount_on, prorate }
+import ./stock { Stock, goes_first, is_order_of, order_of_licenses }
 import ./sums { sum_in_step }
 import ./terms { Catalog, Conversion, Terms }
 import ./units { Cores, Count, Percent, Price, Quantity }
@@ -35,72 +36,62 @@ pub fn is_weighed(stock: Stock, for_sale: Set<Text>) -> Bool {
     and for_sale.has(conversion.edition)
 }
 
-// Returns how many of each stock's licenses are counted. The rest are passed over, and so are
-// kept. There's a stock for each lot.
+// Passes over the lapsed licenses that cost at least what they would earn, in their turn.
 pub fn weigh_lapses(
+  edit stocks: List<Stock>,
   catalog: Catalog,
-  lots: [Lot],
-  stocks: [Stock],
   needs: [Need],
   for_sale: Set<Text>,
   term: Period,
-) -> List<Count> {
-  proved require lots.size == stocks.size
-  claim if succeeds {
-    result.size == stocks.size and every at, stock in stocks {
-      result[at] <= stock.licenses and (is_weighed(stock, for_sale) or result[at] == stock.licenses)
-    }
-  }
-
+) {
+  proved require every stock in stocks { stock.kept() == 0 and stock.drawn == 0 }
+  claim are_weighed_from(stocks, old stocks, for_sale)
   claim if succeeds {
     every at in 0..stocks.size {
-      is_counted_in_turn(catalog.terms, lots, stocks, result, at, needs, for_sale, term)
+      is_counted_in_turn(catalog.terms, stocks, at, needs, for_sale, term)
     }
   }
 
   claim if succeeds {
-    every at in 0..stocks.size { saves_a_core(stocks, result, at, needs, for_sale) }
+    every stock in stocks { saves_a_core(stock, stocks, needs, for_sale) }
   }
 
-  var counted: List<Count> =
-    stocks.map(stock => if is_weighed(stock, for_sale) { 0 } else { stock.licenses })
-  if for_sale.is_empty() { return counted }
+  if for_sale.is_empty() { return }
 
   var missing = missing_after_paid_up(stocks, needs)
   order = order_of_licenses(stocks)
-  proof starts_with_paid_up(stocks, counted, for_sale)
+  proof starts_with_paid_up(stocks, order)
   for turn, at in order {
-    invariant are_waiting(stocks, counted, order, turn, for_sale)
-    invariant every i, each in stocks {
-      counted[i] <= each.licenses and (is_weighed(each, for_sale) or counted[i] == each.licenses)
-    }
-
+    invariant are_weighed_from(stocks, old stocks, for_sale), is_order_of(order, stocks)
     invariant every name: Text {
       not for_sale.has(name)
-        or is_missing(missing, name, needs, counted_worth(stocks, counted, name))
+        or is_missing(missing, name, needs, counted_so_far(stocks, order[..turn], name))
     }
 
     invariant every done in 0..turn {
-      is_counted_in_turn(catalog.terms, lots, stocks, counted, order[done], needs, for_sale, term)
+      is_counted_in_turn(catalog.terms, stocks, order[done], needs, for_sale, term)
     }
 
-    invariant every done in 0..turn { saves_a_core(stocks, counted, order[done], needs, for_sale) }
-
-    stock = stocks[at]
-    Conversion { edition, cores } = stock.conversion else continue
-    if not is_weighed(stock, for_sale) { continue }
-
-    spec before = counted
-    counted[at] = match tradeoff_for(catalog, lots[at], edition, stock.lapsed_days, term) {
-      some(tradeoff) => tradeoff.count(stock.licenses, cores.units, missing.get(edition) else 0)
-      none => 0
+    invariant every done in 0..turn {
+      saves_a_core_so_far(stocks[order[done]], stocks, order[..turn], needs, for_sale)
     }
 
-    deduct(edit missing, edition, i128(counted[at]) * cores.units)
-    proof counts_one_more(stocks, counted, before, order, turn, for_sale)
+    spec before = stocks
+    edit stock = stocks[at]
+    if is_weighed(stock, for_sale) and stock.conversion is some(Conversion { edition, cores }) {
+      counted = match tradeoff_for(catalog, stock.lot, edition, stock.lapsed_days, term) {
+        some(tradeoff) => tradeoff.count(stock.lot.live, cores.units, missing.get(edition) else 0)
+        none => 0
+      }
+
+      deduct(edit missing, edition, i128(counted) * cores.units)
+      stock.passed_over = stock.lot.live - counted
+    }
+
+    proof counts_one_more(stocks, before, order, turn)
   }
 
-  counted
+  proof ends_with_all(stocks, order)
 }
 
 fn missing_after_paid_up(stocks: [Stock], needs: [Need]) -> Map<Text, i128> {
@@ -121,7 +112,7 @@ fn missing_after_paid_up(stocks: [Stock], needs: [Need]) -> Map<Text, i128> {
     }
 
     if stock.lapsed_days == 0 and stock.conversion is some(Conversion { edition, cores }) {
-      deduct(edit missing, edition, i128(stock.licenses) * cores.units)
+      deduct(edit missing, edition, i128(stock.counted()) * cores.units)
     }
   }
 

@@ -1,11 +1,12 @@
 // Decides which installations the old licenses cover, and which cores are bought.
 import ./buying { cores_to_buy }
 import ./pool {
-  Need, Pool, Share, Stock, are_drawn_in_turn, are_same_licenses, cores_by_edition,
-  have_distinct_lots, left, needed, taken_from, units_of, whole_cores,
+  Need, Pool, Share, are_drawn_in_turn, are_same_licenses, cores_by_edition, have_distinct_lots,
+  left, needed, taken_from, units_of, whole_cores,
 }
+import ./stock { Stock }
 import ./surrender {
-  are_chosen_in_turn, are_split_from, hold_back, kept_cores, kept_with_lapse_at_least,
+  are_chosen_in_turn, are_split_from, held_back_cores, held_back_with_lapse_at_least, hold_back,
 }
 import ./units { Cores, Count }
 
@@ -14,14 +15,14 @@ part claims/coverage, proofs/coverage
 pub data Placement { need: Need, bought: Count, shares: List<Share>? }  // A gap's shares are none.
 
 // There's a placement for each need, and the stocks say what was drawn for all of them. The
-// licenses that they haven't kept are surrendered.
+// licenses that they don't keep are surrendered.
 pub data Coverage { placements: List<Placement>, stocks: List<Stock> }
 
 // Serves the needs in order. One that doesn't fit buys what it lacks, if its edition is for sale.
 // Otherwise it takes nothing, so later ones may still be met.
 pub fn assign(stocks: [Stock], needs: [Need], for_sale: Set<Text>) -> Coverage {
   proved require have_distinct_lots(stocks),
-    stocks.all(stock => stock.kept == 0 and stock.drawn == 0)
+    stocks.all(stock => stock.held_back == 0 and stock.drawn == 0)
   claim if succeeds {
     are_split_from(result.stocks, stocks) and result.is_drawn_for(needs)
   }
@@ -37,7 +38,7 @@ pub fn assign(stocks: [Stock], needs: [Need], for_sale: Set<Text>) -> Coverage {
 
   claim if succeeds {
     every edition: Text {
-      left(result.stocks, edition) + kept_cores(result.stocks, edition)
+      left(result.stocks, edition) + held_back_cores(result.stocks, edition)
         == left(stocks, edition) - 1000 * served(result.placements, edition)
     }
   }
@@ -60,7 +61,7 @@ pub fn assign(stocks: [Stock], needs: [Need], for_sale: Set<Text>) -> Coverage {
   coverage
 }
 
-// The cores that each edition would have left, if all its licenses were surrendered.
+// The cores that each edition would have left, if all its counted licenses were surrendered.
 fn spare_cores(stocks: [Stock], needs: [Need], for_sale: Set<Text>) -> Map<Text, Cores> {
   proved require stocks.all(stock => stock.drawn == 0)
   claim if succeeds {
@@ -103,7 +104,7 @@ fn draw(stocks: [Stock], needs: [Need], for_sale: Set<Text>) -> Coverage {
 
     // Every core that has left a stock is in one of the placements.
     invariant every stock in supply.stocks {
-      assigned_from(placements, stock.lot) == stock.drawn.units
+      assigned_from(placements, stock.lot.id) == stock.drawn.units
     }
 
     invariant every edition: Text {

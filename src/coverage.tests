@@ -1,9 +1,10 @@
+import ./samples { stock_of }
 import ./terms { Conversion }
 import ./units { Quantity }
 
 // Serves these needs from eight cores.
 fn place(sizes: [Quantity], for_sale: List<Text> = []) -> List<Placement> {
-  stock = Stock { lot: "P", licenses: 2, conversion: Conversion { edition: "basic", cores: 4 } }
+  stock = stock_of("P", 2, Conversion { edition: "basic", cores: 4 })
   needs = sizes.map(cores => Need { installation: "db", edition: "basic", cores })
   assign([stock], needs, Set.of(for_sale)).placements
 }

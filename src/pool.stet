@@ -1,19 +1,10 @@
 // Turns licenses into cores, and assigns those to installations.
 import ./problem { Problem }
+import ./stock { Stock, goes_first, order_of_licenses }
 import ./terms { Conversion }
 import ./units { Cores, Count, Name, Quantity }
 
 part claims/pool
-
-// The live licenses of one lot, and the cores that have been drawn from them.
-pub data Stock {
-  lot: Name,
-  licenses: Count,          // Those that may be drawn on.
-  kept: Count = 0,          // Those that have been held back.
-  conversion: Conversion?,  // This is none if they can't be traded in.
-  lapsed_days: Count = 0,
-  drawn: Cores = 0,
-}
 
 // The whole cores that an installation has to have.
 pub data Need { installation: Name, edition: Name, cores: Quantity }
@@ -27,7 +18,7 @@ pub type Pool {
   pub readonly available: Map<Text, Cores>,
   queues: Map<Text, Deque<Size>>,
 }
-  claim every stock in @stocks { 0 <= stock.drawn.units <= stock.worth(stock.licenses) }
+  claim every stock in @stocks { 0 <= stock.drawn.units <= stock.worth(stock.surrendered()) }
   claim every edition: Text { units_of(@available, edition) == left(@stocks, edition) }
   claim are_queues_for(@queues, @stocks), are_queued_in_turn(@queues, @stocks)
   claim are_drawn_in_turn(@stocks)
@@ -48,8 +39,8 @@ pub fn cores_by_edition(stocks: [Stock]) -> Map<Text, Cores> {
   var available = Map<Text, Cores>()
   for stock in stocks {
     Conversion { edition, cores } = stock.conversion else continue
-    worth = cores.units.checked_mul(stock.licenses)
-      else fail Problem.too_large("the number of cores from lot {stock.lot}")
+    worth = cores.units.checked_mul(stock.surrendered())
+      else fail Problem.too_large("the number of cores from lot {stock.lot.id}")
     available[edition] = Cores.units(worth).checked_add(available.get(edition) else 0)
       else fail Problem.too_large("the number of cores of {edition}")
   }
@@ -59,18 +50,6 @@ pub fn cores_by_edition(stocks: [Stock]) -> Map<Text, Cores> {
 
 pub fn whole_cores(available: Map<Text, Cores>, edition: Str) -> Int {
   (available.get(edition) else 0).to_int(:floor)
-}
-
-// The positions of the stocks in the *order of licenses*: those that are worth most first, then
-// those with the shortest lapse, and then as listed.
-pub fn order_of_licenses(stocks: [Stock]) -> List<Size> {
-  claim is_order_of(result, stocks)
-
-  // Each sort is stable, so the last one decides first. This is faster than one sort by all three.
-  var order: List<Size> = List.filled_by(stocks.size, at => at)
-  order.sort_by_int(at => stocks[at].lapsed_days)
-  order.sort_by_int(at => -(stocks[at].conversion?.cores else 0).units)
-  order
 }
 
 fn queues_for(stocks: [Stock]) -> Map<Text, Deque<Size>> {
@@ -87,7 +66,7 @@ fn queues_for(stocks: [Stock]) -> Map<Text, Deque<Size>> {
     }
 
     conversion = stocks[at].conversion else continue
-    if stocks[at].licenses > 0 {
+    if stocks[at].surrendered() > 0 {
       queues.get_or_insert(conversion.edition, Deque()).push_back(at)
     }
   }
@@ -132,11 +111,11 @@ fn Pool.draw(edit self, edition: Str, wanted: Cores) -> Share {
 
   at = @queues[edition].first() else panic("a stock stays in its queue while it has cores")
   conversion = @stocks[at].conversion else panic("only a stock that converts is in a queue")
-  remaining = conversion.cores * @stocks[at].licenses - @stocks[at].drawn
+  remaining = conversion.cores * @stocks[at].surrendered() - @stocks[at].drawn
   cores = min(wanted, remaining)
 
   @stocks[at].drawn += cores
   @available[edition] -= cores
   if cores == remaining { @queues[edition].pop_front() }
-  Share { lot: @stocks[at].lot, cores }
+  Share { lot: @stocks[at].lot.id, cores }
 }

@@ -1,7 +1,8 @@
+import ./samples { stock_of }
 import ./units { SomeCores }
 
 fn stock(lot: Str, licenses: Count, cores: SomeCores, edition: Str = "basic") -> Stock {
-  Stock { lot, licenses, conversion: Conversion { edition, cores } }
+  stock_of(lot, licenses, Conversion { edition, cores })
 }
 
 fn Pool.ask(edit self, cores: Quantity, edition: Str = "basic") -> Text {
@@ -26,7 +27,7 @@ test "part of a core covers nothing" {
 }
 
 test "cores come only from licenses that convert to the edition" {
-  var pool = Pool([stock("A", 1, 8, "pro"), Stock { lot: "B", licenses: 9, conversion: none }])
+  var pool = Pool([stock("A", 1, 8, "pro"), stock_of("B", 9, none)])
   expect pool.ask(1) == "gap"
   expect pool.ask(1, "pro") == "A 1"
   expect pool.drawn() == [1, 0]

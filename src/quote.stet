@@ -9,6 +9,7 @@ import ./lineage { has_lapsed_for, has_support, origin }
 import ./period { Period }
 import ./pricing { discount_on, prorate, total }
 import ./problem { Problem }
+import ./stock { Stock }
 import ./sums { sum_in_step, sum_of_lists }
 import ./support { Fate, Holding, Settlement, Support, cents_credited, is_credited_fairly }
 import ./terms { Catalog, Terms }
@@ -156,18 +157,13 @@ pub fn Quote.new(
 
   contracts = Contracts(customer.contracts, ledger)
   var support = Support(customer, term)
-  lapsed_days: List<Count> = List.filled_by(ledger.lots.size, at => {
-    if ledger.lots[at].live == 0 { 0 } else { support.lapsed_days(contracts.history(ledger, at)) }
+  stocks = List.filled_by(ledger.lots.size, at => {
+    lot = ledger.lots[at]
+    lapsed_days = if lot.live == 0 { 0 } else { support.lapsed_days(contracts.history(ledger, at)) }
+    Stock(catalog, lot, lapsed_days)
   })
 
-  trade = Trade(
-    catalog,
-    ledger.lots,
-    lapsed_days,
-    customer.installations,
-    catalog.terms.editions_for_sale(buy),
-    term,
-  )
+  trade = Trade(catalog, stocks, customer.installations, catalog.terms.editions_for_sale(buy), term)
   proof sum_in_step(
     trade.rights,
     ledger.lots,

@@ -1,10 +1,12 @@
 // Short ways for tests to write records, and terms with round numbers.
 import time { Date }
 import ./customer { Contract, Customer, Installation, Purchase, Upgrade }
+import ./ledger { Lot }
 import ./period { Period }
 import ./quote { Quote }
+import ./stock { Stock }
 import ./terms { Catalog, Conversion, Edition, Product, Terms, TradeIn }
-import ./units { Price, Quantity, SomeCores }
+import ./units { Count, Price, Quantity, SomeCores }
 
 pub fn date(text: Str) -> Date { Date.read(text) else panic("a test's dates are valid") }
 
@@ -38,6 +40,12 @@ pub fn contract(
 
 pub fn installation(id: Str, edition: Str, cores: SomeCores) -> Installation {
   Installation { id, edition, cores }
+}
+
+// A lot with this many live licenses, none of which has been kept yet.
+pub fn stock_of(id: Str, live: Count, conversion: Conversion?, lapsed_days: Count = 0) -> Stock {
+  lot = Lot { id, date: date("2020-01-01"), product: "small", quantity: max(live, 1), live }
+  Stock { lot, lapsed_days, conversion }
 }
 
 pub fn year(number: Int) -> Period { days("{number}-01-01", "{number}-12-31") }

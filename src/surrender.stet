@@ -1,6 +1,7 @@
 // The rule for which licenses are surrendered, once it's known how many cores each edition can
 // spare. The longest lapses are spared first.
-import ./pool { Stock, goes_first, order_of_licenses, units_of }
+import ./pool { units_of }
+import ./stock { Stock, goes_first, order_of_licenses }
 import ./terms { Conversion }
 import ./units { Cores }
 
@@ -11,20 +12,24 @@ part claims/surrender, proofs/surrender
 // Of each lapse, that leaves just the first licenses that are needed on top of those surrendered
 // with a longer one, and of all those with a shorter one.
 pub fn hold_back(take stocks: List<Stock>, take spare: Map<Text, Cores>) -> List<Stock> {
-  proved require every stock in stocks { stock.kept == 0 and stock.drawn == 0 }
+  proved require every stock in stocks { stock.held_back == 0 and stock.drawn == 0 }
   proved require every edition: Text { 0 <= units_of(spare, edition) }
   claim are_split_from(result, old stocks), every stock in result { stock.drawn == 0 }
-  claim every edition: Text { kept_cores(result, edition) <= units_of(old spare, edition) }
+  claim every edition: Text {
+    held_back_cores(result, edition) <= units_of(old spare, edition)
+  }
+
   claim none_can_be_spared(result, old spare), are_chosen_in_turn(result)
 
   order = order_of_keeping(stocks)
   for done, at in order {
     invariant every edition: Text {
       units_of(spare, edition) >= 0
-        and units_of(spare, edition) + kept_cores(stocks, edition) == units_of(old spare, edition)
+        and units_of(spare, edition) + held_back_cores(stocks, edition)
+          == units_of(old spare, edition)
     }
 
-    invariant every later in done..order.size { stocks[order[later]].kept == 0 }
+    invariant every later in done..order.size { stocks[order[later]].held_back == 0 }
     invariant every earlier in 0..done {
       cannot_be_spared(stocks[order[earlier]], stocks, old spare)
     }
@@ -54,22 +59,20 @@ fn order_of_keeping(stocks: [Stock]) -> List<Size> {
 
 // A stock that can't be traded in is kept whole.
 fn keep_from(edit stock: Stock, edit spare: Map<Text, Cores>) {
-  proved require every edition: Text { units_of(spare, edition) >= 0 }
+  proved require stock.held_back == 0, every edition: Text { units_of(spare, edition) >= 0 }
   claim is_split_from(stock, old stock) and stock.drawn == old stock.drawn
   claim every edition: Text {
     units_of(spare, edition) >= 0
-      and units_of(spare, edition) + kept_from(stock, edition) == units_of(old spare, edition)
+      and units_of(spare, edition) + held_back_from(stock, edition) == units_of(old spare, edition)
   }
 
-  claim if stock.licenses > 0 {
+  claim if stock.surrendered() > 0 {
     stock.conversion is some(conversion) and units_of(spare, conversion.edition) < stock.worth(1)
   }
 
-  stock.kept = stock.licenses
+  stock.held_back = stock.counted()
   if stock.conversion is some(Conversion { edition, cores }) {
-    stock.kept = min(stock.licenses, spare[edition].units / cores.units)
-    spare[edition] -= cores * stock.kept
+    stock.held_back = min(stock.counted(), spare[edition].units / cores.units)
+    spare[edition] -= cores * stock.held_back
   }
-
-  stock.licenses -= stock.kept
 }

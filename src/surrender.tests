@@ -3,7 +3,7 @@ import ./cases { charges, customer_with, example_terms, fates, lot, quote_for, w
 import ./coverage { assign }
 import ./customer { Customer }
 import ./pool { Need, Share }
-import ./samples { days, installation, purchase, sample_quote, upgrade }
+import ./samples { days, installation, purchase, sample_quote, stock_of, upgrade }
 
 // Support that's paid up at the conversion, and support that has lapsed for one day.
 const last_year = days("2026-04-01", "2027-03-31")
@@ -116,8 +116,8 @@ fn licenses_in_order(stocks: [Stock], edition: Str) -> List<License> {
   var licenses = List<License>()
   for stock in stocks.sorted_by(each => each.lapsed_days) {
     if stock.conversion is some(conversion) and conversion.edition == edition {
-      licenses.grow_by(stock.licenses, License {
-        lot: stock.lot,
+      licenses.grow_by(stock.lot.live, License {
+        lot: stock.lot.id,
         cores: conversion.cores,
         lapse: stock.lapsed_days,
       })
@@ -161,7 +161,7 @@ test "the gaps, the licenses that are surrendered and each share are those of th
   stocks = List.filled_by(lots.size, at => {
     (is_pro, licenses, half_cores, lapse) = lots[at]
     conversion = Conversion { edition: edition_name(is_pro), cores: Cores.units(500 * half_cores) }
-    Stock { lot: "L{at}", licenses, conversion, lapsed_days: lapse else 0 }
+    stock_of("L{at}", licenses, conversion, lapse else 0)
   })
 
   needs = installations.map(((is_pro, cores)) => {
@@ -181,8 +181,8 @@ test "the gaps, the licenses that are surrendered and each share are those of th
 
     var surrendered = to_surrender(licenses, covered)
     for stock in coverage.stocks.filter(each => each.conversion?.edition == edition) {
-      expect stock.licenses + stock.kept == licenses.count(each => each.lot == stock.lot)
-      expect stock.licenses == surrendered.count(each => each.lot == stock.lot)
+      expect stock.surrendered() + stock.kept() == licenses.count(each => each.lot == stock.lot.id)
+      expect stock.surrendered() == surrendered.count(each => each.lot == stock.lot.id)
     }
 
     for each in placements {
@@ -198,7 +198,7 @@ test "with no lapse, no fewer licenses would cover as much, and no gap could be 
   // Each lot has a number of licenses, and what one is worth in quarters of a core.
   stocks = List.filled_by(3, at => {
     conversion = Conversion { edition: "basic", cores: Cores.units(250 * lots[at].1) }
-    Stock { lot: "L{at}", licenses: lots[at].0, conversion }
+    stock_of("L{at}", lots[at].0, conversion)
   })
 
   coverage =
@@ -220,5 +220,5 @@ test "with no lapse, no fewer licenses would cover as much, and no gap could be 
     }
   }
 
-  expect enough.min() == coverage.stocks.sum(stock => stock.licenses)
+  expect enough.min() == coverage.stocks.sum(stock => stock.surrendered())
 }

@@ -1,7 +1,6 @@
 // The trade itself: which licenses are given up, and which installations they cover.
 import ./buying {
-  counted_ahead, counted_from, is_counted_in_turn, is_weighed, saves_a_core, tradeoff_in,
-  weigh_lapses,
+  counted_ahead, is_counted_in_turn, is_weighed, saves_a_core, tradeoff_in, weigh_lapses,
 }
 import ./coverage {
   Placement, are_served_in_order, assign, assigned_from, have_none_to_spare, served, tradable,
@@ -10,9 +9,12 @@ import ./customer { Installation }
 import ./directory { Directory }
 import ./ledger { Lot }
 import ./period { Period }
-import ./pool { Need, Share, Stock, are_drawn_in_turn, left, needed, taken_from }
+import ./pool { Need, Share, are_drawn_in_turn, have_distinct_lots, left, needed, taken_from }
+import ./stock { Stock, is_offer }
 import ./sums { sum_in_step }
-import ./surrender { are_chosen_in_turn, are_split_from, kept_cores, kept_with_lapse_at_least }
+import ./surrender {
+  are_chosen_in_turn, are_split_from, held_back_cores, held_back_with_lapse_at_least,
+}
 import ./terms { Catalog, Conversion, Obstacle, Terms }
 import ./units { Cores, Count, Name, Quantity }
 
@@ -41,19 +43,17 @@ pub data Covered {
   shares: List<Share>,
 }
 
-// `lapsed_days` says, for each lot, how long it has gone without support.
+// There's a stock for each lot, and src/stock.stet says what becomes of it.
 internal fn Trade.new(
   catalog: Catalog,
-  lots: [Lot],
-  lapsed_days: [Count],
+  take stocks: List<Stock>,
   installations: [Installation],
   for_sale: Set<Text>,
   term: Period,
 ) -> Trade {
-  require lapsed_days.size == lots.size
-  proved require every a in 0..lots.size {
-    every b in 0..a { lots[a].id != lots[b].id }
-  }
+  spec lots = (old stocks).map(stock => stock.lot)
+  spec lapsed_days = (old stocks).map(stock => stock.lapsed_days)
+  proved require have_distinct_lots(stocks), every stock in stocks { stock.is_new(catalog.terms) }
 
   claim if succeeds { result.accounts_for(lots) }
   claim if succeeds { result.places_each(installations, catalog.terms) }
@@ -72,43 +72,11 @@ internal fn Trade.new(
   claim if succeeds { result.chooses_by(lapsed_days, for_sale) }
   claim if succeeds { result.buys_by(lapsed_days, for_sale, catalog.terms, term) }
 
-  var stocks = List<Stock>(), obstacles = List<Obstacle?>()
-  for at, lot in lots {
-    invariant stocks.size == at and obstacles.size == at
-    invariant every i, stock in stocks {
-      is_offer(catalog.terms, lots[i].product, lapsed_days[i], stock.conversion, obstacles[i])
-    }
-
-    invariant every i, stock in stocks {
-      stock.lot == lots[i].id
-        and stock.licenses == lots[i].live
-        and stock.lapsed_days == lapsed_days[i]
-        and stock.kept == 0
-        and stock.drawn == 0
-    }
-
-    product = catalog.product(lot.product, lot.id)
-    obstacle = catalog.terms.trade_in.obstacle(product, lapsed_days[at])
-    conversion = if obstacle is none { product.conversion } else { none }
-    stocks.push(Stock { lot: lot.id, licenses: lot.live, conversion, lapsed_days: lapsed_days[at] })
-    obstacles.push(obstacle)
-  }
-
   needs = needs_of(catalog, installations)
-  counted = weigh_lapses(catalog, lots, stocks, needs, for_sale, term)
-  spec live = stocks
-  for at, licenses in counted {
-    invariant stocks.size == live.size and every i, stock in stocks {
-      stock == if i < at { Stock { ..live[i], licenses: counted[i] } } else { live[i] }
-    }
-
-    stocks[at].licenses = licenses
-  }
-
+  weigh_lapses(edit stocks, catalog, needs, for_sale, term)
   assigned = assign(stocks, needs, for_sale)
   (covered, gaps) = separate(assigned.placements)
-  rights = List.filled_by(lots.size, at => right_to(lots[at], assigned.stocks[at], obstacles[at]))
-  trade = Trade { rights, covered, gaps }
+  trade = Trade { rights: assigned.stocks.map(right_to), covered, gaps }
   proof supply_is_left(trade, stocks, for_sale)
   proof trades_the_rest(trade, for_sale)
   proof wastes_none(trade, assigned.stocks, lapsed_days, for_sale)
@@ -118,11 +86,9 @@ internal fn Trade.new(
   proof keeps_the_order(trade, assigned.placements, stocks, installations, catalog.terms, for_sale)
   proof covers_each_need(trade, assigned.placements, needs, for_sale)
   prove every edition: Text { left(assigned.stocks, edition) >= 0 }
-  proof surrenders_the_counted(live, counted, stocks, assigned.stocks, needs, for_sale)
+  proof surrenders_the_counted(stocks, assigned.stocks, needs, for_sale)
   proof buys_no_more(trade, stocks, assigned.stocks, lapsed_days, for_sale)
-  proof weighs_each_lapse(
-    trade, lots, live, counted, lapsed_days, needs, for_sale, catalog.terms, term,
-  )
+  proof weighs_each_lapse(trade, stocks, lapsed_days, needs, for_sale, catalog.terms, term)
   trade
 }
 
@@ -164,16 +130,16 @@ fn separate(placements: [Placement]) -> (List<Covered>, List<Need>) {
   (covered, gaps)
 }
 
-fn right_to(lot: Lot, stock: Stock, obstacle: Obstacle?) -> Right {
+fn right_to(stock: Stock) -> Right {
   Right {
-    lot: lot.id,
-    product: lot.product,
-    quantity: lot.quantity,
-    upgraded: lot.quantity - lot.live,
-    surrendered: stock.licenses,
-    kept: lot.live - stock.licenses,
+    lot: stock.lot.id,
+    product: stock.lot.product,
+    quantity: stock.lot.quantity,
+    upgraded: stock.lot.quantity - stock.lot.live,
+    surrendered: stock.surrendered(),
+    kept: stock.kept(),
     conversion: stock.conversion,
-    obstacle,
+    obstacle: stock.obstacle,
     cores_assigned: stock.drawn,
   }
 }

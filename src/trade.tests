@@ -11,7 +11,9 @@ fn trade_for(installations: [Installation], lapsed_days: Count = 0) -> Trade {
     upgrades: [upgrade("U", "P", "large", 1)],
   })
 
-  Trade(Catalog(sample_terms()), ledger.lots, [lapsed_days, 0], installations, Set(), year(2027))
+  catalog = Catalog(sample_terms())
+  stocks = [Stock(catalog, ledger.lots[0], lapsed_days), Stock(catalog, ledger.lots[1], 0)]
+  Trade(catalog, stocks, installations, Set(), year(2027))
 }
 
 fn Trade.fates(self) -> List<(Int, Int, Int)> {

@@ -44,40 +44,44 @@ pub spec fn tradeoff_in(
   none
 }
 
+// The two lists differ only in what's passed over, and only where a lapse is weighed.
+pub spec fn are_weighed_from(now: [Stock], before: [Stock], for_sale: Set<Text>) -> Bool {
+  now.size == before.size and every at, stock in now {
+    stock.is_same_offer(before[at])
+      and stock.held_back == 0
+      and stock.drawn == 0
+      and (stock.passed_over == 0 or is_weighed(stock, for_sale))
+  }
+}
+
 // Whether the stock at `at` was weighed against just what had been counted before it.
 pub spec fn is_counted_in_turn(
   terms: Terms,
-  lots: [Lot],
   stocks: [Stock],
-  counted: [Count],
   at: Int,
   needs: [Need],
   for_sale: Set<Text>,
   term: Period,
 ) -> Bool {
   stock = stocks.get(at) else return false
-  lot = lots.get(at) else return false
-  count = counted.get(at) else return false
   Conversion { edition, cores } = stock.conversion else return true
   if not is_weighed(stock, for_sale) { return true }
-  tradeoff =
-    tradeoff_in(terms, lot.product, edition, stock.lapsed_days, term) else return count == 0
-  missing = 1000 * needed(needs, edition) - counted_before(stocks, counted, at, edition)
-  tradeoff.counts(count, stock.licenses - count, cores.units, missing)
+  tradeoff = tradeoff_in(terms, stock.lot.product, edition, stock.lapsed_days, term)
+    else return stock.counted() == 0
+  missing = 1000 * needed(needs, edition) - counted_before(stocks, at, edition)
+  tradeoff.counts(stock.counted(), stock.passed_over, cores.units, missing)
 }
 
-// Without any one of the lapsed licenses that are counted, another core would be short.
+// Without any one of the stock's lapsed licenses that are counted, another core would be short.
 pub spec fn saves_a_core(
+  stock: Stock,
   stocks: [Stock],
-  counted: [Count],
-  at: Int,
   needs: [Need],
   for_sale: Set<Text>,
 ) -> Bool {
-  stock = stocks.get(at) else return false
   Conversion { edition, cores } = stock.conversion else return true
-  if counted.get(at) == 0 or not is_weighed(stock, for_sale) { return true }
-  worth = counted_worth(stocks, counted, edition)
+  if stock.counted() == 0 or not is_weighed(stock, for_sale) { return true }
+  worth = left(stocks, edition)
   worth - cores.units < 1000 * min(needed(needs, edition), worth / 1000)
 }
 
@@ -90,36 +94,23 @@ spec fn paid_up_worth(stocks: [Stock], edition: Str) -> Int {
 }
 
 spec fn paid_up_from(stock: Stock, edition: Str) -> Int {
-  if stock.lapsed_days == 0 and stock.converts_to(edition) {
-    stock.worth(stock.licenses)
+  if stock.lapsed_days == 0 { counted_from(stock, edition) } else { 0 }
+}
+
+// What had been counted when the turn of the stock at `at` came.
+spec fn counted_before(stocks: [Stock], at: Int, edition: Str) -> Int {
+  range_list(0, stocks.size).sum(lot => counted_ahead(stocks, lot, at, edition))
+}
+
+pub spec fn counted_ahead(stocks: [Stock], lot: Int, at: Int, edition: Str) -> Int {
+  stock = stocks.get(lot) else return 0
+  if stock.lapsed_days == 0 or goes_first(stocks, lot, at) {
+    counted_from(stock, edition)
   } else {
     0
   }
 }
 
-spec fn counted_worth(stocks: [Stock], counted: [Count], edition: Str) -> Int {
-  claim result >= 0
-
-  range_list(0, stocks.size).sum(lot => counted_from(stocks, counted, lot, edition))
-}
-
-// What had been counted when the turn of the stock at `at` came.
-spec fn counted_before(stocks: [Stock], counted: [Count], at: Int, edition: Str) -> Int {
-  range_list(0, stocks.size).sum(lot => counted_ahead(stocks, counted, lot, at, edition))
-}
-
-pub spec fn counted_ahead(
-  stocks: [Stock],
-  counted: [Count],
-  lot: Int,
-  at: Int,
-  edition: Str,
-) -> Int {
-  is_ahead = stocks.get(lot)?.lapsed_days == 0 or goes_first(stocks, lot, at)
-  if is_ahead { counted_from(stocks, counted, lot, edition) } else { 0 }
-}
-
-pub spec fn counted_from(stocks: [Stock], counted: [Count], lot: Int, edition: Str) -> Int {
-  stock = stocks.get(lot) else return 0
-  if stock.converts_to(edition) { stock.worth(counted.get(lot) else 0) } else { 0 }
+spec fn counted_from(stock: Stock, edition: Str) -> Int {
+  if stock.converts_to(edition) { stock.worth(stock.counted()) } else { 0 }
 }

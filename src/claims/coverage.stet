@@ -7,8 +7,8 @@ pub spec fn Coverage.is_drawn_for(self, needs: [Need]) -> Bool {
     and every at, placement in @placements { placement.need == needs[at] }
     and every placement in @placements { placement.is_whole(@stocks) }
     and every stock in @stocks {
-      assigned_from(@placements, stock.lot) == stock.drawn.units
-        and 0 <= stock.drawn.units <= stock.worth(stock.licenses)
+      assigned_from(@placements, stock.lot.id) == stock.drawn.units
+        and 0 <= stock.drawn.units <= stock.worth(stock.surrendered())
     }
     and are_drawn_in_turn(@stocks)
 }
@@ -17,7 +17,7 @@ pub spec fn Coverage.is_drawn_for(self, needs: [Need]) -> Bool {
 // licenses that have a shorter lapse.
 pub spec fn have_none_to_spare(stocks: [Stock]) -> Bool {
   every stock in stocks {
-    if stock.licenses > 0 {
+    if stock.surrendered() > 0 {
       stock.conversion is some(conversion)
         and left(stocks, conversion.edition) < stock.worth(1)
         and left_with_shorter_lapses(stocks, conversion.edition, stock.lapsed_days) < stock.worth(1)
@@ -27,8 +27,8 @@ pub spec fn have_none_to_spare(stocks: [Stock]) -> Bool {
 
 pub spec fn left_with_shorter_lapses(stocks: [Stock], edition: Str, days: Int) -> Int {
   left(stocks, edition)
-    + kept_cores(stocks, edition)
-    - kept_with_lapse_at_least(stocks, edition, days)
+    + held_back_cores(stocks, edition)
+    - held_back_with_lapse_at_least(stocks, edition, days)
 }
 
 // If it's covered, it has exactly the cores that it needs. Those that aren't bought are from lots
@@ -37,8 +37,9 @@ pub spec fn Placement.is_whole(self, stocks: [Stock]) -> Bool {
   if @shares is some(shares) {
     shares.sum(share => share.cores.units) == (@need.cores - @bought) * 1000
       and every share in shares {
-        share.cores >= 0
-          and any stock in stocks { stock.lot == share.lot and stock.converts_to(@need.edition) }
+        share.cores >= 0 and any stock in stocks {
+          stock.lot.id == share.lot and stock.converts_to(@need.edition)
+        }
       }
   }
 }
@@ -46,7 +47,7 @@ pub spec fn Placement.is_whole(self, stocks: [Stock]) -> Bool {
 // It's only a gap if what's left of these stocks, kept or not, couldn't cover it.
 pub spec fn Placement.is_covered_or_too_big(self, stocks: [Stock]) -> Bool {
   if @shares is none {
-    left(stocks, @need.edition) + kept_cores(stocks, @need.edition) < @need.cores * 1000
+    left(stocks, @need.edition) + held_back_cores(stocks, @need.edition) < @need.cores * 1000
   }
 }
 

@@ -1,21 +1,8 @@
 // Defines the terms of the claims about drawing cores from stocks.
 part of pool
 
-// What this many of the stock's licenses convert to, in thousandths of a core.
-pub spec fn Stock.worth(self, licenses: Int) -> Int {
-  if @conversion is some(conversion) { licenses * conversion.cores.units } else { 0 }
-}
-
-pub spec fn Stock.converts_to(self, edition: Str) -> Bool {
-  @conversion is some(conversion) and conversion.edition == edition
-}
-
 // The thousandths of a core of this edition that haven't been drawn.
 pub spec fn left(stocks: [Stock], edition: Str) -> Int { stocks.sum(stock => stock.left(edition)) }
-
-pub spec fn Stock.left(self, edition: Str) -> Int {
-  if @converts_to(edition) { @worth(@licenses) - @drawn.units } else { 0 }
-}
 
 // The whole cores of an edition that these needs come to.
 pub spec fn needed(needs: [Need], edition: Str) -> Int {
@@ -35,7 +22,7 @@ pub spec fn taken_from(shares: [Share], lot: Str) -> Int {
 
 pub spec fn have_distinct_lots(stocks: [Stock]) -> Bool {
   every a in 0..stocks.size {
-    every b in 0..a { stocks[a].lot != stocks[b].lot }
+    every b in 0..a { stocks[a].lot.id != stocks[b].lot.id }
   }
 }
 
@@ -43,26 +30,6 @@ spec fn are_queues_for(queues: Map<Text, Deque<Size>>, stocks: [Stock]) -> Bool 
   every edition, queue in queues {
     every at in queue { at < stocks.size and stocks[at].converts_to(edition) }
   }
-}
-
-// Whether the stock at `a` is to be drawn on before the one at `b`, if they're of one edition.
-pub spec fn goes_first(stocks: [Stock], a: Int, b: Int) -> Bool {
-  one = stocks.get(a) else return false
-  other = stocks.get(b) else return false
-  if one.worth(1) != other.worth(1) { return one.worth(1) > other.worth(1) }
-  if one.lapsed_days != other.lapsed_days { return one.lapsed_days < other.lapsed_days }
-  a < b
-}
-
-// Each stock is listed once, ahead of those that it goes before.
-pub spec fn is_order_of(order: [Size], stocks: [Stock]) -> Bool {
-  every at in order { at < stocks.size }
-    and every at in 0..stocks.size {
-      any each in order { each == at }
-    }
-    and every b in 0..order.size {
-      every a in 0..b { goes_first(stocks, order[a], order[b]) }
-    }
 }
 
 // A stock isn't touched until those that go before it are used up.
@@ -114,11 +81,11 @@ pub spec fn were_drawn(shares: [Share], edition: Str, before: [Stock], after: [S
   before.size == after.size
     and every share in shares {
       share.cores >= 0
-        and any stock in before { stock.lot == share.lot and stock.converts_to(edition) }
+        and any stock in before { stock.lot.id == share.lot and stock.converts_to(edition) }
     }
     and if have_distinct_lots(before) {
       every at, stock in before {
-        after[at].drawn.units == stock.drawn.units + taken_from(shares, stock.lot)
+        after[at].drawn.units == stock.drawn.units + taken_from(shares, stock.lot.id)
       }
     }
 }

@@ -218,24 +218,6 @@ internal spec fn Right.follows(self, terms: Terms, lapsed_days: Int) -> Bool {
   is_offer(terms, @product, lapsed_days, @conversion, @obstacle)
 }
 
-// The ratio is the one in the terms, unless they have none or support has lapsed for too long.
-spec fn is_offer(
-  terms: Terms,
-  product: Str,
-  lapsed_days: Int,
-  conversion: Conversion?,
-  obstacle: Obstacle?,
-) -> Bool {
-  terms.product(product) is some(listed)
-    and if listed.conversion is none {
-      obstacle == :no_conversion and conversion is none
-    } else if terms.trade_in.max_lapse_days is some(most) and lapsed_days > most {
-      obstacle == :lapsed_too_long and conversion is none
-    } else {
-      obstacle is none and conversion == listed.conversion
-    }
-}
-
 // What this many of the lot's licenses convert to, in thousandths of a core.
 spec fn Right.worth(self, licenses: Int) -> Int {
   if @conversion is some(conversion) { licenses * conversion.cores.units } else { 0 }

@@ -1,91 +1,102 @@
 part of buying
 
-// Only the first `done` stocks in the order have had their turn, so no other's lapse is counted.
-spec fn are_waiting(
+// What has been counted once the stocks at the positions in `done` have had their turn.
+spec fn counted_so_far(stocks: [Stock], done: [Size], edition: Str) -> Int {
+  claim result >= 0
+
+  range_list(0, stocks.size).sum(lot => counted_if_done(stocks, done, lot, edition))
+}
+
+spec fn counted_if_done(stocks: [Stock], done: [Size], lot: Int, edition: Str) -> Int {
+  stock = stocks.get(lot) else return 0
+  is_done = any each in done { each == lot }
+  if stock.lapsed_days == 0 or is_done { counted_from(stock, edition) } else { 0 }
+}
+
+spec fn saves_a_core_so_far(
+  stock: Stock,
   stocks: [Stock],
-  counted: [Count],
-  order: [Size],
-  done: Int,
+  done: [Size],
+  needs: [Need],
   for_sale: Set<Text>,
 ) -> Bool {
-  is_order_of(order, stocks)
-    and counted.size == stocks.size
-    and 0 <= done <= order.size
-    and every turn in done..order.size {
-      counted[order[turn]] == 0 or not is_weighed(stocks[order[turn]], for_sale)
-    }
+  Conversion { edition, cores } = stock.conversion else return true
+  if stock.counted() == 0 or not is_weighed(stock, for_sale) { return true }
+  worth = counted_so_far(stocks, done, edition)
+  worth - cores.units < 1000 * min(needed(needs, edition), worth / 1000)
 }
 
-proof fn starts_with_paid_up(stocks: [Stock], counted: [Count], for_sale: Set<Text>) {
-  require counted.size == stocks.size
-  require every at, stock in stocks {
-    counted[at] == if is_weighed(stock, for_sale) { 0 } else { stock.licenses }
-  }
-
+proof fn starts_with_paid_up(stocks: [Stock], order: [Size]) {
   claim every edition: Text {
-    not for_sale.has(edition)
-      or counted_worth(stocks, counted, edition) == paid_up_worth(stocks, edition)
+    counted_so_far(stocks, order[..0], edition) == paid_up_worth(stocks, edition)
   } by {
-    if for_sale.has(edition) {
-      sum_in_step(
-        range_list(0, stocks.size),
-        stocks,
-        lot => counted_from(stocks, counted, lot, edition),
-        stock => paid_up_from(stock, edition),
-      )
-    }
+    sum_in_step(
+      range_list(0, stocks.size),
+      stocks,
+      lot => counted_if_done(stocks, order[..0], lot, edition),
+      stock => paid_up_from(stock, edition),
+    )
   }
 }
 
-// Counting a stock's licenses adds to the total, but not to what was counted before it or before
-// any that has had its turn.
-proof fn counts_one_more(
-  stocks: [Stock],
-  now: [Count],
-  before: [Count],
-  order: [Size],
-  turn: Int,
-  for_sale: Set<Text>,
-) {
-  require turn < order.size, are_waiting(stocks, before, order, turn, for_sale)
-  require now.size == before.size,
-    every at in 0..now.size { at == order[turn] or now[at] == before[at] }
-  require is_weighed(stocks[order[turn]], for_sale)
+proof fn ends_with_all(stocks: [Stock], order: [Size]) {
+  require is_order_of(order, stocks)
+  require every stock in stocks { stock.held_back == 0 and stock.drawn == 0 }
   claim every edition: Text {
-    counted_worth(stocks, now, edition)
-      == counted_worth(stocks, before, edition) + counted_from(stocks, now, order[turn], edition)
+    counted_so_far(stocks, order, edition) == left(stocks, edition)
+  } by {
+    sum_in_step(
+      range_list(0, stocks.size),
+      stocks,
+      lot => counted_if_done(stocks, order, lot, edition),
+      stock => stock.left(edition),
+    )
+  }
+}
+
+// A stock's turn adds its lapsed licenses to the total, but not to what was counted before it or
+// before any that has had its turn.
+proof fn counts_one_more(now: [Stock], before: [Stock], order: [Size], turn: Int) {
+  spec stock = now[order[turn]]
+
+  require is_order_of(order, before), 0 <= turn < order.size, now.size == before.size
+  require every at in 0..now.size { at == order[turn] or now[at] == before[at] }
+  require stock.is_same_offer(before[order[turn]])
+  require stock.lapsed_days > 0 or stock == before[order[turn]]
+
+  claim is_order_of(order, now)
+  claim every edition: Text {
+    counted_so_far(now, order[..turn + 1], edition)
+      == counted_so_far(before, order[..turn], edition)
+        + if stock.lapsed_days > 0 { counted_from(stock, edition) } else { 0 }
   } by {
     sum_differs_at(
-      range_list(0, stocks.size),
+      range_list(0, now.size),
       order[turn],
-      lot => counted_from(stocks, now, lot, edition),
-      lot => counted_from(stocks, before, lot, edition),
+      lot => counted_if_done(now, order[..turn + 1], lot, edition),
+      lot => counted_if_done(before, order[..turn], lot, edition),
     )
   }
 
   claim every edition: Text {
-    not for_sale.has(edition)
-      or counted_before(stocks, now, order[turn], edition) == counted_worth(stocks, before, edition)
+    counted_before(now, order[turn], edition) == counted_so_far(before, order[..turn], edition)
   } by {
-    if for_sale.has(edition) {
-      sum_same(
-        range_list(0, stocks.size),
-        lot => counted_ahead(stocks, now, lot, order[turn], edition),
-        lot => counted_from(stocks, before, lot, edition),
-      )
-    }
+    sum_same(
+      range_list(0, now.size),
+      lot => counted_ahead(now, lot, order[turn], edition),
+      lot => counted_if_done(before, order[..turn], lot, edition),
+    )
   }
 
   claim every done in 0..turn {
     every edition: Text {
-      counted_before(stocks, now, order[done], edition)
-        == counted_before(stocks, before, order[done], edition)
+      counted_before(now, order[done], edition) == counted_before(before, order[done], edition)
     }
   } by {
     sum_same(
-      range_list(0, stocks.size),
-      lot => counted_ahead(stocks, now, lot, order[done], edition),
-      lot => counted_ahead(stocks, before, lot, order[done], edition),
+      range_list(0, now.size),
+      lot => counted_ahead(now, lot, order[done], edition),
+      lot => counted_ahead(before, lot, order[done], edition),
     )
   }
 }

@@ -34,8 +34,9 @@ proof fn splits_the_cores(surrendered: [Stock], stocks: [Stock]) {
   require every stock in surrendered { stock.drawn == 0 },
     every stock in stocks { stock.drawn == 0 }
   claim every edition: Text {
-    kept_cores(surrendered, edition) >= 0
-      and left(surrendered, edition) + kept_cores(surrendered, edition) == left(stocks, edition)
+    held_back_cores(surrendered, edition) >= 0
+      and left(surrendered, edition) + held_back_cores(surrendered, edition)
+        == left(stocks, edition)
   }
 
   if stocks.size > 0 {
@@ -46,9 +47,9 @@ proof fn splits_the_cores(surrendered: [Stock], stocks: [Stock]) {
 proof fn keeps_the_same(now: [Stock], before: [Stock]) {
   require are_same_licenses(now, before)
   claim every edition: Text {
-    kept_cores(now, edition) == kept_cores(before, edition) and every days: Int {
-      kept_with_lapse_at_least(now, edition, days)
-        == kept_with_lapse_at_least(before, edition, days)
+    held_back_cores(now, edition) == held_back_cores(before, edition) and every days: Int {
+      held_back_with_lapse_at_least(now, edition, days)
+        == held_back_with_lapse_at_least(before, edition, days)
     }
   }
 

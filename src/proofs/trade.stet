@@ -5,7 +5,7 @@ proof fn supply_is_left(trade: Trade, stocks: [Stock], for_sale: Set<Text>) {
   require trade.rights.size == stocks.size
   require every at, right in trade.rights {
     right.conversion == stocks[at].conversion
-      and (right.is_in(for_sale) or right.surrendered + right.kept == stocks[at].licenses)
+      and (right.is_in(for_sale) or right.surrendered + right.kept == stocks[at].surrendered())
       and stocks[at].drawn == 0
   }
 
@@ -62,8 +62,7 @@ proof fn keeps_the_order(
   }
 }
 
-// Each right says what became of the stock at its position. It also keeps any licenses that were
-// passed over, which the stock no longer has.
+// Each right says what became of the stock at its position.
 spec fn are_rights_to(
   rights: [Right],
   stocks: [Stock],
@@ -72,8 +71,9 @@ spec fn are_rights_to(
 ) -> Bool {
   rights.size == stocks.size and lapsed_days.size == stocks.size and every at, right in rights {
     right.conversion == stocks[at].conversion
-      and right.surrendered == stocks[at].licenses
-      and (right.kept == stocks[at].kept or (lapsed_days[at] > 0 and right.is_in(for_sale)))
+      and right.surrendered == stocks[at].surrendered()
+      and right.kept == stocks[at].kept()
+      and (stocks[at].passed_over == 0 or is_weighed(stocks[at], for_sale))
       and right.cores_assigned == stocks[at].drawn
       and 0 <= right.cores_assigned.units <= right.worth(right.surrendered)
       and lapsed_days[at] == stocks[at].lapsed_days
@@ -90,7 +90,7 @@ proof fn wastes_none(trade: Trade, stocks: [Stock], lapsed_days: [Count], for_sa
 
 proof fn chooses_in_turn(trade: Trade, stocks: [Stock], lapsed_days: [Count], for_sale: Set<Text>) {
   require are_rights_to(trade.rights, stocks, lapsed_days, for_sale)
-  require every stock in stocks { stock.licenses == 0 or stock.conversion is not none }
+  require every stock in stocks { stock.surrendered() == 0 or stock.conversion is not none }
   require are_chosen_in_turn(stocks)
   claim trade.surrenders_the_best_first(lapsed_days, for_sale),
     trade.breaks_ties_by(lapsed_days, for_sale)
@@ -110,7 +110,7 @@ proof fn uses_each_in_turn(
   claim trade.draws_in_turn(lapsed_days)
 
   // No license is wasted, so each lot that was chosen is drawn on.
-  prove every stock in stocks { stock.licenses == 0 or stock.drawn > 0 }
+  prove every stock in stocks { stock.surrendered() == 0 or stock.drawn > 0 }
 }
 
 proof fn spares_each_longer_lapse(
@@ -123,7 +123,7 @@ proof fn spares_each_longer_lapse(
   require are_rights_to(trade.rights, stocks, lapsed_days, for_sale), have_none_to_spare(stocks)
   require are_split_from(stocks, counted), every stock in counted { stock.drawn == 0 }
   require every edition: Text {
-    left(stocks, edition) + kept_cores(stocks, edition)
+    left(stocks, edition) + held_back_cores(stocks, edition)
       == left(counted, edition) - 1000 * traded_cores(trade.covered, edition)
   }
 
@@ -170,7 +170,8 @@ proof fn has_no_more_on_hand(
 
   claim range_list(0, count)
       .sum(lot => trade.worth_on_hand(lot, days, lapsed_days, edition, for_sale))
-    <= left(counted[..count], edition) - kept_with_lapse_at_least(stocks[..count], edition, days)
+    <= left(counted[..count], edition)
+      - held_back_with_lapse_at_least(stocks[..count], edition, days)
 
   decreases count
 
@@ -196,7 +197,7 @@ proof fn splits_the_supply(
   require are_rights_to(rights, stocks, lapsed_days, for_sale), 0 <= count <= rights.size
   require are_split_from(stocks, counted), every stock in counted { stock.drawn == 0 }
 
-  claim paid_up + lapsed + kept_with_lapse_at_least(stocks[..count], edition, 1)
+  claim paid_up + lapsed + held_back_with_lapse_at_least(stocks[..count], edition, 1)
     == left(counted[..count], edition)
 
   decreases count
