@@ -3,8 +3,8 @@ import json { Json }
 import time { Date }
 import ./bonus { add_bonuses, are_raised, cents_offered, stay_within_their_cost }
 import ./contracts { Contracts, History }
-import ./customer { Customer, consumed }
-import ./ledger { Ledger }
+import ./customer { Contract, Customer, consumed }
+import ./ledger { Ledger, Lot }
 import ./lineage { has_lapsed_for, has_support, origin }
 import ./period { Period }
 import ./pricing { discount_on, prorate, total }
@@ -144,25 +144,11 @@ pub fn Quote.new(
 
   term = catalog.terms.trade_in.first_term(conversion_date, renewal_date)
   ledger = Ledger(customer)
-  if ledger.lots.first_where(lot => lot.date > conversion_date) is some(late) {
-    fail Problem.after_conversion(late.id)
-  }
-
-  // A contract that doesn't say when it was signed may begin on any day.
-  for contract in customer.contracts {
-    if contract.signed is some(signed) and signed > conversion_date {
-      fail Problem.signed_after_conversion(contract.id)
-    }
-  }
-
+  check_dates(ledger.lots, customer.contracts, conversion_date)
   contracts = Contracts(customer.contracts, ledger)
-  var support = Support(customer, term)
-  stocks = List.filled_by(ledger.lots.size, at => {
-    lot = ledger.lots[at]
-    lapsed_days = if lot.live == 0 { 0 } else { support.lapsed_days(contracts.history(ledger, at)) }
-    Stock(catalog, lot, lapsed_days)
-  })
+  support = Support(customer, term)
 
+  stocks = stocks_in(ledger, catalog, contracts, support)
   trade = Trade(catalog, stocks, customer.installations, catalog.terms.editions_for_sale(buy), term)
   proof sum_in_step(
     trade.rights,
@@ -171,33 +157,7 @@ pub fn Quote.new(
     lot => lot.live,
   )
 
-  var settlements = List<Settlement>()
-  for at, right in trade.rights {
-    invariant support.term == term
-      and support.records == customer
-      and support.settled == settlements
-
-    // The lots before this one have been settled, and no other has.
-    invariant settles_each_once(settlements, trade.rights[..at], customer, term)
-
-    if ledger.lots[at].live == 0 {
-      proof settles_one_more(settlements, [], trade.rights, at, customer, term)
-      continue
-    }
-
-    more = settle(edit support, catalog, right, contracts.history(ledger, at))
-    proof settles_one_more(settlements, more, trade.rights, at, customer, term)
-    settlements.append(more)
-  }
-
-  proof support.credits_fairly()
-  add_bonuses(
-    edit settlements,
-    customer.contracts,
-    support.uncredited(),
-    catalog.terms.trade_in.credit_bonus_percent,
-  )
-  proof stay_settled(settlements, support.settled, catalog.terms, trade.rights, customer, term)
+  settlements = settle_all(support, catalog, trade.rights, ledger, contracts)
   subscriptions = subscribe(catalog, trade.covered, term)
   Quote {
     customer: customer.name,
@@ -211,6 +171,99 @@ pub fn Quote.new(
   }
 }
 
+// Nothing may have happened after the conversion. But a contract that doesn't say when it was
+// signed may begin on any day.
+fn check_dates(lots: [Lot], contracts: [Contract], conversion_date: Date) {
+  claim if succeeds {
+    every lot in lots { lot.date <= conversion_date } and every contract in contracts {
+      if contract.signed is some(signed) { signed <= conversion_date }
+    }
+  }
+
+  if lots.first_where(lot => lot.date > conversion_date) is some(late) {
+    fail Problem.after_conversion(late.id)
+  }
+
+  for contract in contracts {
+    if contract.signed is some(signed) and signed > conversion_date {
+      fail Problem.signed_after_conversion(contract.id)
+    }
+  }
+}
+
+// Finds each lot's lapse, and what the terms offer for its live licenses.
+fn stocks_in(
+  ledger: Ledger,
+  catalog: Catalog,
+  contracts: Contracts,
+  support: Support,
+) -> List<Stock> {
+  proved require are_of_one_customer(ledger, contracts, support)
+  claim if succeeds {
+    result.size == ledger.lots.size and every at, stock in result {
+      stock.lot == ledger.lots[at]
+        and stock.is_new(catalog.terms)
+        and has_its_lapse(stock, ledger.records, support.term)
+    }
+  }
+
+  List.filled_by(ledger.lots.size, at => {
+    lot = ledger.lots[at]
+    lapsed_days = if lot.live == 0 { 0 } else { support.lapsed_days(contracts.history(ledger, at)) }
+    Stock(catalog, lot, lapsed_days)
+  })
+}
+
+// Charges and credits the support of every lot. There's a right for each lot in the ledger.
+fn settle_all(
+  take support: Support,
+  catalog: Catalog,
+  rights: [Right],
+  ledger: Ledger,
+  contracts: Contracts,
+) -> List<Settlement> {
+  spec customer = ledger.records
+  spec term = old support.term
+  proved require are_of_one_customer(ledger, contracts, support), support.settled == []
+  proved require rights.size == ledger.lots.size and every at, right in rights {
+    right.lot == ledger.lots[at].id and right.surrendered + right.kept == ledger.lots[at].live
+  }
+
+  claim if succeeds { are_settled(result, rights, customer, catalog.terms, term) }
+  claim if succeeds {
+    are_credited_with(catalog.terms.trade_in.credit_bonus_percent, result, customer)
+  }
+
+  var settlements = List<Settlement>()
+  for at, right in rights {
+    invariant support.term == term
+      and support.records == customer
+      and support.settled == settlements
+
+    // The lots before this one have been settled, and no other has.
+    invariant are_settled(settlements, rights[..at], customer, catalog.terms, term)
+
+    if ledger.lots[at].live == 0 {
+      proof settles_one_more(settlements, [], rights, at, customer, catalog.terms, term)
+      continue
+    }
+
+    more = settle(edit support, catalog, right, contracts.history(ledger, at))
+    proof settles_one_more(settlements, more, rights, at, customer, catalog.terms, term)
+    settlements.append(more)
+  }
+
+  proof support.credits_fairly()
+  add_bonuses(
+    edit settlements,
+    support.contracts,
+    support.uncredited(),
+    catalog.terms.trade_in.credit_bonus_percent,
+  )
+  proof stay_settled(settlements, support.settled, catalog.terms, rights, customer, term)
+  settlements
+}
+
 // Kept licenses whose support has already run out are left without it.
 fn settle(
   edit support: Support,
@@ -222,17 +275,8 @@ fn settle(
   claim support.term == old support.term and support.records == old support.records
   claim if succeeds { support.settled == old support.settled + result }
   claim if succeeds {
-    settles_each_once(result, [right], support.records, support.term)
+    are_settled(result, [right], support.records, catalog.terms, support.term)
   }
-
-  claim if succeeds {
-    every settlement in result {
-      settlement.pays_each_day_once(support.records, support.term)
-        and settlement.credits_the_right_contracts(support.records, support.term)
-    }
-  }
-
-  claim if succeeds { are_charged_by(catalog.terms, result, [right]) }
 
   Right { lot, surrendered, kept, .. } = right
   annual_support = catalog.product(right.product, lot).annual_support

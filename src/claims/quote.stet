@@ -65,6 +65,30 @@ spec fn surrenders_the_right_licenses(
   }
 }
 
+spec fn has_its_lapse(stock: Stock, customer: Customer, term: Period) -> Bool {
+  if stock.lot.live == 0 { return stock.lapsed_days == 0 }
+  has_lapsed_for(customer, stock.lot.id, term.start(), stock.lapsed_days)
+}
+
+spec fn are_of_one_customer(ledger: Ledger, contracts: Contracts, support: Support) -> Bool {
+  support.records == ledger.records and contracts.are_for(ledger.records.contracts, ledger)
+}
+
+// All the rules for these rights' support, apart from the amounts of the credits.
+spec fn are_settled(
+  support: [Settlement],
+  rights: [Right],
+  customer: Customer,
+  terms: Terms,
+  term: Period,
+) -> Bool {
+  settles_each_once(support, rights, customer, term)
+    and are_charged_by(terms, support, rights)
+    and every each in support {
+      each.pays_each_day_once(customer, term) and each.credits_the_right_contracts(customer, term)
+    }
+}
+
 // Support is charged at the price in the terms for the lot's own product.
 spec fn are_charged_by(terms: Terms, support: [Settlement], rights: [Right]) -> Bool {
   every each in support {

@@ -6,12 +6,13 @@ proof fn settles_one_more(
   rights: [Right],
   at: Int,
   customer: Customer,
+  terms: Terms,
   term: Period,
 ) {
   require 0 <= at < rights.size, every earlier in rights[..at] { earlier.lot != rights[at].lot }
-  require settles_each_once(support, rights[..at], customer, term)
-  require settles_each_once(more, [rights[at]], customer, term)
-  claim settles_each_once(support + more, rights[..at + 1], customer, term)
+  require are_settled(support, rights[..at], customer, terms, term)
+  require are_settled(more, [rights[at]], customer, terms, term)
+  claim are_settled(support + more, rights[..at + 1], customer, terms, term)
 }
 
 // These rules don't look at the amounts of credits, so they still hold after a bonus.
@@ -24,11 +25,7 @@ proof fn stay_settled(
   term: Period,
 ) {
   require are_raised(raised, plain, terms.trade_in.credit_bonus_percent)
-  require settles_each_once(plain, rights, customer, term), are_charged_by(terms, plain, rights)
-  require every each in plain {
-    each.pays_each_day_once(customer, term) and each.credits_the_right_contracts(customer, term)
-  }
-
+  require are_settled(plain, rights, customer, terms, term)
   claim settles_each_once(raised, rights, customer, term)
   claim are_charged_by(terms, raised, rights)
   claim every at, each in raised {
