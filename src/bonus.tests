@@ -4,7 +4,7 @@ import ./cases { charges, credits, customer_with, example_customer, example_term
 import ./customer { Customer }
 import ./samples { contract, days, installation, purchase, sample_terms, upgrade, year }
 import ./terms { Terms }
-import ./units { Money }
+import ./units { Money, Price }
 
 // The example's terms, with a bonus.
 fn with_bonus(percent: Percent) -> Terms {

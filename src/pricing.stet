@@ -65,29 +65,33 @@ pub fn total<T>(items: [T], amount_of: fn(T) -> Price) -> Price {
   sum
 }
 
-// What was paid for a support contract, and how much of that has been credited. A *license day* is
-// one day of support for one license.
+// What was paid for a support contract, and how much of that has been given back. A *license day*
+// is one day of support for one license.
 pub type Prepayment {
   pub readonly paid: Price,
+  pub readonly licenses: Quantity,
   pub readonly license_days: Quantity,
   pub readonly credited_days: Count = 0,
-  pub readonly credited: Price = 0,
+  pub readonly credited: Price = 0,  // What those days are worth, before any bonus.
+  pub readonly bonuses: Price = 0,
 }
-  claim @credited <= @paid and @credited_days <= @license_days
+  claim @credited.units + @bonuses.units <= @paid.units and @credited_days <= @license_days
   claim @credited.units == @paid.units * @credited_days / @license_days
 
-pub fn Prepayment.new(paid: Price, license_days: Quantity) -> Prepayment {
-  claim result.paid == paid and result.license_days == license_days and result.credited_days == 0
+pub fn Prepayment.new(paid: Price, licenses: Quantity, license_days: Quantity) -> Prepayment {
+  claim result.paid == paid and result.licenses == licenses and result.license_days == license_days
+  claim result.credited_days == 0 and result.bonuses == 0
 
-  Prepayment { paid, license_days }
+  Prepayment { paid, licenses, license_days }
 }
 
 // Returns what these days are worth. It rounds the running total and not each credit, so a contract
 // that's credited in many pieces loses less than a cent in all.
 pub fn Prepayment.credit(edit self, license_days: Count) -> Price {
   require license_days <= @license_days - @credited_days
-  claim @paid == old @paid and @license_days == old @license_days
-  claim @credited == old @credited + result
+  proved require @bonuses == 0
+  claim @paid == old @paid and @licenses == old @licenses and @license_days == old @license_days
+  claim @credited == old @credited + result and @bonuses == 0
   claim @credited_days == old @credited_days + license_days
   claim if @credited_days == @license_days { @credited == @paid }
 
@@ -95,4 +99,21 @@ pub fn Prepayment.credit(edit self, license_days: Count) -> Price {
   @credited_days += license_days
   @credited = share_of(@paid, @credited_days, @license_days)
   @credited - before
+}
+
+// The *ceiling* of a credit for this many licenses is what was paid for just those.
+pub fn Prepayment.ceiling(self, licenses: Quantity) -> Price {
+  share_of(@paid, licenses, @licenses)
+}
+
+pub fn Prepayment.left(self) -> Price { @paid - @credited - @bonuses }
+
+// Returns as much of this bonus as the price has left.
+pub fn Prepayment.grant(edit self, offered: Price) -> Price {
+  claim @paid == old @paid and @licenses == old @licenses
+  claim result == min(offered, (old self).left()) and @left() == (old self).left() - result
+
+  bonus = min(offered, @left())
+  @bonuses += bonus
+  bonus
 }

@@ -59,7 +59,7 @@ test "amounts and dates that are out of range are refused" {
 expect percent_of(199.99, 12.5) == 25
 
 test "a contract that's credited in pieces is credited to the cent" {
-  var prepayment = Prepayment(100, 3)
+  var prepayment = Prepayment(100, 1, 3)
   expect prepayment.credit(1) == 33.33
   expect prepayment.credit(1) == 33.33
   expect prepayment.credit(1) == 33.34

@@ -1,7 +1,7 @@
 // The library's entry point. `Quote(catalog, customer, conversion_date)` makes a conversion quote.
 import json { Json }
 import time { Date }
-import ./bonus { add_bonuses, are_raised, cents_offered, stay_within_their_cost }
+import ./bonus { are_credited_with, are_raised }
 import ./contracts { Contracts, History }
 import ./customer { Contract, Customer, consumed }
 import ./ledger { Ledger, Lot }
@@ -11,10 +11,10 @@ import ./pricing { discount_on, prorate, total }
 import ./problem { Problem }
 import ./stock { Stock }
 import ./sums { sum_in_step, sum_of_lists }
-import ./support { Fate, Holding, Settlement, Support, cents_credited, is_credited_fairly }
+import ./support { Fate, Holding, Settlement, Support, cents_credited }
 import ./terms { Catalog, Terms }
 import ./trade { Covered, Right, Trade, cores_of, traded_cores }
-import ./units { Count, Money, Name, Percent, Price, Quantity }
+import ./units { Count, Money, Name, Price, Quantity }
 
 part claims/quote, proofs/quote
 
@@ -122,9 +122,6 @@ pub fn Quote.new(
   }
 
   claim if succeeds { are_credited_with(bonus_percent, result.support, customer) }
-  claim if succeeds and bonus_percent == 0 {
-    every contract in customer.contracts { is_credited_fairly(contract, result.support) }
-  }
 
   // Whatever the bonus, the company never gives back more than it was paid.
   claim if succeeds {
@@ -234,65 +231,50 @@ fn settle_all(
     are_credited_with(catalog.terms.trade_in.credit_bonus_percent, result, customer)
   }
 
-  var settlements = List<Settlement>()
   for at, right in rights {
-    invariant support.term == term
-      and support.records == customer
-      and support.settled == settlements
+    invariant support.term == term and support.records == customer
 
     // The lots before this one have been settled, and no other has.
-    invariant are_settled(settlements, rights[..at], customer, catalog.terms, term)
+    invariant are_settled(support.settled, rights[..at], customer, catalog.terms, term)
 
-    if ledger.lots[at].live == 0 {
-      proof settles_one_more(settlements, [], rights, at, customer, catalog.terms, term)
-      continue
+    spec before = support.settled
+    if ledger.lots[at].live > 0 {
+      settle_lot(edit support, catalog, right, contracts.history(ledger, at))
     }
 
-    more = settle(edit support, catalog, right, contracts.history(ledger, at))
-    proof settles_one_more(settlements, more, rights, at, customer, catalog.terms, term)
-    settlements.append(more)
+    spec more = support.settled[before.size..]
+    proof settles_one_more(before, more, rights, at, customer, catalog.terms, term)
   }
 
-  proof support.credits_fairly()
-  add_bonuses(
-    edit settlements,
-    support.contracts,
-    support.uncredited(),
-    catalog.terms.trade_in.credit_bonus_percent,
-  )
-  proof stay_settled(settlements, support.settled, catalog.terms, rights, customer, term)
+  spec plain = support.settled
+  settlements = support.finish(catalog.terms.trade_in.credit_bonus_percent)
+  proof stay_settled(settlements, plain, catalog.terms, rights, customer, term)
   settlements
 }
 
 // Kept licenses whose support has already run out are left without it.
-fn settle(
-  edit support: Support,
-  catalog: Catalog,
-  right: Right,
-  history: History,
-) -> List<Settlement> {
+fn settle_lot(edit support: Support, catalog: Catalog, right: Right, history: History) {
+  spec before = old support.settled
   proved require support.knows(history, right.lot)
   claim support.term == old support.term and support.records == old support.records
-  claim if succeeds { support.settled == old support.settled + result }
   claim if succeeds {
-    are_settled(result, [right], support.records, catalog.terms, support.term)
+    more = support.settled[before.size..]
+    support.settled == before + more
+      and are_settled(more, [right], support.records, catalog.terms, support.term)
   }
 
   Right { lot, surrendered, kept, .. } = right
   annual_support = catalog.product(right.product, lot).annual_support
-
-  var settlements = List<Settlement>()
   if surrendered > 0 {
-    holding = Holding { lot, fate: :surrendered, licenses: surrendered, annual_support }
-    settlements.push(support.settle(holding, history))
+    support.settle(
+      Holding { lot, fate: :surrendered, licenses: surrendered, annual_support },
+      history,
+    )
   }
 
   if kept > 0 and support.is_running(history) {
-    holding = Holding { lot, fate: :kept, licenses: kept, annual_support }
-    settlements.push(support.settle(holding, history))
+    support.settle(Holding { lot, fate: :kept, licenses: kept, annual_support }, history)
   }
-
-  settlements
 }
 
 fn subscribe(catalog: Catalog, covered: [Covered], term: Period) -> List<Subscription> {

@@ -3,6 +3,7 @@ import time { DayNumber }
 import ./alignment {
   Unused, align, are_own_days, are_spare_days, has_every_overlap, times_credited, times_in,
 }
+import ./bonus { add_bonuses, are_credited_with, are_raised }
 import ./contracts { History, comes_before, have_distinct_ids }
 import ./customer { Contract, Customer }
 import ./lineage { distance, has_lapsed_for, has_support, is_covered, is_lapsed, times_prepaid }
@@ -10,7 +11,7 @@ import ./period { Period }
 import ./pricing { Prepayment, prorate }
 import ./problem { Problem }
 import ./sums { count_by_positions }
-import ./units { Count, Name, Price, Quantity }
+import ./units { Count, Name, Percent, Price, Quantity }
 
 part claims/support, proofs/support
 
@@ -34,14 +35,14 @@ pub data Credit { contract: Name, period: Period, amount: Price }
 pub type Support {
   pub readonly term: Period,
   pub readonly contracts: List<Contract>,
-  prepayments: List<Prepayment>,  // One for each contract.
+  prepayments: Map<Text, Prepayment>,           // By the contract's id.
+  pub readonly settled: List<Settlement> = [],  // Before any bonus.
   pub readonly records: ProofOnly<Customer>,
-  pub readonly settled: ProofOnly<List<Settlement>> = proof_only([]),
 }
   claim @contracts == @records.contracts and have_distinct_ids(@contracts)
   claim are_for(@prepayments, @contracts)
-  claim every at, contract in @contracts {
-    @prepayments.get(at) is some(prepayment)
+  claim every contract in @contracts {
+    @prepayments.get(contract.id) is some(prepayment)
       and prepayment.credited.units == cents_credited(@settled, contract.id)
       and prepayment.credited_days == days_credited(@settled, contract.id)
   }
@@ -52,11 +53,12 @@ pub fn Support.new(customer: Customer, term: Period) -> Support {
     result.term == term and result.records == customer and result.settled == []
   }
 
-  prepayments = customer.contracts.map(contract => {
+  var prepayments = Map<Text, Prepayment>()
+  for contract in customer.contracts {
     license_days = contract.quantity.checked_mul(contract.period.days())
       else fail Problem.too_large("contract {contract.id}")
-    Prepayment(contract.paid, license_days)
-  })
+    prepayments[contract.id] = Prepayment(contract.paid, contract.quantity, license_days)
+  }
 
   Support { term, contracts: customer.contracts, prepayments, records: proof_only(customer) }
 }
@@ -119,17 +121,18 @@ fn Support.prepaid(self, history: History) -> List<Period> {
 // A surrendered license has to be paid up to the conversion, when the subscription takes over. A
 // kept one needs support of its own through the term. It isn't traded, so it owes nothing for a
 // lapse before the conversion.
-pub fn Support.settle(edit self, holding: Holding, history: History) -> Settlement {
+pub fn Support.settle(edit self, holding: Holding, history: History) {
   proved require @knows(history, holding.lot)
   claim @term == old @term and @records == old @records
-  claim if succeeds { @settled == old @settled + [result] }
-  claim if succeeds { result.pays_each_day_once(@records, @term) }
-  claim if succeeds { result.credits_the_right_contracts(@records, @term) }
   claim if succeeds {
-    result.lot == holding.lot
-      and result.fate == holding.fate
-      and result.licenses == holding.licenses
-      and result.is_charged_at(holding.annual_support)
+    @settled.last() is some(added)
+      and @settled == old @settled + [added]
+      and added.pays_each_day_once(@records, @term)
+      and added.credits_the_right_contracts(@records, @term)
+      and added.lot == holding.lot
+      and added.fate == holding.fate
+      and added.licenses == holding.licenses
+      and added.is_charged_at(holding.annual_support)
   }
 
   Holding { lot, fate, licenses, annual_support } = holding
@@ -151,27 +154,24 @@ pub fn Support.settle(edit self, holding: Holding, history: History) -> Settleme
   proof cover_the_same_days(credits, days.unused)
   settlement = Settlement { lot, fate, licenses, charges, credits }
   proof credits_as_recorded(settlement, days.unused, history, prepaid, @records, @term, start, end)
-  @settled = proof_only(@settled + [settlement])
-  settlement
+  @settled.push(settlement)
 }
 
-// What's left of each contract's price after the credits so far, by the contract's id.
-pub fn Support.uncredited(self) -> Map<Text, Price> {
-  claim every contract in @contracts {
-    result.get(contract.id)?.units == contract.paid.units - cents_credited(@settled, contract.id)
-  }
+// Returns the settlements, with this bonus. No more can be made, since the bonuses come out of what
+// all the credits have left.
+pub fn Support.finish(take self, bonus_percent: Percent) -> List<Settlement> {
+  claim are_raised(result, old @settled, bonus_percent)
+  claim are_credited_with(bonus_percent, result, old @records)
 
-  var left = Map<Text, Price>()
-  for at, contract in @contracts {
-    left[contract.id] = contract.paid - @prepayments[at].credited
-  }
-
-  left
+  proof @credits_fairly()
+  var settlements = take @settled
+  add_bonuses(edit settlements, take @prepayments, bonus_percent)
+  settlements
 }
 
 // Takes the unused days of this many licenses out of what was prepaid for each contract.
 fn credits_for(
-  edit prepayments: List<Prepayment>,
+  edit prepayments: Map<Text, Prepayment>,
   contracts: [Contract],
   history: History,
   unused: [Unused],
@@ -186,9 +186,9 @@ fn credits_for(
   for each in unused {
     invariant are_for(prepayments, contracts)
 
-    at = history.contracts[each.contract]
-    amount = prepayments[at].credit(licenses * each.period.days())
-    credits.push(Credit { contract: contracts[at].id, period: each.period, amount })
+    contract = contracts[history.contracts[each.contract]]
+    amount = prepayments[contract.id].credit(licenses * each.period.days())
+    credits.push(Credit { contract: contract.id, period: each.period, amount })
   }
 
   credits

@@ -14,7 +14,8 @@ fn support_with(all: [Contract]) -> (Support, History) {
 fn settled(fate: Fate, all: [Contract]) -> (List<Charge>, List<Credit>) {
   (fresh, history) = support_with(all)
   var support = fresh
-  settlement = support.settle(Holding { lot: "P", fate, licenses: 2, annual_support: 365 }, history)
+  support.settle(Holding { lot: "P", fate, licenses: 2, annual_support: 365 }, history)
+  [settlement] = support.finish(0) else panic("one holding was settled")
   (settlement.charges, settlement.credits)
 }
 

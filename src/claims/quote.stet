@@ -100,19 +100,6 @@ spec fn are_charged_by(terms: Terms, support: [Settlement], rights: [Right]) -> 
   }
 }
 
-// The credits are fair ones that have then been raised. A contract gets all its bonuses, each in
-// full or up to its credit's ceiling, or else exactly its price.
-spec fn are_credited_with(percent: Percent, support: [Settlement], customer: Customer) -> Bool {
-  any plain: List<Settlement> {
-    are_raised(support, plain, percent) and every contract in customer.contracts {
-      in_full = cents_credited(plain, contract.id) + cents_offered(plain, contract, percent)
-      is_credited_fairly(contract, plain)
-        and stay_within_their_cost(support, plain, contract)
-        and cents_credited(support, contract.id) == min(in_full, contract.paid.units)
-    }
-  }
-}
-
 // A lot's surrendered licenses are in one settlement, and so are its kept ones if they have
 // support. There's no other settlement.
 spec fn settles_each_once(

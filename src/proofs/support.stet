@@ -14,10 +14,13 @@ proof fn pays_as_recorded(history: History, prepaid: [Period], customer: Custome
   }
 }
 
-spec fn are_for(prepayments: [Prepayment], contracts: [Contract]) -> Bool {
-  prepayments.size == contracts.size and every at, contract in contracts {
-    prepayments[at].paid == contract.paid
-      and prepayments[at].license_days == contract.quantity * contract.period.days()
+spec fn are_for(prepayments: Map<Text, Prepayment>, contracts: [Contract]) -> Bool {
+  every contract in contracts {
+    prepayments.get(contract.id) is some(prepayment)
+      and prepayment.paid == contract.paid
+      and prepayment.licenses == contract.quantity
+      and prepayment.license_days == contract.quantity * contract.period.days()
+      and prepayment.bonuses == 0
   }
 }
 
@@ -35,16 +38,18 @@ spec fn are_credits_for(
 }
 
 spec fn have_credited(
-  now: [Prepayment],
-  before: [Prepayment],
+  now: Map<Text, Prepayment>,
+  before: Map<Text, Prepayment>,
   contracts: [Contract],
   credits: [Credit],
   licenses: Int,
 ) -> Bool {
-  now.size == contracts.size and before.size == contracts.size and every at, contract in contracts {
-    now[at].credited.units == before[at].credited.units + cents_in(credits, contract.id)
-      and now[at].credited_days
-        == before[at].credited_days + license_days_in(credits, contract.id, licenses)
+  every contract in contracts {
+    now.get(contract.id) is some(after)
+      and before.get(contract.id) is some(earlier)
+      and after.credited.units == earlier.credited.units + cents_in(credits, contract.id)
+      and after.credited_days
+        == earlier.credited_days + license_days_in(credits, contract.id, licenses)
   }
 }
 
@@ -60,7 +65,7 @@ proof fn cover_the_same_days(credits: [Credit], unused: [Unused]) {
   }
 }
 
-pub proof fn Support.credits_fairly(self) {
+proof fn Support.credits_fairly(self) {
   claim every contract in @contracts { is_credited_fairly(contract, @settled) }
 }
 
