@@ -20,14 +20,15 @@ pub data Coverage { placements: List<Placement>, stocks: List<Stock> }
 
 // Serves the needs in order. One that doesn't fit buys what it lacks, if its edition is for sale.
 // Otherwise it takes nothing, so later ones may still be met.
-pub fn assign(stocks: [Stock], needs: [Need], for_sale: Set<Text>) -> Coverage {
+pub fn assign(take stocks: List<Stock>, needs: [Need], for_sale: Set<Text>) -> Coverage {
+  spec counted = old stocks
   proved require have_distinct_lots(stocks),
     stocks.all(stock => stock.held_back == 0 and stock.drawn == 0)
   claim if succeeds {
-    are_split_from(result.stocks, stocks) and result.is_drawn_for(needs)
+    are_split_from(result.stocks, counted) and result.is_drawn_for(needs)
   }
 
-  claim if succeeds { are_served_in_order(result.placements, stocks, for_sale) }
+  claim if succeeds { are_served_in_order(result.placements, counted, for_sale) }
   claim if succeeds {
     every placement in result.placements { placement.is_covered_or_too_big(result.stocks) }
   }
@@ -39,25 +40,26 @@ pub fn assign(stocks: [Stock], needs: [Need], for_sale: Set<Text>) -> Coverage {
   claim if succeeds {
     every edition: Text {
       left(result.stocks, edition) + held_back_cores(result.stocks, edition)
-        == left(stocks, edition) - 1000 * served(result.placements, edition)
+        == left(counted, edition) - 1000 * served(result.placements, edition)
     }
   }
 
   claim if succeeds {
     every edition: Text {
       not for_sale.has(edition)
-        or served(result.placements, edition) == tradable(needs, stocks, edition)
+        or served(result.placements, edition) == tradable(needs, counted, edition)
     }
   }
 
   // Only spare cores are held back, so the same needs still fit.
   spare = spare_cores(stocks, needs, for_sale)
-  surrendered = hold_back(stocks, spare)
-  coverage = draw(surrendered, needs, for_sale)
-  proof splits_the_cores(surrendered, stocks)
+  chosen = hold_back(stocks, spare)
+  spec surrendered = chosen
+  coverage = draw(chosen, needs, for_sale)
+  proof splits_the_cores(surrendered, counted)
   proof keeps_the_same(coverage.stocks, surrendered)
-  proof serves_the_same(coverage.placements, needs, surrendered, stocks, for_sale)
-  proof takes_all_it_can(needs, stocks, for_sale)
+  proof serves_the_same(coverage.placements, needs, surrendered, counted, for_sale)
+  proof takes_all_it_can(needs, counted, for_sale)
   coverage
 }
 
@@ -83,17 +85,17 @@ fn spare_cores(stocks: [Stock], needs: [Need], for_sale: Set<Text>) -> Map<Text,
   spare
 }
 
-fn draw(stocks: [Stock], needs: [Need], for_sale: Set<Text>) -> Coverage {
+fn draw(take stocks: List<Stock>, needs: [Need], for_sale: Set<Text>) -> Coverage {
   proved require have_distinct_lots(stocks), stocks.all(stock => stock.drawn == 0)
   claim if succeeds {
-    are_same_licenses(result.stocks, stocks) and result.is_drawn_for(needs)
+    are_same_licenses(result.stocks, old stocks) and result.is_drawn_for(needs)
   }
 
-  claim if succeeds { are_served_in_order(result.placements, stocks, for_sale) }
+  claim if succeeds { are_served_in_order(result.placements, old stocks, for_sale) }
   claim if succeeds {
     every edition: Text {
       left(result.stocks, edition)
-        == left(stocks, edition) - 1000 * served(result.placements, edition)
+        == left(old stocks, edition) - 1000 * served(result.placements, edition)
     }
   }
 
@@ -108,7 +110,7 @@ fn draw(stocks: [Stock], needs: [Need], for_sale: Set<Text>) -> Coverage {
     }
 
     invariant every edition: Text {
-      left(supply.stocks, edition) == left(stocks, edition) - 1000 * served(placements, edition)
+      left(supply.stocks, edition) == left(old stocks, edition) - 1000 * served(placements, edition)
     }
 
     bought = cores_to_buy(need, supply.available, for_sale)

@@ -44,9 +44,9 @@ pub fn Stock.kept(self) -> Count { @passed_over + @held_back }
 pub fn order_of_licenses(stocks: [Stock]) -> List<Size> {
   claim is_order_of(result, stocks)
 
-  // Each sort is stable, so the last one decides first. This is faster than one sort by all three.
+  // The sort is much faster on a list of just the keys than on the stocks themselves.
+  keys = stocks.map(stock => (-(stock.conversion?.cores else 0), stock.lapsed_days))
   var order: List<Size> = List.filled_by(stocks.size, at => at)
-  order.sort_by_int(at => stocks[at].lapsed_days)
-  order.sort_by_int(at => -(stocks[at].conversion?.cores else 0).units)
+  order.sort_by(at => keys[at])
   order
 }

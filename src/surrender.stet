@@ -51,9 +51,10 @@ pub fn hold_back(take stocks: List<Stock>, take spare: Map<Text, Cores>) -> List
 fn order_of_keeping(stocks: [Stock]) -> List<Size> {
   claim is_order_of_keeping(result, stocks)
 
+  lapses = stocks.map(stock => stock.lapsed_days)
   var order = order_of_licenses(stocks)
   order.reverse()
-  order.sort_by_int(at => -stocks[at].lapsed_days)
+  order.sort_by_int(at => -lapses[at])
   order
 }
 

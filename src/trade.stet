@@ -74,21 +74,22 @@ internal fn Trade.new(
 
   needs = needs_of(catalog, installations)
   weigh_lapses(edit stocks, catalog, needs, for_sale, term)
+  spec weighed = stocks
   assigned = assign(stocks, needs, for_sale)
   (covered, gaps) = separate(assigned.placements)
   trade = Trade { rights: assigned.stocks.map(right_to), covered, gaps }
-  proof supply_is_left(trade, stocks, for_sale)
+  proof supply_is_left(trade, weighed, for_sale)
   proof trades_the_rest(trade, for_sale)
   proof wastes_none(trade, assigned.stocks, lapsed_days, for_sale)
-  proof spares_each_longer_lapse(trade, stocks, assigned.stocks, lapsed_days, for_sale)
+  proof spares_each_longer_lapse(trade, weighed, assigned.stocks, lapsed_days, for_sale)
   proof chooses_in_turn(trade, assigned.stocks, lapsed_days, for_sale)
   proof uses_each_in_turn(trade, assigned.stocks, lapsed_days, for_sale)
-  proof keeps_the_order(trade, assigned.placements, stocks, installations, catalog.terms, for_sale)
+  proof keeps_the_order(trade, assigned.placements, weighed, installations, catalog.terms, for_sale)
   proof covers_each_need(trade, assigned.placements, needs, for_sale)
   prove every edition: Text { left(assigned.stocks, edition) >= 0 }
-  proof surrenders_the_counted(stocks, assigned.stocks, needs, for_sale)
-  proof buys_no_more(trade, stocks, assigned.stocks, lapsed_days, for_sale)
-  proof weighs_each_lapse(trade, stocks, lapsed_days, needs, for_sale, catalog.terms, term)
+  proof surrenders_the_counted(weighed, assigned.stocks, needs, for_sale)
+  proof buys_no_more(trade, weighed, assigned.stocks, lapsed_days, for_sale)
+  proof weighs_each_lapse(trade, weighed, lapsed_days, needs, for_sale, catalog.terms, term)
   trade
 }
 
