@@ -77,21 +77,38 @@ pub fn weigh_lapses(
     }
 
     spec before = stocks
-    edit stock = stocks[at]
-    if is_weighed(stock, for_sale) and stock.conversion is some(Conversion { edition, cores }) {
-      counted = match tradeoff_for(catalog, stock.lot, edition, stock.lapsed_days, term) {
-        some(tradeoff) => tradeoff.count(stock.lot.live, cores.units, missing.get(edition) else 0)
-        none => 0
-      }
-
-      deduct(edit missing, edition, i128(counted) * cores.units)
-      stock.passed_over = stock.lot.live - counted
-    }
-
+    if is_weighed(stocks[at], for_sale) { weigh(edit stocks[at], edit missing, catalog, term) }
     proof counts_one_more(stocks, before, order, turn)
   }
 
   proof ends_with_all(stocks, order)
+}
+
+// Gives one stock its turn, and takes what it counts for off what its edition is missing.
+fn weigh(edit stock: Stock, edit missing: Map<Text, i128>, catalog: Catalog, term: Period) {
+  proved require stock.held_back == 0, stock.lapsed_days > 0, stock.conversion is not none
+  proved require stock.conversion is some(conversion)
+    and missing_in(missing, conversion.edition) >= 0
+  claim stock.is_same_offer(old stock) and stock.held_back == 0 and stock.drawn == old stock.drawn
+  claim if succeeds and stock.conversion is some(Conversion { edition, cores }) {
+    had = missing_in(old missing, edition)
+    is_weighed_against(had, stock, catalog.terms, term)
+      and (stock.counted() == 0
+        or saved_by(had - (stock.counted() - 1) * cores.units, cores.units) > 0)
+      and missing_in(missing, edition) == max(had - counted_from(stock, edition), 0)
+      and every other: Text {
+        other == edition or missing_in(missing, other) == missing_in(old missing, other)
+      }
+  }
+
+  Conversion { edition, cores } = stock.conversion else panic("a stock that's weighed converts")
+  counted = match tradeoff_for(catalog, stock.lot, edition, stock.lapsed_days, term) {
+    some(tradeoff) => tradeoff.count(stock.lot.live, cores.units, missing.get(edition) else 0)
+    none => 0
+  }
+
+  deduct(edit missing, edition, i128(counted) * cores.units)
+  stock.passed_over = stock.lot.live - counted
 }
 
 fn missing_after_paid_up(stocks: [Stock], needs: [Need]) -> Map<Text, i128> {

@@ -116,6 +116,12 @@ fn Pool.draw(edit self, edition: Str, wanted: Cores) -> Share {
 
   @stocks[at].drawn += cores
   @available[edition] -= cores
-  if cores == remaining { @queues[edition].pop_front() }
+  if cores == remaining {
+    spec queue = @queues[edition]
+    @queues[edition].pop_front()
+    prove every i in 0..@queues[edition].size { @queues[edition][i] == queue[i + 1] }
+    prove is_in_turn(@queues[edition], old @stocks)
+  }
+
   Share { lot: @stocks[at].lot.id, cores }
 }

@@ -64,12 +64,9 @@ pub spec fn is_counted_in_turn(
   term: Period,
 ) -> Bool {
   stock = stocks.get(at) else return false
-  Conversion { edition, cores } = stock.conversion else return true
-  if not is_weighed(stock, for_sale) { return true }
-  tradeoff = tradeoff_in(terms, stock.lot.product, edition, stock.lapsed_days, term)
-    else return stock.counted() == 0
+  Conversion { edition, .. } = stock.conversion else return true
   missing = 1000 * needed(needs, edition) - counted_before(stocks, at, edition)
-  tradeoff.counts(stock.counted(), stock.passed_over, cores.units, missing)
+  not is_weighed(stock, for_sale) or is_weighed_against(missing, stock, terms, term)
 }
 
 // Without any one of the stock's lapsed licenses that are counted, another core would be short.
@@ -85,8 +82,18 @@ pub spec fn saves_a_core(
   worth - cores.units < 1000 * min(needed(needs, edition), worth / 1000)
 }
 
+// The stock's licenses were counted or passed over by their tradeoff, with this much missing.
+spec fn is_weighed_against(missing: Int, stock: Stock, terms: Terms, term: Period) -> Bool {
+  Conversion { edition, cores } = stock.conversion else return false
+  tradeoff = tradeoff_in(terms, stock.lot.product, edition, stock.lapsed_days, term)
+    else return stock.counted() == 0
+  tradeoff.counts(stock.counted(), stock.passed_over, cores.units, missing)
+}
+
+spec fn missing_in(missing: Map<Text, i128>, edition: Str) -> Int { missing.get(edition) else 0 }
+
 spec fn is_missing(missing: Map<Text, i128>, edition: Str, needs: [Need], counted: Int) -> Bool {
-  (missing.get(edition) else 0) == max(1000 * needed(needs, edition) - counted, 0)
+  missing_in(missing, edition) == max(1000 * needed(needs, edition) - counted, 0)
 }
 
 spec fn paid_up_worth(stocks: [Stock], edition: Str) -> Int {
