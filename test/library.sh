@@ -1,18 +1,31 @@
 #!/bin/sh
-# Adds the library to another project, and calls it from there.
+# Runs the README's examples, which add the library to another project, and calls it from there.
 set -e
 
-library=$(cd "$(dirname "$0")/.." && pwd)
+LIBRARY=$(cd "$(dirname "$0")/.." && pwd)
 project=$(mktemp -d)
 trap 'rm -rf "$project"' EXIT
 cd "$project"
 
-stet new caller tool empty
-cd caller
-stet add "$library" company/trade_in
+# Prints the indented block that follows the README's line that matches a pattern.
+shown() {
+  awk -v pattern="$1" '
+    $0 ~ pattern { found = 1; next }
+    found && /^[^ ]/ { exit }
+    found && /^$/ { if (begun) blanks = blanks "\n"; next }
+    found { printf "%s%s\n", blanks, substr($0, 5); blanks = ""; begun = 1 }
+  ' "$LIBRARY/README.md"
+}
 
-# The README's example has to work as it's written.
-sed -n '/^## The library/,/^## The input/s/^    //p' "$library/README.md" > src/readme.stet
+# The README's examples have to run as they're written, and print what it shows.
+shown '^The second prints' > expected.txt
+arguments=$(shown '^Run these' | sed -n 's|^tmp/main ||p')
+(cd "$LIBRARY" && "$PROGRAM" $arguments) | diff expected.txt -
+
+eval "$(shown '^Make a project')"
+shown '^Put this in' > src/main.stet
+stet run > printed.txt
+shown '^Then .stet run. prints' | diff - printed.txt
 
 # A caller has to be able to build each record, and to name each part of a quote or a refusal.
 cat > src/main.stet <<'END'
@@ -22,7 +35,6 @@ import company/trade_in {
   Catalog, Charge, Contract, Conversion, Covered, Credit, Customer, Edition, Installation, Need,
   Period, Problem, Product, Purchase, Quote, Share, Terms, TradeIn, Upgrade,
 }
-import ./readme { print_gaps }
 
 fn date(text: Str) -> Date { Date.read(text) else panic("a test's dates are valid") }
 
@@ -50,7 +62,10 @@ fn main() {
     ],
   }
 
-  print_gaps(json.encode(terms), json.encode(customer), on)
+  catalog = Catalog(Terms.from_json(json.encode(terms)))
+  for each in Quote(catalog, Customer.from_json(json.encode(customer)), on).trade.gaps {
+    Console.print("{each.installation} needs {each.cores} cores")
+  }
 
   quote = Quote(Catalog(terms), customer, on)
   covered: Covered = quote.trade.covered[0]
@@ -85,7 +100,6 @@ lot U is dated after the conversion
 END
 
 # A caller that reads the example's text gets its quote, and the command's reason for a mistake.
-cp "$library/example/terms.json" "$library/example/customer.json" src
 cat > src/main.stet <<'END'
 import time { Date }
 import company/trade_in { Catalog, Customer, Malformed, Quote, Terms }
