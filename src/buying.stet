@@ -9,7 +9,6 @@ import ./period { Period }
 import ./pool { Need, left, needed, whole_cores }
 import ./pricing { discount_on, prorate }
 import ./stock { Stock, goes_first, is_order_of, order_of_licenses }
-import ./sums { sum_in_step }
 import ./terms { Catalog, Conversion, Terms }
 import ./units { Cores, Count, Percent, Price, Quantity }
 
@@ -178,6 +177,7 @@ fn Tradeoff.count(self, licenses: Count, worth: Quantity, missing: i128) -> Coun
 
   // Each license that was skipped would have saved one of the two amounts that were tried.
   prove every earlier in 0..counted { @earns_on(saved_by(missing - earlier * worth, worth)) } by {
+    // It was needed in full, so it saves its worth, rounded one way or the other.
     prove missing - earlier * worth >= worth
     prove worth / 1000 <= saved_by(missing - earlier * worth, worth) <= worth.ceil_div(1000)
   }

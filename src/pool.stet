@@ -119,6 +119,8 @@ fn Pool.draw(edit self, edition: Str, wanted: Cores) -> Share {
   if cores == remaining {
     spec queue = @queues[edition]
     @queues[edition].pop_front()
+
+    // The rest of the queue moves up by one, and so stays in turn.
     prove every i in 0..@queues[edition].size { @queues[edition][i] == queue[i + 1] }
     prove is_in_turn(@queues[edition], old @stocks)
   }

@@ -232,8 +232,6 @@ fn settle_all(
   }
 
   for at, right in rights {
-    invariant support.term == term and support.records == customer
-
     // The lots before this one have been settled, and no other has.
     invariant are_settled(support.settled, rights[..at], customer, catalog.terms, term)
 

@@ -163,7 +163,6 @@ pub fn Support.finish(take self, bonus_percent: Percent) -> List<Settlement> {
   claim are_raised(result, old @settled, bonus_percent)
   claim are_credited_with(bonus_percent, result, old @records)
 
-  proof @credits_fairly()
   var settlements = take @settled
   add_bonuses(edit settlements, take @prepayments, bonus_percent)
   settlements

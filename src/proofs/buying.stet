@@ -29,13 +29,6 @@ spec fn saves_a_core_so_far(
 proof fn starts_with_paid_up(stocks: [Stock], order: [Size]) {
   claim every edition: Text {
     counted_so_far(stocks, order[..0], edition) == paid_up_worth(stocks, edition)
-  } by {
-    sum_in_step(
-      range_list(0, stocks.size),
-      stocks,
-      lot => counted_if_done(stocks, order[..0], lot, edition),
-      stock => paid_up_from(stock, edition),
-    )
   }
 }
 
@@ -44,13 +37,6 @@ proof fn ends_with_all(stocks: [Stock], order: [Size]) {
   require every stock in stocks { stock.held_back == 0 and stock.drawn == 0 }
   claim every edition: Text {
     counted_so_far(stocks, order, edition) == left(stocks, edition)
-  } by {
-    sum_in_step(
-      range_list(0, stocks.size),
-      stocks,
-      lot => counted_if_done(stocks, order, lot, edition),
-      stock => stock.left(edition),
-    )
   }
 }
 

@@ -65,10 +65,6 @@ proof fn cover_the_same_days(credits: [Credit], unused: [Unused]) {
   }
 }
 
-proof fn Support.credits_fairly(self) {
-  claim every contract in @contracts { is_credited_fairly(contract, @settled) }
-}
-
 proof fn credits_as_recorded(
   settlement: Settlement,
   unused: [Unused],

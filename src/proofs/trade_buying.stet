@@ -32,15 +32,6 @@ proof fn surrenders_the_counted(
   }
 
   claim every stock in assigned { stock.held_back == 0 or not is_weighed(stock, for_sale) }
-
-  prove every at, stock in assigned { stock.held_back == 0 or not is_weighed(stock, for_sale) } by {
-    if stock.held_back > 0
-        and is_weighed(stock, for_sale)
-        and stock.conversion is some(Conversion { edition, cores }) {
-      prove saves_a_core(stocks[at], stocks, needs, for_sale)
-      prove cores.units <= stock.worth(stock.held_back) <= held_back_cores(assigned, edition)
-    }
-  }
 }
 
 proof fn buys_no_more(
@@ -103,7 +94,6 @@ proof fn weighs_each_lapse(
     if right.is_in(for_sale) { trade.weighs_the_lapse(at, lapsed_days, terms, term) }
   } by {
     if right.is_in(for_sale) and right.conversion is some(Conversion { edition, .. }) {
-      prove is_counted_in_turn(terms, stocks, at, needs, for_sale, term)
       sum_same(
         range_list(0, stocks.size),
         lot => trade.worth_ahead(lot, at, lapsed_days, edition),
